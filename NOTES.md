@@ -1,0 +1,23 @@
+# Notes
+
+## Open questions
+- **When is an object due?** `age` is taken as the epochs since it was last retagged, and a plan's
+  epochs count from 1. So an object is due by epoch `max_age - age`. The other reading allows one
+  epoch more, and a plan for this one is valid under both.
+- **Is an object that's already overdue infeasible?** No plan can undo the past, and a report is
+  about the budget. So an object whose age is `max_age` or more is due in epoch 1.
+- **Are objects with a gap between them adjacent?** Here they aren't: one has to end where the other
+  starts.
+- **What if the planner can't tell?** Fitting objects into epochs is bin packing, so on a very tight
+  budget the search may end with neither a plan nor a proof that there's none. The spec has only two
+  outcomes, so that snapshot is reported infeasible, with `is_certain: false`.
+
+## Rules that must always hold
+1. After every epoch of my plan, no two adjacent allocations share a tag.
+2. No epoch retags more bytes than my budget.
+3. Every tag that I'm given is from 1 to 15 and differs from the object's old one, and no object has
+   tag 0 after any epoch.
+4. Every object is retagged by the epoch when it's due, or else I get a report and no plan.
+5. I'm never told for certain that my snapshot is infeasible when a plan exists.
+6. Only my team can see or change its snapshots and plans.
+7. Once my snapshot is accepted it gets an answer, even across a crash, and that answer never changes.
