@@ -1,0 +1,24 @@
+// Who may do what. Handlers look inside rows only through these functions. Any member of a team may
+// do anything with it, and to everyone else it doesn't exist.
+import error
+import server/private_rows { Reader }
+import server/saved_state { Tx }
+import ./state { State, Team }
+
+// A member who is at work in one of their teams.
+pub check Viewer { reader: Reader }
+
+// For the member that a change is made for, which a handler can't set.
+pub fn writer_for(state: State, tx: Tx, team_id: Str) -> Viewer {
+  claim if succeeds { state.is_member(tx.user_id, result.reader.owner) }
+
+  if not state.is_member(tx.user_id, team_id) { fail error.not_found() }
+  Viewer { reader: private_rows.read_as(team_id) }
+}
+
+pub fn Viewer.team_id(self) -> Str { @reader.owner }
+
+pub fn Viewer.team(self, state: State) -> Team {
+  stored = state.teams.get(@team_id()) else panic("a viewer's team exists")
+  stored.read(@reader) else panic("a row is private to the team in its key")
+}
