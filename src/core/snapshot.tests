@@ -1,0 +1,56 @@
+const header = "start,end,tag,age\n"
+
+fn problem_with(text: Str, object_limit: Int = max_objects) -> Text {
+  _ = parse(text, object_limit) catch Invalid(e) { return e.message }
+  "none"
+}
+
+test "objects are read in decimal or hex, and put in order of address" {
+  text = "\u{feff}Age, tag,type,end,start\r\n7, 15,Map,0xFFFFFFFFFFFFFFFF,0Xffffffffffffff00\r\n"
+    + "\r\n0,0,\"a,b\",32,16\r\n"
+
+  expect parse(text).objects == [
+    Object { start: 16, end: 32, tag: 0, age: 0 },
+    Object { start: 0xffff_ffff_ffff_ff00, end: 0xffff_ffff_ffff_ffff, tag: 15, age: 7 },
+  ]
+
+  expect parse(header).objects.is_empty()
+}
+
+test "a bad row is named by its line" {
+  (row, problem) = each(
+    ("8,8,1,0", "end must be greater than start"),
+    ("9,8,1,0", "end must be greater than start"),
+    ("8,9,16,0", "tag must be from 0 to 15"),
+    ("8,9,1,-1", "age must be an unsigned"),
+    ("8,9,1,0x8000000000000000", "age must be less than 2^63"),
+    ("0x,9,1,0", "start must be an unsigned"),
+    ("8,0x10000000000000000,1,0", "end must be an unsigned"),
+    ("8,0x10000000009,1,0", "an object can have 1099511627776 bytes at most"),
+    ("8,9,1", ""),
+  )
+
+  expect problem_with("{header}0,8,1,0\n{row}\n").starts_with("line 3: {problem}")
+}
+
+test "a file that isn't a snapshot says why" {
+  expect problem_with("") == `line 1: the header has no column "start"`
+  expect problem_with("start,end,tag\n") == `line 1: the header has no column "age"`
+  expect problem_with("start,end,tag,age,Tag\n").starts_with("line 1: ")
+  expect problem_with("{header}16,32,1,0\n0,17,2,0\n") == "the objects at 0x0 and 0x10 overlap"
+  expect parse([0xff]) fails Invalid { message: "the file isn't UTF-8 text" }
+
+  two = "{header}0,8,1,0\n8,16,1,0\n"
+  expect problem_with(two, object_limit: 2) == "none"
+  expect problem_with(two, object_limit: 1) == "line 3: a snapshot can have 1 objects at most"
+}
+
+test "no row makes the reader panic" (cells: List<Text>) {
+  _ = problem_with(header + cells.join(","))
+}
+
+test "an object is due when it reaches the greatest age, or at once if it's overdue or has tag 0" {
+  (tag, age, deadline) = each((1, 0, 5), (1, 3, 2), (1, 4, 1), (1, 5, 1), (1, 99, 1), (0, 0, 1))
+  policy = Policy { budget_bytes: 1, max_age: 5 }
+  expect policy.deadline(Object { start: 0, end: 1, tag, age }) == deadline
+}
