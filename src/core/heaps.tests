@@ -1,0 +1,57 @@
+// Heaps for the tests, and a slow model of the rules that's written from SPEC.md and NOTES.md
+// alone.
+import ./plan { Retag }
+import ./snapshot { Object, Policy, Snapshot, Tag }
+
+// Returns objects that lie end to end. Each row is a size, a tag and an age.
+pub fn packed_heap(rows: [(Int, Tag, Int)]) -> Snapshot {
+  var objects = List<Object>(), start: u64 = 0
+  for (size, tag, age) in rows {
+    objects.push(Object { start, end: start + u64(size), tag, age })
+    start += u64(size)
+  }
+
+  Snapshot(objects)
+}
+
+// Plays the retags on a copy of the heap, an epoch at a time.
+pub fn keeps_rules(objects: [Object], policy: Policy, retags: [Retag]) -> Bool {
+  var heap = copy objects
+  for epoch in 1..=policy.max_age {
+    var spent = 0
+    for edit object in heap {
+      object.age += 1
+      for retag in retags {
+        if retag.epoch != epoch or retag.object.start != object.start { continue }
+        if retag.tag == object.tag { return false }
+        object.tag = retag.tag
+        object.age = 0
+        spent += Int(object.end - object.start)
+      }
+
+      if object.tag == 0 or object.age >= policy.max_age { return false }
+    }
+
+    if spent > policy.budget_bytes { return false }
+    if heap.any(a => heap.any(b => a.end == b.start and a.tag == b.tag)) { return false }
+  }
+
+  true
+}
+
+// Few tags and small numbers, so that clashes and tight budgets are common.
+type SmallSize = Int where 1 <= it <= 9
+type SmallTag = Int where 0 <= it <= 3
+type SmallAge = Int where 0 <= it <= 4
+pub data SmallObject { size: SmallSize, tag: SmallTag, age: SmallAge, follows_gap: Bool }
+
+pub fn small_heap(rows: [SmallObject]) -> Snapshot {
+  var objects = List<Object>(), end: u64 = 0
+  for row in rows {
+    start = if row.follows_gap { end + 1 } else { end }
+    end = start + u64(row.size)
+    objects.push(Object { start, end, tag: row.tag, age: row.age })
+  }
+
+  Snapshot(objects)
+}

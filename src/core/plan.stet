@@ -1,0 +1,130 @@
+// A plan, and the rules that every plan keeps. Other modules only propose an epoch for each object.
+// This one picks the tags, and refuses a proposal that would break a rule.
+import ./snapshot { Epoch, Object, Policy, Snapshot, Tag }
+
+// The object gets the tag `tag` in the epoch `epoch`.
+pub data Retag { object: Object, epoch: Epoch, tag: Tag }
+
+// There's one retag for each object, in order of address.
+pub type Plan { pub readonly policy: Policy, pub readonly retags: List<Retag> }
+  // After every epoch, no two adjacent objects share a tag.
+  claim every i in 0..@retags.size {
+    every j in 0..@retags.size {
+      if @retags[i].object.end == @retags[j].object.start { never_match(@retags[i], @retags[j]) }
+    }
+  }
+  // No epoch retags more bytes than the budget.
+  claim every epoch in 1..=@policy.max_age { bytes_in(@retags, epoch) <= @policy.budget_bytes }
+  // Every object gets a tag from 1 to 15 that it didn't have, and none has 0 after any epoch.
+  claim every retag in @retags { 1 <= retag.tag <= 15 and retag.tag != retag.object.tag }
+  claim every retag in @retags { tag_after(retag, 1) != 0 }
+  // No object gets older than the policy allows, unless it already was and goes first.
+  claim every retag in @retags {
+    retag.epoch == 1 or retag.object.age + retag.epoch <= @policy.max_age
+  }
+
+pub spec fn tag_after(retag: Retag, epoch: Int) -> Int {
+  if epoch >= retag.epoch { retag.tag } else { retag.object.tag }
+}
+
+pub spec fn never_match(a: Retag, b: Retag) -> Bool {
+  every epoch: Epoch { tag_after(a, epoch) != tag_after(b, epoch) }
+}
+
+pub spec fn bytes_in(retags: [Retag], epoch: Int) -> Int {
+  retags.sum(retag => if retag.epoch == epoch { retag.object.end - retag.object.start } else { 0 })
+}
+
+// Returns the plan that retags each object in the epoch at its position in `epochs`, or none if no
+// choice of tags would keep the rules.
+pub fn Plan.new(heap: Snapshot, policy: Policy, epochs: [Epoch]) -> Plan? {
+  require epochs.size == heap.objects.size
+  claim if result is some(plan) { plan.policy == policy and plan.is_for(heap) }
+
+  retags = with_new_tags(heap.objects, epochs)
+  if retags.any(retag => retag.epoch > policy.deadline(retag.object)) { return none }
+  if bytes_by_epoch(retags, policy.max_age).any(bytes => bytes > policy.budget_bytes) {
+    return none
+  }
+
+  for i in 1..retags.size {
+    (left, right) = (retags[i - 1], retags[i])
+    if left.object.clashes_with(right.object) and left.epoch > 1 and right.epoch > 1 { return none }
+  }
+
+  Plan { policy, retags }
+}
+
+// No object is left out, and none is made up.
+pub spec fn Plan.is_for(self, heap: Snapshot) -> Bool {
+  @retags.size == heap.objects.size
+    and every i in 0..@retags.size { @retags[i].object == heap.objects[i] }
+}
+
+// The most bytes that any one epoch retags.
+pub fn Plan.peak_bytes(self) -> Int {
+  bytes_by_epoch(@retags, @policy.max_age).max() else panic("a plan has an epoch")
+}
+
+// The first item is for epoch 1.
+fn bytes_by_epoch(retags: [Retag], last: Epoch) -> List<Int> {
+  require every retag in retags { retag.epoch <= last }
+  claim result.size == last
+  claim every epoch in 1..=last { result[epoch - 1] == bytes_in(retags, epoch) }
+
+  var bytes = List.filled(last, 0)
+  for at, retag in retags {
+    invariant bytes.size == last
+    invariant every epoch in 1..=last { bytes[epoch - 1] == bytes_in(retags[..at], epoch) }
+
+    bytes[retag.epoch - 1] += retag.object.size()
+  }
+
+  bytes
+}
+
+// A new tag differs from both the old and the new tags of the objects on either side, so it doesn't
+// matter which of them is retagged first.
+fn with_new_tags(objects: [Object], epochs: [Epoch]) -> List<Retag> {
+  require epochs.size == objects.size
+  claim result.size == objects.size and are_well_tagged(result, objects)
+
+  var retags = List<Retag>()
+  for i, object in objects {
+    invariant retags.size == i and are_well_tagged(retags, objects)
+    var taken = [object.tag; 3]
+    if i > 0 {
+      taken[0] = objects[i - 1].tag
+      taken[1] = retags[i - 1].tag
+    }
+
+    if i + 1 < objects.size { taken[2] = objects[i + 1].tag }
+    retags.push(Retag { object, epoch: epochs[i], tag: next_tag(object.tag, taken) })
+  }
+
+  retags
+}
+
+spec fn are_well_tagged(retags: [Retag], objects: [Object]) -> Bool {
+  retags.size <= objects.size and every i in 0..retags.size {
+    retags[i].object == objects[i]
+      and retags[i].tag != 0
+      and retags[i].tag != objects[i].tag
+      and (i == 0 or (retags[i].tag != objects[i - 1].tag and retags[i].tag != retags[i - 1].tag))
+      and (i + 1 == objects.size or retags[i].tag != objects[i + 1].tag)
+  }
+}
+
+// Tags go round in a cycle. Picking the lowest free one would soon bring back an object's earlier
+// tag, and a stale pointer would match again.
+fn next_tag(current: Tag, taken: [Tag; 3]) -> Tag {
+  claim 1 <= result <= 15 and result != current
+  claim result != taken[0] and result != taken[1] and result != taken[2]
+
+  for step in 0..3 {
+    tag = (current + step) % 15 + 1
+    if not taken.has(tag) { return tag }
+  }
+
+  (current + 3) % 15 + 1
+}
