@@ -92,6 +92,7 @@ fn with_new_tags(objects: [Object], epochs: [Epoch]) -> List<Retag> {
   var retags = List<Retag>()
   for i, object in objects {
     invariant retags.size == i and are_well_tagged(retags, objects)
+
     var taken = [object.tag; 3]
     if i > 0 {
       taken[0] = objects[i - 1].tag

@@ -1,0 +1,21 @@
+// A snapshot as the schedulers see it: a task for each object, at the object's own position.
+import ./snapshot { Epoch, ObjectSize, Policy, Snapshot }
+
+// If a task `clashes` with the one before it, one of the two has to be done in epoch 1.
+pub data Task { size: ObjectSize, deadline: Epoch, clashes: Bool = false }
+
+pub fn tasks_for(heap: Snapshot, policy: Policy) -> List<Task> {
+  List.filled_by(heap.objects.size, i => {
+    object = heap.objects[i]
+    clashes = i > 0 and heap.objects[i - 1].clashes_with(object)
+    Task { size: object.size(), deadline: policy.deadline(object), clashes }
+  })
+}
+
+// Returns the tasks' positions. Of two that are the same size, the more urgent comes first.
+pub fn largest_first(tasks: [Task]) -> List<Int> {
+  var order = List.filled_by(tasks.size, i => Int(i))
+  order.sort_by_int(i => tasks[i].deadline)
+  order.sort_by_int(i => -tasks[i].size)
+  order
+}
