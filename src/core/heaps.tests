@@ -55,3 +55,18 @@ pub fn small_heap(rows: [SmallObject]) -> Snapshot {
 
   Snapshot(objects)
 }
+
+// Tries every epoch for every object. It makes up a tag for each that no other object has or gets,
+// so it suits up to 12 objects from `small_heap`.
+pub fn has_plan(objects: [Object], policy: Policy) -> Bool {
+  for choice in 0..policy.max_age.pow(objects.size) {
+    retags = List.filled_by(objects.size, i => {
+      epoch = choice / policy.max_age.pow(i) % policy.max_age + 1
+      Retag { object: objects[i], epoch, tag: 4 + i }
+    })
+
+    if keeps_rules(objects, policy, retags) { return true }
+  }
+
+  false
+}

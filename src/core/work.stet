@@ -19,3 +19,12 @@ pub fn largest_first(tasks: [Task]) -> List<Int> {
   order.sort_by_int(i => -tasks[i].size)
   order
 }
+
+pub fn positions_where(tasks: [Task], test: fn(Task) -> Bool) -> List<Int> {
+  var positions = List<Int>()
+  for i, task in tasks {
+    if test(task) { positions.push(i) }
+  }
+
+  positions
+}

@@ -1,0 +1,65 @@
+// From a snapshot to a plan, or to a report of why there's none.
+import ./bounds
+import ./clashes
+import ./packing
+import ./plan { Plan }
+import ./snapshot { Epoch, Object, Policy, Snapshot }
+import ./work { Task }
+
+pub type Reason =
+  | too_large  // Each object is larger than the budget. The first is due by the epoch.
+  | too_much_due  // The objects are all due by the epoch, and are more than the budgets up to it.
+  | clashes  // The same, once those that have to be retagged to end a clash are counted too.
+  | no_room  // The objects were left over when the rest were packed. The first is due by the epoch.
+
+// It's certain unless the planner gave up looking for a plan.
+pub data Report { reason: Reason, epoch: Epoch, objects: List<Object>, is_certain: Bool = true }
+
+pub type Answer = planned(Plan) | infeasible(Report)
+
+pub fn answer(heap: Snapshot, policy: Policy) -> Answer {
+  claim if result is :planned(plan) { plan.policy == policy and plan.is_for(heap) }
+
+  tasks = work.tasks_for(heap, policy)
+  too_large = work.positions_where(tasks, task => task.size > policy.budget_bytes)
+  if not too_large.is_empty() {
+    return :infeasible(misfits(:too_large, too_large, heap, tasks))
+  }
+
+  if bounds.first_overload(tasks, policy) is some(epoch) {
+    return :infeasible(Report { reason: :too_much_due, epoch, objects: due_by(epoch, heap, tasks) })
+  }
+
+  // Keep the first epoch as light as possible, unless that overloads a later one.
+  var settled = clashes.settle(tasks, focus: 1)
+  if bounds.first_overload(settled, policy) is some(epoch) {
+    settled = clashes.settle(tasks, focus: epoch)
+    objects = due_by(epoch, heap, settled)
+    if objects.sum(object => object.size()) > epoch * policy.budget_bytes {
+      return :infeasible(Report { reason: :clashes, epoch, objects })
+    }
+  }
+
+  match take packing.pack(settled, policy) {
+    :fits(epochs) => :planned(spread_plan(heap, policy, settled, epochs))
+    :left_over(positions) => {
+      report = misfits(:no_room, positions, heap, settled)
+      :infeasible(Report { ..report, is_certain: bounds.are_too_coarse(tasks, policy) })
+    }
+  }
+}
+
+fn spread_plan(heap: Snapshot, policy: Policy, settled: [Task], take epochs: List<Epoch>) -> Plan {
+  packing.spread(settled, policy, edit epochs)
+  Plan(heap, policy, epochs) else panic("the schedulers keep the rules")
+}
+
+fn due_by(epoch: Epoch, heap: Snapshot, tasks: [Task]) -> List<Object> {
+  work.positions_where(tasks, task => task.deadline <= epoch).map(i => heap.objects[i])
+}
+
+// Reports objects that have nowhere to go, at the epoch when the first of them is due.
+fn misfits(reason: Reason, positions: [Int], heap: Snapshot, tasks: [Task]) -> Report {
+  epoch = positions.map(i => tasks[i].deadline).min() else panic("a report has an object")
+  Report { reason, epoch, objects: positions.map(i => heap.objects[i]) }
+}

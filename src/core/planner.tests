@@ -1,0 +1,78 @@
+import random
+import ./heaps { SmallObject, has_plan, keeps_rules, packed_heap, small_heap }
+import ./snapshot { Tag }
+
+// Returns the report's reason, its epoch and where its objects start.
+fn report_on(rows: [(Int, Tag, Int)], budget_bytes: Int, max_age: Int) -> (Reason, Int, List<u64>) {
+  :infeasible(report) =
+    answer(packed_heap(rows), Policy { budget_bytes, max_age }) else panic("it was planned")
+
+  expect report.is_certain
+  (report.reason, report.epoch, report.objects.map(object => object.start))
+}
+
+fn epochs_for(rows: [(Int, Tag, Int)], budget_bytes: Int, max_age: Int) -> List<Epoch> {
+  (heap, policy) = (packed_heap(rows), Policy { budget_bytes, max_age })
+  :planned(plan) = answer(heap, policy) else panic("it wasn't planned")
+  expect keeps_rules(heap.objects, policy, plan.retags)
+  plan.retags.map(retag => retag.epoch)
+}
+
+test "a heap that takes the whole budget is planned, and so is an empty one" {
+  expect epochs_for([(10, 1, 0), (10, 2, 1), (10, 3, 2)], 10, 3) == [3, 2, 1]
+  expect epochs_for([], 1, 1).is_empty()
+}
+
+test "an overdue object, a tag 0 and one side of a clash go first" {
+  expect epochs_for([(2, 1, 99), (2, 0, 0), (2, 3, 0), (3, 3, 0)], 6, 2) == [1, 1, 1, 2]
+}
+
+test "a report names every object that's larger than the budget" {
+  expect report_on([(11, 1, 0), (10, 2, 0), (12, 3, 2)], 10, 5) == (:too_large, 3, [0, 21])
+}
+
+test "a report names the first epoch by which too much is due, and what's due" {
+  rows: List<(Int, Tag, Int)> = [(7, 1, 3), (7, 2, 0), (7, 3, 4), (7, 4, 3)]
+  expect report_on(rows, 10, 5) == (:too_much_due, 2, [0, 14, 21])
+}
+
+test "a report names the objects that clashes force into the first epoch" {
+  expect report_on([(7, 1, 0), (6, 1, 0), (5, 2, 0), (8, 2, 0)], 10, 9) == (:clashes, 1, [7, 13])
+  expect report_on([(4, 1, 0), (5, 1, 0), (9, 2, 7), (9, 3, 7)], 10, 9) == (:clashes, 2, [0, 9, 18])
+}
+
+test "a clash is settled by the larger object if that one is due soon anyway" {
+  expect epochs_for([(4, 1, 0), (9, 1, 7), (9, 2, 7)], 10, 9)[1..] == [1, 2]
+}
+
+test "a report is certain if equal objects leave room that none of them can use" {
+  (size, per_epoch) = each((60, 1), (3, 33))
+  rows = List.filled_by(per_epoch * 50 + 1, i => (size, Tag(i % 15 + 1), 0))
+  expect report_on(rows, 100, 50) == (:no_room, 50, [u64(size * per_epoch * 50)])
+}
+
+type SmallBudget = Int where 5 <= it <= 16
+type FewEpochs = Int where 1 <= it <= 4
+
+test "plans keep the rules, and a certain report is right" (
+  rows: List<SmallObject>,
+  budget_bytes: SmallBudget,
+  max_age: FewEpochs,
+) {
+  (heap, policy) = (small_heap(rows.first_items(5)), Policy { budget_bytes, max_age })
+  match answer(heap, policy) {
+    :planned(plan) => expect keeps_rules(heap.objects, policy, plan.retags)
+    :infeasible(report) => expect not report.is_certain or not has_plan(heap.objects, policy)
+  }
+}
+
+test "a mixed heap is planned on a budget that's 0.1% over its average" {
+  var rng = random.new(7)
+  rows = List.filled_by(
+    20_000,
+    _ => (16 * (1 + rng.below(1 << rng.below(12))), Tag(1 + rng.below(15)), 0),
+  )
+  average = rows.sum(row => row.0) / 20
+  policy = Policy { budget_bytes: average + average / 1000, max_age: 20 }
+  expect answer(packed_heap(rows), policy) is :planned(_)
+}
