@@ -1,6 +1,6 @@
 // Choosing which of the adjacent objects that share a tag are retagged in the first epoch.
 import ./snapshot { Epoch }
-import ./work { Task }
+import ./work { Task, has_clash }
 
 // What a choice costs. The fields are compared in this order.
 data Cost is Ordered { added_by_focus: Int = 0, added_to_first: Int = 0, epochs_early: Int = 0 }
@@ -33,6 +33,11 @@ pub fn settle(tasks: [Task], focus: Epoch) -> List<Task> {
   }
 
   settled
+}
+
+// Returns the tasks with their clashes settled as they are in `epochs`.
+pub fn settle_as(tasks: [Task], epochs: [Epoch]) -> List<Task> {
+  List.filled_by(tasks.size, i => settled_task(tasks[i], epochs[i] == 1 and has_clash(tasks, i)))
 }
 
 fn settled_task(task: Task, is_hurried: Bool) -> Task {

@@ -3,6 +3,7 @@ import ./bounds
 import ./clashes
 import ./packing
 import ./plan { Plan }
+import ./search
 import ./snapshot { Epoch, Object, Policy, Snapshot }
 import ./work { Task }
 
@@ -17,7 +18,7 @@ pub data Report { reason: Reason, epoch: Epoch, objects: List<Object>, is_certai
 
 pub type Answer = planned(Plan) | infeasible(Report)
 
-pub fn answer(heap: Snapshot, policy: Policy) -> Answer {
+pub fn answer(heap: Snapshot, policy: Policy, max_steps: Int = search.usual_max_steps) -> Answer {
   claim if result is :planned(plan) { plan.policy == policy and plan.is_for(heap) }
 
   tasks = work.tasks_for(heap, policy)
@@ -40,12 +41,16 @@ pub fn answer(heap: Snapshot, policy: Policy) -> Answer {
     }
   }
 
-  match take packing.pack(settled, policy) {
-    :fits(epochs) => :planned(spread_plan(heap, policy, settled, epochs))
-    :left_over(positions) => {
-      report = misfits(:no_room, positions, heap, settled)
-      :infeasible(Report { ..report, is_certain: bounds.are_too_coarse(tasks, policy) })
-    }
+  left_over = match take packing.pack(settled, policy) {
+    :fits(epochs) => return :planned(spread_plan(heap, policy, settled, epochs))
+    :left_over(positions) => misfits(:no_room, positions, heap, settled)
+  }
+
+  if bounds.are_too_coarse(tasks, policy) { return :infeasible(left_over) }
+  match take search.run(tasks, policy, max_steps) {
+    :found(epochs) => :planned(spread_plan(heap, policy, clashes.settle_as(tasks, epochs), epochs))
+    :impossible => :infeasible(left_over)
+    :gave_up => :infeasible(Report { ..left_over, is_certain: false })
   }
 }
 

@@ -51,10 +51,19 @@ test "a report is certain if equal objects leave room that none of them can use"
   expect report_on(rows, 100, 50) == (:no_room, 50, [u64(size * per_epoch * 50)])
 }
 
+test "a plan is found where packing the largest first finds none" {
+  rows: List<(Int, Tag, Int)> = [(4, 1, 0), (4, 2, 0), (3, 1, 0), (3, 2, 0), (3, 1, 0), (3, 2, 0)]
+  expect epochs_for(rows, 10, 2) == [2, 1, 2, 2, 1, 1]
+
+  // A search that gives up doesn't claim that there's no plan.
+  cut_short = answer(packed_heap(rows), Policy { budget_bytes: 10, max_age: 2 }, max_steps: 3)
+  expect cut_short is :infeasible(Report { reason: :no_room, epoch: 2, is_certain: false, .. })
+}
+
 type SmallBudget = Int where 5 <= it <= 16
 type FewEpochs = Int where 1 <= it <= 4
 
-test "plans keep the rules, and a certain report is right" (
+test "a small heap gets a valid plan if there is one, and else a certain report" (
   rows: List<SmallObject>,
   budget_bytes: SmallBudget,
   max_age: FewEpochs,
@@ -62,7 +71,7 @@ test "plans keep the rules, and a certain report is right" (
   (heap, policy) = (small_heap(rows.first_items(5)), Policy { budget_bytes, max_age })
   match answer(heap, policy) {
     :planned(plan) => expect keeps_rules(heap.objects, policy, plan.retags)
-    :infeasible(report) => expect not report.is_certain or not has_plan(heap.objects, policy)
+    :infeasible(report) => expect report.is_certain and not has_plan(heap.objects, policy)
   }
 }
 

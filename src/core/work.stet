@@ -12,6 +12,12 @@ pub fn tasks_for(heap: Snapshot, policy: Policy) -> List<Task> {
   })
 }
 
+pub fn clashes_with_next(tasks: [Task], i: Int) -> Bool {
+  i + 1 < tasks.size and tasks[i + 1].clashes
+}
+
+pub fn has_clash(tasks: [Task], i: Int) -> Bool { tasks[i].clashes or clashes_with_next(tasks, i) }
+
 // Returns the tasks' positions. Of two that are the same size, the more urgent comes first.
 pub fn largest_first(tasks: [Task]) -> List<Int> {
   var order = List.filled_by(tasks.size, i => Int(i))
