@@ -21,7 +21,18 @@ pub type Answer = planned(Plan) | infeasible(Report)
 pub fn answer(heap: Snapshot, policy: Policy, max_steps: Int = search.usual_max_steps) -> Answer {
   claim if result is :planned(plan) { plan.policy == policy and plan.is_for(heap) }
 
+  // Nobody is given one of these reports for a snapshot that has a plan.
+  claim if result is :infeasible(report) and report.reason is :too_large | :too_much_due {
+    every plan: Plan { not (plan.policy == policy and plan.is_for(heap)) }
+  }
+
   tasks = work.tasks_for(heap, policy)
+  prove every plan: Plan {
+    if plan.policy == policy and plan.is_for(heap) { bounds.are_met(tasks, policy) }
+  } by {
+    if plan.policy == policy and plan.is_for(heap) { bounds.hold_for_any_plan(plan, heap, tasks) }
+  }
+
   too_large = work.positions_where(tasks, task => task.size > policy.budget_bytes)
   if not too_large.is_empty() {
     return :infeasible(misfits(:too_large, too_large, heap, tasks))

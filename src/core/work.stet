@@ -5,11 +5,20 @@ import ./snapshot { Epoch, ObjectSize, Policy, Snapshot }
 pub data Task { size: ObjectSize, deadline: Epoch, clashes: Bool = false }
 
 pub fn tasks_for(heap: Snapshot, policy: Policy) -> List<Task> {
+  claim stand_for(result, heap, policy)
+
   List.filled_by(heap.objects.size, i => {
     object = heap.objects[i]
     clashes = i > 0 and heap.objects[i - 1].clashes_with(object)
     Task { size: object.size(), deadline: policy.deadline(object), clashes }
   })
+}
+
+pub spec fn stand_for(tasks: [Task], heap: Snapshot, policy: Policy) -> Bool {
+  tasks.size == heap.objects.size and every i in 0..tasks.size {
+    tasks[i].size == heap.objects[i].size()
+      and tasks[i].deadline == policy.deadline(heap.objects[i])
+  }
 }
 
 pub fn clashes_with_next(tasks: [Task], i: Int) -> Bool {
@@ -27,6 +36,8 @@ pub fn largest_first(tasks: [Task]) -> List<Int> {
 }
 
 pub fn positions_where(tasks: [Task], test: fn(Task) -> Bool) -> List<Int> {
+  claim every i in result { 0 <= i < tasks.size and test(tasks[i]) }
+
   var positions = List<Int>()
   for i, task in tasks {
     if test(task) { positions.push(i) }
