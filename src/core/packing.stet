@@ -3,8 +3,8 @@ import ./epoch_loads { EpochLoads }
 import ./snapshot { Epoch, Policy }
 import ./work { Task, largest_first }
 
-// Each task's epoch, or else the positions of the tasks that found no room.
-pub type Packing = fits(List<Epoch>) | left_over(List<Int>)
+// `left_over` has the positions of the tasks that found no room. Their epochs are their deadlines.
+pub data Packing { epochs: List<Epoch>, left_over: List<Int> }
 
 // Puts each task, largest first, in the latest epoch that has room for it. That saves the early
 // epochs for the tasks that can't wait.
@@ -21,7 +21,7 @@ pub fn pack(tasks: [Task], policy: Policy) -> Packing {
     }
   }
 
-  if left_over.is_empty() { :fits(epochs) } else { :left_over(left_over.sorted()) }
+  Packing { epochs, left_over: left_over.sorted() }
 }
 
 // Later rounds gain very little, and a contrived heap could go on for a long time.

@@ -7,8 +7,9 @@ fn loads_of(tasks: [Task], policy: Policy, epochs: [Epoch]) -> List<Int> {
 }
 
 fn spread_loads(tasks: [Task], policy: Policy) -> List<Int> {
-  :fits(packed) = pack(tasks, policy) else panic("these tasks should fit")
-  var epochs = copy packed
+  packed = pack(tasks, policy)
+  expect packed.left_over.is_empty()
+  var epochs = copy packed.epochs
   spread(tasks, policy, edit epochs)
   for i, task in tasks { expect epochs[i] <= task.deadline }
   loads_of(tasks, policy, epochs)
@@ -16,12 +17,13 @@ fn spread_loads(tasks: [Task], policy: Policy) -> List<Int> {
 
 test "a task that can wait leaves the early epochs to one that can't" {
   tasks = [Task { size: 9, deadline: 2 }, Task { size: 2, deadline: 1 }]
-  expect pack(tasks, Policy { budget_bytes: 10, max_age: 2 }) == :fits([2, 1])
+  expect pack(tasks, Policy { budget_bytes: 10, max_age: 2 })
+    == Packing { epochs: [2, 1], left_over: [] }
 }
 
 test "the tasks that find no room are named" {
   tasks = [5, 6, 4, 6].map(size => Task { size, deadline: 2 })
-  expect pack(tasks, Policy { budget_bytes: 10, max_age: 3 }) == :left_over([0])
+  expect pack(tasks, Policy { budget_bytes: 10, max_age: 3 }).left_over == [0]
 }
 
 test "work is spread evenly, even after a heavy first epoch" {

@@ -3,6 +3,7 @@ import ./bounds
 import ./clashes
 import ./packing
 import ./plan { Plan }
+import ./repair
 import ./search
 import ./snapshot { Epoch, Object, Policy, Snapshot }
 import ./work { Task }
@@ -52,17 +53,29 @@ pub fn answer(heap: Snapshot, policy: Policy, max_steps: Int = search.usual_max_
     }
   }
 
-  left_over = match take packing.pack(settled, policy) {
-    :fits(epochs) => return :planned(spread_plan(heap, policy, settled, epochs))
-    :left_over(positions) => misfits(:no_room, positions, heap, settled)
+  var packed = packing.pack(settled, policy)
+  if packed.left_over.is_empty() {
+    return :planned(spread_plan(heap, policy, settled, packed.epochs))
   }
 
+  left_over = misfits(:no_room, packed.left_over, heap, settled)
   if bounds.are_too_coarse(tasks, policy) { return :infeasible(left_over) }
+
+  packing.spread(settled, policy, edit packed.epochs)
+  if repair.run(settled, policy, edit packed.epochs, repair_tries(tasks, max_steps)) {
+    return :planned(spread_plan(heap, policy, settled, packed.epochs))
+  }
+
   match take search.run(tasks, policy, max_steps) {
     :found(epochs) => :planned(spread_plan(heap, policy, clashes.settle_as(tasks, epochs), epochs))
     :impossible => :infeasible(left_over)
     :gave_up => :infeasible(Report { ..left_over, is_certain: false })
   }
+}
+
+// A try costs several steps of the search, and a few tasks don't have many swaps to try.
+fn repair_tries(tasks: [Task], max_steps: Int) -> Int {
+  min(max_steps / 4, 1_000 * tasks.size * tasks.size)
 }
 
 fn spread_plan(heap: Snapshot, policy: Policy, settled: [Task], take epochs: List<Epoch>) -> Plan {

@@ -53,7 +53,8 @@ test "a report is certain if equal objects leave room that none of them can use"
 
 test "a plan is found where packing the largest first finds none" {
   rows: List<(Int, Tag, Int)> = [(4, 1, 0), (4, 2, 0), (3, 1, 0), (3, 2, 0), (3, 1, 0), (3, 2, 0)]
-  expect epochs_for(rows, 10, 2) == [2, 1, 2, 2, 1, 1]
+  epochs = epochs_for(rows, 10, 2)
+  expect epochs[0] != epochs[1]
 
   // A search that gives up doesn't claim that there's no plan.
   cut_short = answer(packed_heap(rows), Policy { budget_bytes: 10, max_age: 2 }, max_steps: 3)
@@ -84,4 +85,21 @@ test "a mixed heap is planned on a budget that's 0.1% over its average" {
   average = rows.sum(row => row.0) / 20
   policy = Policy { budget_bytes: average + average / 1000, max_age: 20 }
   expect answer(packed_heap(rows), policy) is :planned(_)
+}
+
+test "a heap with no small objects to fill the gaps is planned on 0.2% over its average" {
+  var rng = random.new(each(0..5))
+  rows = List.filled_by(200, i => (100 + rng.below(900), Tag(1 + i % 15), rng.below(5)))
+  average = rows.sum(row => row.0) / 20
+  expect epochs_for(rows, average + average / 500, 20).size == 200
+}
+
+// Hurrying the 2 would leave no epoch with room for the 3.
+test "a plan is found when the lightest way to settle a clash leads to none" {
+  epochs = epochs_for([(2, 1, 0), (3, 1, 0), (6, 2, 2), (8, 3, 0), (8, 4, 0)], 10, 3)
+  expect epochs[0] > 1 and epochs[1] == 1
+}
+
+test "a report is certain once every way of packing has been tried" {
+  expect report_on([(4, 1, 0), (4, 2, 0), (4, 3, 0), (7, 4, 0)], 10, 2) == (:no_room, 2, [8])
 }
