@@ -21,3 +21,9 @@
 5. I'm never told for certain that my snapshot is infeasible when a plan exists.
 6. Only my team can see or change its snapshots and plans.
 7. Once my snapshot is accepted it gets an answer, even across a crash, and that answer never changes.
+
+## Other rules
+- A team's members are equals. Any of them can add any account by its name, without asking its
+  holder, and can remove anyone, including themselves, but not the last member.
+- Deleting an account takes it out of its teams, and deletes any team that it leaves empty.
+- A member can be in 100 teams, and a team can have 1,000 members. Past that, the reply is 409.

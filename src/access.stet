@@ -1,12 +1,20 @@
 // Who may do what. Handlers look inside rows only through these functions. Any member of a team may
 // do anything with it, and to everyone else it doesn't exist.
 import error
+import server/http
 import server/private_rows { Reader }
 import server/saved_state { Tx }
 import ./state { State, Team }
 
 // A member who is at work in one of their teams.
 pub check Viewer { reader: Reader }
+
+pub fn viewer_for(state: State, caller: http.SignedIn<Text>, team_id: Str) -> Viewer {
+  claim if succeeds { state.is_member(caller.id, result.reader.owner) }
+
+  if not state.is_member(caller.id, team_id) { fail error.not_found() }
+  Viewer { reader: private_rows.read_as(team_id) }
+}
 
 // For the member that a change is made for, which a handler can't set.
 pub fn writer_for(state: State, tx: Tx, team_id: Str) -> Viewer {

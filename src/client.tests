@@ -10,3 +10,9 @@ pub fn sign_up(name: Str) -> TestClient {
 pub fn create_team(client: TestClient, name: Str) -> Text {
   "/teams/{client.post("/teams", json.object().put("name", name).finish()).text_at("id")}"
 }
+
+// Returns the new member's path.
+pub fn add_member(client: TestClient, team: Str, name: Str) -> Text {
+  added = client.post("{team}/members", json.object().put("name", name).finish())
+  "{team}/members/{added.text_at("id")}"
+}

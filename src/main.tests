@@ -1,8 +1,9 @@
 // These tests run the real server on a simulated network, disk and clock.
+import tasks
 import server/access_test { Customer }
 import server/request_search
 import server/scenarios { day, kill, start, stored_rows, wait }
-import ./client { create_team, sign_up }
+import ./client { add_member, create_team, sign_up }
 
 with scenarios
 
@@ -21,6 +22,35 @@ test "a team survives a crash, and goes with its last member's account" {
   })
 }
 
+test "a member sees the team from when they're added until they're removed" {
+  with_server(() => {
+    (ann, bo) = (sign_up("ann"), sign_up("bo"))
+    team = create_team(ann, "runtime")
+    expect bo.get("{team}/members").status() == 404
+    expect ann.post("{team}/members", `{"name":"cy"}`).status() == 400
+
+    seat = add_member(ann, team, "bo")
+    expect add_member(ann, team, "bo") == seat
+    expect bo.get("/teams").text_at("teams.0.name") == "runtime"
+    expect bo.get("{team}/members").int_at("members.size") == 2
+
+    expect ann.delete(seat).status() == 204
+    expect bo.get("/teams").int_at("teams.size") == 0 and bo.delete(team).status() == 404
+    expect ann.delete(team).status() == 204 and ann.get("/teams").int_at("teams.size") == 0
+  })
+}
+
+test "when a team's two members leave at once, one of them has to stay" {
+  with_server(() => {
+    people = [sign_up("ann"), sign_up("bo")]
+    team = create_team(people[0], "runtime")
+    seats = ["ann", "bo"].map(name => add_member(people[0], team, name))
+    statuses =
+      simulate(only: [], () => tasks.map_index(2, i => people[i].delete(seats[i]).status()))
+    expect statuses.sorted() == [204, 409]
+  })
+}
+
 test "an old session needs the password to delete the account" {
   with_server(() => {
     ann = sign_up("ann")
@@ -32,14 +62,19 @@ test "an old session needs the password to delete the account" {
 
 // The tests that use this find each route by themselves.
 fn set_up_customer(name: Str) -> Customer {
-  founder = sign_up(name)
-  _ = create_team(founder, "{name} team")
-  Customer { people: [founder] }
+  (founder, spare) = (sign_up(name), sign_up("{name}-spare"))
+  team = create_team(founder, "{name} team")
+  seat = add_member(founder, team, "{name}-spare")
+  Customer { people: [founder], leavers: [(spare, founder.new_request("DELETE", seat, ""))] }
 }
 
 test "each route keeps teams apart" {
   set_time_limit(5m)
-  access_test.run(with_server, set_up_customer)
+
+  // A team may add anyone who has an account, so a name works for whoever knows it.
+  access_test.run(with_server, set_up_customer, [
+    :shared_input("POST /teams/:team_id/members", "name"),
+  ])
 }
 
 test "no sequence of requests breaks a rule or gets a 500" (seed: request_search.Seed) {
