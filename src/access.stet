@@ -2,9 +2,9 @@
 // do anything with it, and to everyone else it doesn't exist.
 import error
 import server/http
-import server/private_rows { Reader }
+import server/private_rows { Private, Reader }
 import server/saved_state { Tx }
-import ./state { State, Team }
+import ./state { PlanKey, State, Team, Upload }
 
 // A member who is at work in one of their teams.
 pub check Viewer { reader: Reader }
@@ -27,6 +27,15 @@ pub fn writer_for(state: State, tx: Tx, team_id: Str) -> Viewer {
 pub fn Viewer.team_id(self) -> Str { @reader.owner }
 
 pub fn Viewer.team(self, state: State) -> Team {
-  stored = state.teams.get(@team_id()) else panic("a viewer's team exists")
-  stored.read(@reader) else panic("a row is private to the team in its key")
+  opened(state.teams.get(@team_id()) else panic("a viewer's team exists"), @reader)
+}
+
+pub fn Viewer.key(self, plan_id: Str) -> PlanKey { (@team_id(), plan_id) }
+
+pub fn Viewer.upload(self, state: State, plan_id: Str) -> Upload {
+  opened(error.found(state.uploads.get(@key(plan_id))), @reader)
+}
+
+fn opened<T: Copy>(stored: Private<T>, reader: Reader) -> T {
+  stored.read(reader) else panic("a row is private to the team in its key")
 }

@@ -1,6 +1,6 @@
 // Helpers for the tests that run the whole server.
 import json
-import server/scenarios { TestClient, anonymous, as_user }
+import server/scenarios { Reply, TestClient, anonymous, as_user }
 
 pub fn sign_up(name: Str) -> TestClient {
   as_user(name).with_login(anonymous().post("/join", "name={name}&password={name}+password", :form))
@@ -15,4 +15,36 @@ pub fn create_team(client: TestClient, name: Str) -> Text {
 pub fn add_member(client: TestClient, team: Str, name: Str) -> Text {
   added = client.post("{team}/members", json.object().put("name", name).finish())
   "{team}/members/{added.text_at("id")}"
+}
+
+// The first two objects clash, and the third is due by epoch 2 when `max_age` is 3.
+pub const sample_snapshot = """
+  start,end,tag,age
+  0x1000,0x1040,3,0
+  0x1040,0x1060,3,0
+  0x1060,0x10c0,7,1
+  0x2000,0x2030,15,0
+  """
+
+pub fn post_snapshot(
+  client: TestClient,
+  team: Str,
+  snapshot: Str = sample_snapshot,
+  budget_bytes: Int = 112,
+  max_age: Int = 3,
+) -> Reply {
+  client.post("{team}/plans?budget_bytes={budget_bytes}&max_age={max_age}", snapshot, :text)
+}
+
+// Returns the new plan's path.
+pub fn upload(
+  client: TestClient,
+  team: Str,
+  snapshot: Str = sample_snapshot,
+  budget_bytes: Int = 112,
+  max_age: Int = 3,
+) -> Text {
+  reply = post_snapshot(client, team, snapshot, budget_bytes, max_age)
+  expect reply.status() == 202
+  "{team}/plans/{reply.text_at("id")}"
 }

@@ -2,8 +2,9 @@
 import tasks
 import server/access_test { Customer }
 import server/request_search
-import server/scenarios { day, kill, start, stored_rows, wait }
-import ./client { add_member, create_team, sign_up }
+import server/scenarios { anonymous, day, kill, start, stored_rows, wait }
+import server/two_worlds
+import ./client { add_member, create_team, post_snapshot, sign_up, upload }
 
 with scenarios
 
@@ -65,6 +66,7 @@ fn set_up_customer(name: Str) -> Customer {
   (founder, spare) = (sign_up(name), sign_up("{name}-spare"))
   team = create_team(founder, "{name} team")
   seat = add_member(founder, team, "{name}-spare")
+  _ = upload(founder, team, "start,end,tag,age,note\n0,64,1,0,{name}\n")
   Customer { people: [founder], leavers: [(spare, founder.new_request("DELETE", seat, ""))] }
 }
 
@@ -79,4 +81,12 @@ test "each route keeps teams apart" {
 
 test "no sequence of requests breaks a rule or gets a 500" (seed: request_search.Seed) {
   request_search.run(with_server, seed, set_up_customer)
+}
+
+test "nobody outside the team can tell that Ann has uploaded a snapshot" {
+  two_worlds.run(with_server, worlds => {
+    (ann, bo) = (set_up_customer("ann").people[0], set_up_customer("bo").people[0])
+    team = "/teams/{ann.get("/teams").text_at("teams.0.id")}"
+    _ = worlds.secretly(owner: ann, outsiders: [bo, anonymous()], () => post_snapshot(ann, team))
+  })
 }

@@ -1,9 +1,12 @@
 // The stored data, and the rules that it follows.
+import server/attachments { File }
 import server/private_rows { Private }
 import server/saved_state { Tx }
 import server/store
+import ./core/snapshot { Policy }
 
 pub const max_teams_per_member = 100
+const max_plans_per_team = 5_000
 
 pub type TeamName = Text where 1 <= it.size <= 200
 pub data Team { name: TeamName, member_ids: List<Text> }
@@ -17,9 +20,16 @@ pub TeamIndexes is store.Indexes<Text, Private<Team>> {
   }
 }
 
+// A team's id and a plan's id.
+pub type PlanKey = (Text, Text)
+
+// What a team asked to have planned.
+pub data Upload { at: Moment, policy: Policy, snapshot: File }
+
 // Each row is private to its team, so it can only be read through access.stet.
 pub type State {
   pub teams: store.Table<Text, Private<Team>, store.InMemory, TeamIndexes> = store.Table(),
+  pub uploads: store.Table<PlanKey, Private<Upload>> = store.Table(),
 }
 
 pub State is store.Tables
@@ -35,17 +45,19 @@ pub fn State.team_ids_of(self, member_id: Str) -> List<Text> {
 }
 
 pub fn State.remove_team(edit self, team_id: Str) {
-  State { teams: _ } = self  // A new table won't compile until it's listed here.
+  State { teams: _, uploads: _ } = self  // A new table won't compile until it's listed here.
   @teams.remove(team_id)
+  _ = @uploads.remove_range(:under(team_id))
 }
 
 pub State is saved_state.Stored {
   keeps_members = true
+  keeps_files = true
 
   // This runs after every change, whichever route or job made it. If a rule is broken, nothing is
   // saved.
   fn rules(before: State, after: State, edit tx: Tx) {
-    State { teams } = after  // A new table won't compile until it's listed here.
+    State { teams, uploads } = after  // A new table won't compile until it's listed here.
 
     by_member = teams.all_changes(before.teams, (id, was, _) => {
       if was is none { after.is_member(tx.user_id, id) } else { before.is_member(tx.user_id, id) }
@@ -54,7 +66,25 @@ pub State is saved_state.Stored {
     tx.guard_rule("only its members can change a team", by_member)
 
     own_rows = teams.all_changes(before.teams, (id, _, row) => is_owned_by(row, id))
+      and uploads.all_changes(before.uploads, ((id, _), _, row) => is_owned_by(row, id))
     tx.guard_rule("a row is private to the team in its key", own_rows)
+
+    own_uploads =
+      uploads.all_changes(before.uploads, ((id, _), _, _) => before.is_member(tx.user_id, id))
+    tx.guard_rule("only a team's members can add or remove its plans", own_uploads)
+
+    is_fixed = uploads.all_changes(before.uploads, (_, was, row) => was is none or row is none)
+    tx.guard_rule("a plan never changes", is_fixed)
+
+    within_limit = uploads.all_changes(before.uploads, ((id, _), _, row) => {
+      row is none or uploads.count_under(id) <= max_plans_per_team
+    })
+
+    tx.guard_rule(
+      "a team's plans are within the limit",
+      within_limit,
+      message: "The team has too many plans.",
+    )
   }
 }
 

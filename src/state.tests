@@ -1,14 +1,25 @@
 // These tests break each rule in `State.rules` on purpose. The routes never do, so nothing else
 // would notice if a rule were weakened or removed.
+import server/attachments { fake_file }
 
 fn put_team(edit state: State, id: Str, member_ids: List<Text>) {
   state.teams.put(id, Private(id, Team { name: "a team", member_ids }))
 }
 
-// Returns whether the rules let `user_id` make this edit, when Ann is alone in the team "red".
+fn an_upload(budget_bytes: Int = 64) -> Upload {
+  Upload { at: Moment.epoch(), policy: Policy { budget_bytes, max_age: 2 }, snapshot: fake_file() }
+}
+
+fn put_upload(edit state: State, id: Str, budget_bytes: Int = 64) {
+  state.uploads.put(("red", id), Private("red", an_upload(budget_bytes)))
+}
+
+// Returns whether the rules let `user_id` make this edit, when Ann is alone in the team "red",
+// which has the plan "first".
 fn is_allowed(user_id: Str, make_edit: fn(edit State)) -> Bool {
   var before = State {}
   put_team(edit before, "red", ["ann"])
+  put_upload(edit before, "first")
   var after = copy before, tx = saved_state.fake_tx(user_id, Moment.epoch())
   make_edit(edit after)
   saved_state.run_rules(before, after, edit tx)
@@ -26,4 +37,23 @@ test "only its members can change a team" {
 test "a row is private to the team in its key" {
   team = Private("blue", Team { name: "a team", member_ids: ["ann"] })
   expect not is_allowed("ann", state => state.teams.put("red", team))
+  expect not is_allowed(
+    "ann",
+    state => state.uploads.put(("red", "new"), Private("blue", an_upload())),
+  )
+}
+
+test "only a team's members can add or remove its plans" {
+  (user_id, is_member) = each(("ann", true), ("bo", false), ("", false))
+  expect is_allowed(user_id, state => put_upload(edit state, "new")) == is_member
+  expect is_allowed(user_id, state => state.uploads.remove(("red", "first"))) == is_member
+}
+
+test "a plan never changes" {
+  expect not is_allowed("ann", state => put_upload(edit state, "first", budget_bytes: 65))
+}
+
+test "a team has at most 5,000 plans" {
+  expect is_allowed("ann", state => for i in 1..5_000 { put_upload(edit state, "{i}") })
+  expect not is_allowed("ann", state => for i in 1..5_001 { put_upload(edit state, "{i}") })
 }
