@@ -4,7 +4,7 @@ import error
 import server/http
 import server/private_rows { Private, Reader }
 import server/saved_state { Tx }
-import ./state { PlanKey, State, Team, Upload }
+import ./state { Outcome, PlanKey, State, Team, Upload }
 
 // A member who is at work in one of their teams.
 pub check Viewer { reader: Reader }
@@ -34,6 +34,17 @@ pub fn Viewer.key(self, plan_id: Str) -> PlanKey { (@team_id(), plan_id) }
 
 pub fn Viewer.upload(self, state: State, plan_id: Str) -> Upload {
   opened(error.found(state.uploads.get(@key(plan_id))), @reader)
+}
+
+// Returns none until the plan has been worked out.
+pub fn Viewer.outcome(self, state: State, plan_id: Str) -> Outcome? {
+  opened(try state.outcomes.get(@key(plan_id)), @reader)
+}
+
+// For the workers, which act for no member.
+pub fn waiting_upload(state: State, key: PlanKey) -> Upload? {
+  if not state.is_waiting(key) { return none }
+  opened(try state.uploads.get(key), private_rows.read_as(key.0))
 }
 
 fn opened<T: Copy>(stored: Private<T>, reader: Reader) -> T {

@@ -1,6 +1,6 @@
 // Helpers for the tests that run the whole server.
 import json
-import server/scenarios { Reply, TestClient, anonymous, as_user }
+import server/scenarios { Reply, TestClient, anonymous, as_user, becomes_true }
 
 pub fn sign_up(name: Str) -> TestClient {
   as_user(name).with_login(anonymous().post("/join", "name={name}&password={name}+password", :form))
@@ -47,4 +47,10 @@ pub fn upload(
   reply = post_snapshot(client, team, snapshot, budget_bytes, max_age)
   expect reply.status() == 202
   "{team}/plans/{reply.text_at("id")}"
+}
+
+// Waits until the plan has an outcome, and returns it.
+pub fn finished(client: TestClient, plan: Str) -> Reply {
+  expect becomes_true(15m, () => client.get(plan).text_at("status") != "planning")
+  client.get(plan)
 }

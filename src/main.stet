@@ -15,15 +15,23 @@ import ./accounts
 import ./plans
 import ./state { database }
 import ./teams
+import ./workers { Planners }
 
-// A team's rows can only be read for one of its members. That takes this claim and those in
-// access.stet.
-claim never uses private_rows.read_as except [access.viewer_for, access.writer_for]
+// A team's rows can only be read for one of its members, or by the workers. That takes these claims
+// and those in access.stet.
+claim never uses private_rows.read_as except [
+  access.viewer_for,
+  access.writer_for,
+  access.waiting_upload,
+]
+
+claim never uses access.waiting_upload except [workers.add_background_work]
 
 fn add_routes(edit router: http.Router<Text>) {
   accounts.add_routes(edit router)
   teams.add_routes(edit router)
   plans.add_routes(edit router)
+  workers.add_background_work(edit router)
   router.health("/healthz", () => true)
 }
 
@@ -41,7 +49,7 @@ fn main() {
 
   // Check the settings first, since opening the data may upgrade it, and that can't be undone.
   http_config.validate(host)
-  with saved_state.Store = database.open() {
+  with saved_state.Store = database.open(), Planners = workers.new_queue() {
     // Up to four cores serve requests. They share what's provided above, and each has its own
     // copy of anything that's created inside this call.
     cores.each(config.core_count(port), _ => {

@@ -5,9 +5,11 @@ import server/http { Accepted, Reply, Request, Response, SignedIn }
 import server/private_rows { Private }
 import server/rules
 import server/verbs { Verbs }
-import ./access
+import ./access { Viewer }
 import ./core/snapshot { Budget, Epoch, Policy }
-import ./state { database, Upload }
+import ./responses { PlanResponse }
+import ./state { database, State, Upload }
+import ./workers
 
 const max_snapshot_bytes = 128 << 20
 
@@ -20,15 +22,8 @@ pub fn add_routes(edit router: http.Router<Text>) {
   router.stream("GET /teams/:team_id/plans/:id/snapshot.csv", download_snapshot)
 }
 
-data PlanResponse is Json { id: Text, uploaded_at: Moment, budget_bytes: Int, max_age: Int }
-
-fn describe(id: Str, uploaded: Upload) -> PlanResponse {
-  PlanResponse {
-    id,
-    uploaded_at: uploaded.at,
-    budget_bytes: uploaded.policy.budget_bytes,
-    max_age: uploaded.policy.max_age,
-  }
+fn describe(state: State, viewer: Viewer, id: Str) -> PlanResponse {
+  responses.describe(id, viewer.upload(state, id), viewer.outcome(state, id))
 }
 
 data PolicyQuery is http.Query { budget_bytes: Budget, max_age: Epoch }
@@ -54,7 +49,8 @@ fn create(
       policy = Policy { budget_bytes: query.budget_bytes, max_age: query.max_age }
       uploaded = Upload { at: tx.now, policy, snapshot: file }
       state.uploads.insert(viewer.key(id), Private(team_id, uploaded))
-      Accepted(describe(id, uploaded)).respond()
+      workers.request_plan(edit tx, team_id, id)
+      Accepted(describe(state, viewer, id)).respond()
     },
   )
 }
@@ -69,15 +65,14 @@ fn list(caller: SignedIn<Text>, request: Request, team_id: Str, query: PageQuery
   database.read(request, state => {
     viewer = access.viewer_for(state, caller, team_id)
     rows = state.uploads.all().under(viewer.team_id()).reversed()
-    page =
-      rows.page(query.from, query.limit, ((_, id), _) => describe(id, viewer.upload(state, id)))
+    page = rows.page(query.from, query.limit, ((_, id), _) => describe(state, viewer, id))
     PlansResponse { plans: page.items, next: page.next }
   })
 }
 
 fn show(caller: SignedIn<Text>, request: Request, team_id: Str, id: Str) -> PlanResponse {
   database.read(request, state => {
-    describe(id, access.viewer_for(state, caller, team_id).upload(state, id))
+    describe(state, access.viewer_for(state, caller, team_id), id)
   })
 }
 
@@ -85,7 +80,7 @@ fn delete(caller: SignedIn<Text>, request: Request, team_id: Str, id: Str) -> Re
   database.write(request, caller, (state, tx) => {
     viewer = access.writer_for(state, tx, team_id)
     _ = viewer.upload(state, id)
-    state.uploads.remove(viewer.key(id))
+    state.remove_plan(viewer.key(id))
     http.empty(204)
   })
 }

@@ -4,6 +4,7 @@ import server/private_rows { Private }
 import server/saved_state { Tx }
 import server/store
 import ./core/snapshot { Policy }
+import ./summary { Summary }
 
 pub const max_teams_per_member = 100
 const max_plans_per_team = 5_000
@@ -26,10 +27,14 @@ pub type PlanKey = (Text, Text)
 // What a team asked to have planned.
 pub data Upload { at: Moment, policy: Policy, snapshot: File }
 
+// What came of it. An upload that has no outcome yet is waiting to be planned.
+pub data Outcome { summary: Summary, details: File? = none }
+
 // Each row is private to its team, so it can only be read through access.stet.
 pub type State {
   pub teams: store.Table<Text, Private<Team>, store.InMemory, TeamIndexes> = store.Table(),
   pub uploads: store.Table<PlanKey, Private<Upload>> = store.Table(),
+  pub outcomes: store.Table<PlanKey, Private<Outcome>> = store.Table(),
 }
 
 pub State is store.Tables
@@ -44,20 +49,30 @@ pub fn State.team_ids_of(self, member_id: Str) -> List<Text> {
   @teams.all_by(it => it.seats).under(member_id).keys()
 }
 
+pub fn State.is_waiting(self, key: PlanKey) -> Bool { @uploads.has(key) and not @outcomes.has(key) }
+
+pub fn State.remove_plan(edit self, key: PlanKey) {
+  @uploads.remove(key)
+  @outcomes.remove(key)
+}
+
 pub fn State.remove_team(edit self, team_id: Str) {
-  State { teams: _, uploads: _ } = self  // A new table won't compile until it's listed here.
+  // A new table won't compile until it's listed here.
+  State { teams: _, uploads: _, outcomes: _ } = self
   @teams.remove(team_id)
   _ = @uploads.remove_range(:under(team_id))
+  _ = @outcomes.remove_range(:under(team_id))
 }
 
 pub State is saved_state.Stored {
   keeps_members = true
   keeps_files = true
+  keeps_jobs = true
 
   // This runs after every change, whichever route or job made it. If a rule is broken, nothing is
   // saved.
   fn rules(before: State, after: State, edit tx: Tx) {
-    State { teams, uploads } = after  // A new table won't compile until it's listed here.
+    State { teams, uploads, outcomes } = after  // A new table won't compile until it's listed here.
 
     by_member = teams.all_changes(before.teams, (id, was, _) => {
       if was is none { after.is_member(tx.user_id, id) } else { before.is_member(tx.user_id, id) }
@@ -67,6 +82,7 @@ pub State is saved_state.Stored {
 
     own_rows = teams.all_changes(before.teams, (id, _, row) => is_owned_by(row, id))
       and uploads.all_changes(before.uploads, ((id, _), _, row) => is_owned_by(row, id))
+      and outcomes.all_changes(before.outcomes, ((id, _), _, row) => is_owned_by(row, id))
     tx.guard_rule("a row is private to the team in its key", own_rows)
 
     own_uploads =
@@ -74,7 +90,14 @@ pub State is saved_state.Stored {
     tx.guard_rule("only a team's members can add or remove its plans", own_uploads)
 
     is_fixed = uploads.all_changes(before.uploads, (_, was, row) => was is none or row is none)
+      and outcomes.all_changes(before.outcomes, (_, was, row) => was is none or row is none)
     tx.guard_rule("a plan never changes", is_fixed)
+
+    go_together = outcomes.all_changes(
+      before.outcomes,
+      (key, _, _) => outcomes.has(key) == uploads.has(key),
+    ) and uploads.all_changes(before.uploads, (key, _, _) => not outcomes.has(key))
+    tx.guard_rule("an outcome is kept just as long as its upload", go_together)
 
     within_limit = uploads.all_changes(before.uploads, ((id, _), _, row) => {
       row is none or uploads.count_under(id) <= max_plans_per_team

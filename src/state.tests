@@ -14,12 +14,18 @@ fn put_upload(edit state: State, id: Str, budget_bytes: Int = 64) {
   state.uploads.put(("red", id), Private("red", an_upload(budget_bytes)))
 }
 
+fn put_outcome(edit state: State, id: Str, summary: Summary = :failed) {
+  state.outcomes.put(("red", id), Private("red", Outcome { summary }))
+}
+
 // Returns whether the rules let `user_id` make this edit, when Ann is alone in the team "red",
-// which has the plan "first".
+// which has the plans "first", which is waiting, and "done".
 fn is_allowed(user_id: Str, make_edit: fn(edit State)) -> Bool {
   var before = State {}
   put_team(edit before, "red", ["ann"])
   put_upload(edit before, "first")
+  put_upload(edit before, "done")
+  put_outcome(edit before, "done")
   var after = copy before, tx = saved_state.fake_tx(user_id, Moment.epoch())
   make_edit(edit after)
   saved_state.run_rules(before, after, edit tx)
@@ -37,6 +43,8 @@ test "only its members can change a team" {
 test "a row is private to the team in its key" {
   team = Private("blue", Team { name: "a team", member_ids: ["ann"] })
   expect not is_allowed("ann", state => state.teams.put("red", team))
+  outcome = Private("blue", Outcome { summary: :failed })
+  expect not is_allowed("", state => state.outcomes.put(("red", "first"), outcome))
   expect not is_allowed(
     "ann",
     state => state.uploads.put(("red", "new"), Private("blue", an_upload())),
@@ -51,9 +59,19 @@ test "only a team's members can add or remove its plans" {
 
 test "a plan never changes" {
   expect not is_allowed("ann", state => put_upload(edit state, "first", budget_bytes: 65))
+  expect not is_allowed("", state => put_outcome(edit state, "done", :invalid("no")))
+}
+
+test "an outcome is kept just as long as its upload" {
+  expect is_allowed("", state => put_outcome(edit state, "first"))
+  expect is_allowed("ann", state => state.remove_plan(("red", "done")))
+  expect is_allowed("ann", state => state.remove_team("red"))
+  expect not is_allowed("", state => put_outcome(edit state, "unknown"))
+  expect not is_allowed("ann", state => state.outcomes.remove(("red", "done")))
+  expect not is_allowed("ann", state => state.uploads.remove(("red", "done")))
 }
 
 test "a team has at most 5,000 plans" {
-  expect is_allowed("ann", state => for i in 1..5_000 { put_upload(edit state, "{i}") })
-  expect not is_allowed("ann", state => for i in 1..5_001 { put_upload(edit state, "{i}") })
+  expect is_allowed("ann", state => for i in 2..5_000 { put_upload(edit state, "{i}") })
+  expect not is_allowed("ann", state => for i in 2..5_001 { put_upload(edit state, "{i}") })
 }

@@ -1,0 +1,94 @@
+// A plan as clients see it. An address is text, since many JSON readers would round it.
+import json { Json }
+import ./core/snapshot { Object, address_text }
+import ./state { Outcome, Upload }
+import ./summary { PlanSummary, ReportSummary }
+
+type Status = planning | planned | infeasible | invalid | failed
+
+// `plan`, `report` and `problem` go with the statuses planned, infeasible and invalid.
+pub data PlanResponse {
+  id: Text,
+  status: Status,
+  uploaded_at: Moment,
+  budget_bytes: Int,
+  max_age: Int,
+  plan: PlanSummary? = none,
+  report: ReportResponse? = none,
+  problem: Text? = none,
+}
+
+pub PlanResponse is Json
+
+data ReportResponse {
+  reason: Text,
+  epoch: Int,
+  is_certain: Bool,
+  explanation: Text,
+  object_count: Int,
+  total_bytes: Int,
+  largest_objects: List<ObjectResponse>,
+}
+
+data ObjectResponse { start: Text, end: Text, bytes: Int, tag: Int, age: Int }
+
+pub fn describe(id: Str, uploaded: Upload, outcome: Outcome?) -> PlanResponse {
+  waiting = PlanResponse {
+    id,
+    status: :planning,
+    uploaded_at: uploaded.at,
+    budget_bytes: uploaded.policy.budget_bytes,
+    max_age: uploaded.policy.max_age,
+  }
+
+  match (outcome else return waiting).summary {
+    :planned(plan) => PlanResponse { ..waiting, status: :planned, plan }
+    :infeasible(report) => PlanResponse {
+      ..waiting,
+      status: :infeasible,
+      report: describe_report(report, waiting.budget_bytes),
+    }
+    :invalid(problem) => PlanResponse { ..waiting, status: :invalid, problem }
+    :failed => PlanResponse { ..waiting, status: :failed }
+  }
+}
+
+fn describe_report(report: ReportSummary, budget_bytes: Int) -> ReportResponse {
+  ReportResponse {
+    reason: report.reason.name,
+    epoch: report.epoch,
+    is_certain: report.is_certain,
+    explanation: explain(report, budget_bytes),
+    object_count: report.object_count,
+    total_bytes: report.total_bytes,
+    largest_objects: report.largest.map(describe_object),
+  }
+}
+
+fn describe_object(object: Object) -> ObjectResponse {
+  ObjectResponse {
+    start: address_text(object.start),
+    end: address_text(object.end),
+    bytes: object.size(),
+    tag: object.tag,
+    age: object.age,
+  }
+}
+
+fn explain(report: ReportSummary, budget_bytes: Int) -> Text {
+  objects = "{report.object_count.with_noun("object", "objects")} ({report.total_bytes} bytes)"
+  first_due = "The first is due by epoch {report.epoch}."
+  overload = "must be retagged by epoch {report.epoch}, but the budget allows {report.epoch * budget_bytes} bytes by then."
+  verdict = if report.is_certain {
+    "No other packing has room for everything."
+  } else {
+    "The search for a better packing gave up, so a plan may exist."
+  }
+
+  match report.reason {
+    :too_large => "{objects} can't fit in any epoch's {budget_bytes} bytes. {first_due}"
+    :too_much_due => "{objects} {overload}"
+    :clashes => "Counting those that share a neighbor's tag, {objects} {overload}"
+    :no_room => "{objects} found no room once the rest were packed. {first_due} {verdict}"
+  }
+}

@@ -1,0 +1,99 @@
+// Planning in the background. The work queue shares a few workers among the teams. It's only in
+// memory, so each upload also saves a job, which is tried until the plan has an outcome.
+import cores
+import error
+import json { Json }
+import tasks
+import server/attachments
+import server/blobs
+import server/http
+import server/jobs
+import server/private_rows { Private }
+import server/rules
+import server/saved_state { Tx }
+import server/work_queue
+import ./access
+import ./state { database, Outcome, PlanKey, State }
+import ./summary { Summarized }
+
+// One team can't take every worker.
+const worker_count = 3
+const max_jobs_per_team = 2
+const max_jobs = 32
+
+// The waits between tries double from a second, so this many take about half an hour.
+const max_tries = 12
+
+data PlanJob { team_id: Text, plan_id: Text }
+PlanJob is Json { is_saved = true }
+
+fn PlanJob.key(self) -> PlanKey { (@team_id, @plan_id) }
+
+data PlanJobs {}
+
+PlanJobs is jobs.Queue {
+  name = "plans"
+  Value = PlanJob
+}
+
+pub locked port Planners = work_queue.Queue<PlanKey, ()>
+
+pub fn new_queue() -> work_queue.Queue<PlanKey, ()> { work_queue.new(max_jobs, reserve: 0) }
+
+// Call this in the change that saves the upload.
+pub fn request_plan(edit tx: Tx, team_id: Str, plan_id: Str) {
+  PlanJobs {}.add(edit tx, team_id, PlanJob { team_id, plan_id })
+}
+
+pub fn add_background_work(edit router: http.Router<Text>) {
+  router.background(
+    () => tasks.each_index(worker_count, _ => work_queue.worker(Planners, plan_and_save))
+  )
+  router.background(() => PlanJobs {}.run(database, :exact, wait_for_worker, end_job, jobs.Options {
+    give_up: :not_ever,
+    max_concurrent: max_jobs,
+    max_concurrent_per_owner: max_jobs_per_team,
+    try_timeout: 1h,
+  }))
+}
+
+fn wait_for_worker(job: jobs.Job<PlanJob>) {
+  work_queue.call(Planners, job.value.key(), key: job.value.plan_id) catch e {
+    if job.earlier_tries + 1 < max_tries { fail e }
+    Log.line("gave up on plan {job.value.plan_id}: {e}")
+  }
+}
+
+// If no worker saved an outcome, the team is told, so that it doesn't wait forever.
+fn end_job(edit state: State, edit _tx: Tx, job: PlanJob, _: ()) {
+  finish(edit state, job.key(), Outcome { summary: :failed })
+}
+
+fn plan_and_save(key: PlanKey) {
+  uploaded = access.waiting_upload(database.state(), key) else return
+  (folder, blob) = (database.upload_folder(), uploaded.snapshot.blob)
+  var contents = List<u8>()
+  contents.reserve(blob.size)
+  blobs.read(folder, blob, 0, blob.size, chunk => contents.extend(chunk))
+
+  planned =
+    cores.compute(() => summary.plan_file(contents, uploaded.policy)) else fail error.unavailable()
+
+  // The plan owns its details, so that a team whose quota is now full still gets its answer.
+  details: List<[u8]> = if planned.details is some(bytes) { [bytes[..]] } else { [] }
+  attachments.create_many(
+    rules.no_caller(),
+    key.1,
+    folder,
+    details,
+    database,
+    (state, _, files) => {
+      finish(edit state, key, Outcome { summary: planned.summary, details: files.first() })
+    },
+  )
+}
+
+// The plan may have been deleted by now, or finished by an earlier try.
+fn finish(edit state: State, key: PlanKey, take outcome: Outcome) {
+  if state.is_waiting(key) { state.outcomes.insert(key, Private(key.0, outcome)) }
+}

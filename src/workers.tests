@@ -1,0 +1,82 @@
+import server/scenarios { Reply, TestClient, kill, set_disk_fault, start, stored_rows, wait }
+import ./client { create_team, finished, post_snapshot, sample_snapshot, sign_up, upload }
+import ./main
+
+with scenarios
+
+// Ann is signed in, and the text is her team's path.
+fn with_team(scene: fn(TestClient, Str)) {
+  scenarios.run(main.main, () => {
+    ann = sign_up("ann")
+    scene(ann, create_team(ann, "runtime"))
+  })
+}
+
+test "a snapshot is accepted at once, and planned in the background" {
+  with_team((ann, team) => {
+    accepted = post_snapshot(ann, team)
+    expect accepted.text_at("status") == "planning"
+    plan = finished(ann, "{team}/plans/{accepted.text_at("id")}")
+    expect plan.text_at("status") == "planned"
+    expect plan.json_at("plan")
+      == `{"object_count":4,"total_bytes":240,"peak_bytes":96,"overdue_count":0}`
+  })
+}
+
+test "an infeasible snapshot gets a report that names the epoch and the objects, and no plan" {
+  with_team((ann, team) => {
+    plan = finished(ann, upload(ann, team, budget_bytes: 95))
+    expect plan.text_at("status") == "infeasible" and not plan.contains(`"plan"`)
+    expect plan.text_at("report.reason") == "too_large" and plan.int_at("report.epoch") == 2
+    expect plan.json_at("report.largest_objects")
+      == `[{"start":"0x1060","end":"0x10c0","bytes":96,"tag":7,"age":1}]`
+    expect plan.text_at("report.explanation")
+      == "1 object (96 bytes) can't fit in any epoch's 95 bytes. The first is due by epoch 2."
+  })
+}
+
+test "a file that isn't a snapshot is told why" {
+  with_team((ann, team) => {
+    plan = finished(ann, upload(ann, team, "start,end,tag,age\n0,8,16,0\n"))
+    expect plan.text_at("status") == "invalid"
+    expect plan.text_at("problem") == "line 2: tag must be from 0 to 15"
+  })
+}
+
+fn post_once(client: TestClient, team: Str, i: Int) -> Reply {
+  post_snapshot(client.with_header("idempotency-key", "key-{i}"), team)
+}
+
+test "whatever fails, an accepted snapshot is planned, and a retry doesn't add it twice" {
+  set_time_limit(5m)
+  with_team((ann, team) => {
+    replies = simulate(() => {
+      sent = tasks.map_index(2, i => post_once(ann, team, i))
+      wait(1s)
+      sent
+    })
+
+    for i, reply in replies {
+      id = post_once(ann, team, i).text_at("id")
+      if reply.end is :status(202) { expect reply.text_at("id") == id }
+      expect finished(ann, "{team}/plans/{id}").text_at("status") == "planned"
+    }
+
+    expect ann.get("{team}/plans").int_at("plans.size") == 2
+  })
+}
+
+test "teams upload and delete at once, and only the plans that are kept get outcomes" {
+  with_team((ann, red) => {
+    teams = [red, create_team(ann, "blue")]
+    plans = simulate(only: [], () => tasks.map_index(6, i => {
+      plan = upload(ann, teams[i % 2], budget_bytes: 112 + i)
+      if i >= 4 { expect ann.delete(plan).status() == 204 }
+      plan
+    }))
+
+    for plan in plans[..4] { expect finished(ann, plan).text_at("status") == "planned" }
+    wait(5s)
+    expect stored_rows("outcomes").size == 4
+  })
+}
