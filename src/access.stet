@@ -41,6 +41,16 @@ pub fn Viewer.outcome(self, state: State, plan_id: Str) -> Outcome? {
   opened(try state.outcomes.get(@key(plan_id)), @reader)
 }
 
+// A long download asks this again as it goes.
+pub fn may_still_read(
+  state: State,
+  caller: http.SignedIn<Text>,
+  team_id: Str,
+  plan_id: Str,
+) -> Bool {
+  state.is_member(caller.id, team_id) and state.uploads.has((team_id, plan_id))
+}
+
 // For the workers, which act for no member.
 pub fn waiting_upload(state: State, key: PlanKey) -> Upload? {
   if not state.is_waiting(key) { return none }

@@ -1,6 +1,7 @@
 // Helpers for the tests that run the whole server.
 import json
 import server/scenarios { Reply, TestClient, anonymous, as_user, becomes_true }
+import ./main
 
 pub fn sign_up(name: Str) -> TestClient {
   as_user(name).with_login(anonymous().post("/join", "name={name}&password={name}+password", :form))
@@ -53,4 +54,12 @@ pub fn upload(
 pub fn finished(client: TestClient, plan: Str) -> Reply {
   expect becomes_true(15m, () => client.get(plan).text_at("status") != "planning")
   client.get(plan)
+}
+
+// Ann is signed in, and the text is her team's path.
+pub fn with_team(scene: fn(TestClient, Str)) {
+  scenarios.run(main.main, () => {
+    ann = sign_up("ann")
+    scene(ann, create_team(ann, "runtime"))
+  })
 }

@@ -12,6 +12,7 @@ import server/private_rows
 import server/saved_state
 import ./access
 import ./accounts
+import ./downloads
 import ./plans
 import ./state { database }
 import ./teams
@@ -31,6 +32,7 @@ fn add_routes(edit router: http.Router<Text>) {
   accounts.add_routes(edit router)
   teams.add_routes(edit router)
   plans.add_routes(edit router)
+  downloads.add_routes(edit router)
   workers.add_background_work(edit router)
   router.health("/healthz", () => true)
 }

@@ -4,7 +4,7 @@ import server/access_test { Customer }
 import server/request_search
 import server/scenarios { anonymous, day, kill, start, stored_rows, wait }
 import server/two_worlds
-import ./client { add_member, create_team, post_snapshot, sign_up, upload }
+import ./client { add_member, create_team, finished, post_snapshot, sign_up, upload }
 
 with scenarios
 
@@ -66,7 +66,11 @@ fn set_up_customer(name: Str) -> Customer {
   (founder, spare) = (sign_up(name), sign_up("{name}-spare"))
   team = create_team(founder, "{name} team")
   seat = add_member(founder, team, "{name}-spare")
-  _ = upload(founder, team, "start,end,tag,age,note\n0,64,1,0,{name}\n")
+  for budget_bytes in [1, 64] {
+    plan = upload(founder, team, "start,end,tag,age,note\n0,64,1,0,{name}\n", budget_bytes)
+    _ = finished(founder, plan)
+  }
+
   Customer { people: [founder], leavers: [(spare, founder.new_request("DELETE", seat, ""))] }
 }
 

@@ -1,13 +1,10 @@
 import server/scenarios { count_files_containing, power_loss, start, wait }
-import ./client { create_team, post_snapshot, sample_snapshot, sign_up, upload }
-import ./main
+import ./client { post_snapshot, sample_snapshot, upload, with_team }
 
 with scenarios
 
 test "a snapshot stays attached to its plan, until the plan or the team is deleted" {
-  scenarios.run(main.main, () => {
-    ann = sign_up("ann")
-    team = create_team(ann, "runtime")
+  with_team((ann, team) => {
     plan = upload(ann, team)
     power_loss()
     start([])
@@ -23,9 +20,7 @@ test "a snapshot stays attached to its plan, until the plan or the team is delet
 }
 
 test "a policy that's missing or out of range is refused" {
-  scenarios.run(main.main, () => {
-    ann = sign_up("ann")
-    team = create_team(ann, "runtime")
+  with_team((ann, team) => {
     expect ann.post("{team}/plans", sample_snapshot, :text).status() == 400
     for (budget_bytes, max_age) in [(0, 3), ((1 << 48) + 1, 3), (64, 0), (64, 10_001)] {
       expect post_snapshot(ann, team, sample_snapshot, budget_bytes, max_age).status() == 400
@@ -36,9 +31,7 @@ test "a policy that's missing or out of range is refused" {
 }
 
 test "plans are listed in pages, newest first" {
-  scenarios.run(main.main, () => {
-    ann = sign_up("ann")
-    team = create_team(ann, "runtime")
+  with_team((ann, team) => {
     for max_age in 1..=3 { _ = upload(ann, team, max_age: max_age) }
 
     first = ann.get("{team}/plans?limit=2")

@@ -5,7 +5,6 @@ import error
 import json { Json }
 import tasks
 import server/attachments
-import server/blobs
 import server/http
 import server/jobs
 import server/private_rows { Private }
@@ -13,6 +12,7 @@ import server/rules
 import server/saved_state { Tx }
 import server/work_queue
 import ./access
+import ./files
 import ./state { database, Outcome, PlanKey, State }
 import ./summary { Summarized }
 
@@ -71,11 +71,7 @@ fn end_job(edit state: State, edit _tx: Tx, job: PlanJob, _: ()) {
 
 fn plan_and_save(key: PlanKey) {
   uploaded = access.waiting_upload(database.state(), key) else return
-  (folder, blob) = (database.upload_folder(), uploaded.snapshot.blob)
-  var contents = List<u8>()
-  contents.reserve(blob.size)
-  blobs.read(folder, blob, 0, blob.size, chunk => contents.extend(chunk))
-
+  contents = files.read_range(uploaded.snapshot, 0, uploaded.snapshot.blob.size)
   planned =
     cores.compute(() => summary.plan_file(contents, uploaded.policy)) else fail error.unavailable()
 
@@ -84,11 +80,11 @@ fn plan_and_save(key: PlanKey) {
   attachments.create_many(
     rules.no_caller(),
     key.1,
-    folder,
+    database.upload_folder(),
     details,
     database,
-    (state, _, files) => {
-      finish(edit state, key, Outcome { summary: planned.summary, details: files.first() })
+    (state, _, saved) => {
+      finish(edit state, key, Outcome { summary: planned.summary, details: saved.first() })
     },
   )
 }

@@ -1,16 +1,7 @@
-import server/scenarios { Reply, TestClient, kill, set_disk_fault, start, stored_rows, wait }
-import ./client { create_team, finished, post_snapshot, sample_snapshot, sign_up, upload }
-import ./main
+import server/scenarios { Reply, TestClient, stored_rows, wait }
+import ./client { create_team, finished, post_snapshot, upload, with_team }
 
 with scenarios
-
-// Ann is signed in, and the text is her team's path.
-fn with_team(scene: fn(TestClient, Str)) {
-  scenarios.run(main.main, () => {
-    ann = sign_up("ann")
-    scene(ann, create_team(ann, "runtime"))
-  })
-}
 
 test "a snapshot is accepted at once, and planned in the background" {
   with_team((ann, team) => {
