@@ -74,6 +74,7 @@ test "an infeasible snapshot has its report's objects to download, and no retags
       "0x2000 0x2030 48 15 0",
     ]
 
+    expect sign_up("bo").get("{plan}/report.csv").status() == 404
     expect ann.get("{plan}/retags.csv").status() == 409 and ann.get("{plan}/retags").status() == 409
   })
 }

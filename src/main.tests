@@ -66,9 +66,10 @@ fn set_up_customer(name: Str) -> Customer {
   (founder, spare) = (sign_up(name), sign_up("{name}-spare"))
   team = create_team(founder, "{name} team")
   seat = add_member(founder, team, "{name}-spare")
-  for budget_bytes in [1, 64] {
+  for (budget_bytes, downloads) in [(1, ["report.csv"][..]), (64, ["retags", "retags.csv"][..])] {
     plan = upload(founder, team, "start,end,tag,age,note\n0,64,1,0,{name}\n", budget_bytes)
     _ = finished(founder, plan)
+    for download in downloads { expect founder.get("{plan}/{download}").status() == 200 }
   }
 
   Customer { people: [founder], leavers: [(spare, founder.new_request("DELETE", seat, ""))] }

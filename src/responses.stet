@@ -77,7 +77,7 @@ fn describe_object(object: Object) -> ObjectResponse {
 
 fn explain(report: ReportSummary, budget_bytes: Int) -> Text {
   objects = "{report.object_count.with_noun("object", "objects")} ({report.total_bytes} bytes)"
-  first_due = "The first is due by epoch {report.epoch}."
+  first_due = "The most urgent is due by epoch {report.epoch}."
   overload = "must be retagged by epoch {report.epoch}, but the budget allows {report.epoch * budget_bytes} bytes by then."
   verdict = if report.is_certain {
     "No other packing has room for everything."

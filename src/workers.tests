@@ -1,5 +1,11 @@
-import server/scenarios { Reply, TestClient, stored_rows, wait }
-import ./client { create_team, finished, post_snapshot, upload, with_team }
+import io
+import server/scenarios {
+  Reply, TestClient, kill, read_file, remove_file, set_disk_fault, start, stored_rows, wait,
+}
+import ./client {
+  create_team, finished, post_snapshot, sample_snapshot, sign_up, upload, with_team,
+}
+import ./main
 
 with scenarios
 
@@ -22,7 +28,7 @@ test "an infeasible snapshot gets a report that names the epoch and the objects,
     expect plan.json_at("report.largest_objects")
       == `[{"start":"0x1060","end":"0x10c0","bytes":96,"tag":7,"age":1}]`
     expect plan.text_at("report.explanation")
-      == "1 object (96 bytes) can't fit in any epoch's 95 bytes. The first is due by epoch 2."
+      == "1 object (96 bytes) can't fit in any epoch's 95 bytes. The most urgent is due by epoch 2."
   })
 }
 
@@ -69,5 +75,44 @@ test "teams upload and delete at once, and only the plans that are kept get outc
     for plan in plans[..4] { expect finished(ann, plan).text_at("status") == "planned" }
     wait(5s)
     expect stored_rows("outcomes").size == 4
+  })
+}
+
+// Slows the disk, so that the plan isn't finished yet when this returns its path.
+fn upload_slowly(client: TestClient, team: Str) -> Text {
+  set_disk_fault(:slow(2s))
+  plan = upload(client, team)
+  expect client.get("{plan}/retags.csv").text_at("error") == "planning"
+  plan
+}
+
+test "planning waits out a full disk" {
+  with_team((ann, team) => {
+    plan = upload_slowly(ann, team)
+    set_disk_fault(:full)
+    wait(1m)
+    expect ann.get(plan).text_at("status") == "planning"
+    set_disk_fault(:ok)
+    expect finished(ann, plan).text_at("status") == "planned"
+  })
+}
+
+test "after a crash planning starts again, and ends as failed if the snapshot's file is gone" {
+  is_lost = each(false, true)
+  scenarios.run(main.main, settings: ["DATA=data"], () => {
+    ann = sign_up("ann")
+    plan = upload_slowly(ann, create_team(ann, "runtime"))
+    kill()
+    set_disk_fault(:ok)
+    for name in io.list_names("data/blobs") {
+      path = "data/blobs/{name}"
+      if is_lost and read_file(path) is some(text) and text.starts_with(sample_snapshot) {
+        remove_file(path)
+      }
+    }
+
+    start([])
+    wait(1h)
+    expect ann.get(plan).text_at("status") == if is_lost { "failed" } else { "planned" }
   })
 }
