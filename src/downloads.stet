@@ -61,7 +61,7 @@ fn download_retags(
   exports.send_with(
     database.upload_folder().path,
     caller.id,
-    exports.File { name, content_type: sheets.content_type },
+    exports.File { name, content_type: sheets.content_type, max_per_caller: 4 },
     spool => {
       var sheet = csv.Writer.for_people(',')
       sheet.write_row(["epoch", "start", "end", "bytes", "old_tag", "new_tag"])

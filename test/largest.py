@@ -1,0 +1,126 @@
+#!/usr/bin/env python3
+"""Runs the largest snapshot through the built server, and checks the spreadsheet against the rules."""
+import collections, csv, io, json, os, random, subprocess, time, urllib.request
+
+OBJECTS = 1_000_000
+MAX_AGE = 10_000
+MAX_SNAPSHOT_BYTES = 128 << 20
+
+opener = urllib.request.build_opener(urllib.request.ProxyHandler({}))
+headers = {}
+
+
+def start_server():
+    server = subprocess.Popen([os.environ["PROGRAM"]], stdout=subprocess.PIPE)
+    assert server.stdout.readline(), "the server didn't start"
+    return server
+
+
+def call(path, body=None, content_type="application/json"):
+    sent = {**headers, "content-type": content_type}
+    with opener.open(urllib.request.Request(os.environ["URL"] + path, body, sent), timeout=120) as reply:
+        return reply.read()
+
+
+def post(path, value):
+    return json.loads(call(path, json.dumps(value).encode()))
+
+
+def create_team(name):
+    return "/teams/" + post("/teams", {"name": name})["id"]
+
+
+def upload(team, snapshot, budget):
+    reply = call(f"{team}/plans?budget_bytes={budget}&max_age={MAX_AGE}", snapshot, "text/csv")
+    return f"{team}/plans/{json.loads(reply)['id']}"
+
+
+def finished(plan):
+    deadline = time.monotonic() + 300
+    while (shown := json.loads(call(plan)))["status"] == "planning":
+        assert time.monotonic() < deadline, "planning never finished"
+        time.sleep(0.1)
+    return shown
+
+
+def sheet(path):
+    rows = csv.reader(io.StringIO(call(path).decode("utf-8-sig")))
+    next(rows)
+    return [tuple(int(cell, 0) for cell in row) for row in rows]
+
+
+def make_heap():
+    """Returns (start, end, tag, age) in order of address, with a few gaps, clashes and tags of 0."""
+    rng, heap, end, tag = random.Random(1), [], 0xFFFF_8000_0000_0000, 1
+    for i in range(OBJECTS):
+        start = end + (64 if i % 10 == 0 else 0)
+        end = start + 16 * (1 + rng.getrandbits(i % 9 + 1))
+        if i % 50_000 != 1:
+            tag = (tag + i % 14) % 15 + 1
+        heap.append((start, end, 0 if i % 200_000 == 7 else tag, rng.getrandbits(12)))
+    return heap
+
+
+def as_largest_file(heap):
+    lines = [f"{start:#x},{end:#x},{tag},{age}," for start, end, tag, age in heap]
+    random.Random(2).shuffle(lines)
+    text = "start,end,tag,age,note\n" + "".join(line.ljust(133, "x") + "\n" for line in lines)
+    return text.ljust(MAX_SNAPSHOT_BYTES, "\n").encode()
+
+
+def check_plan(heap, budget, rows):
+    assert rows == sorted(rows) and len(rows) == len(heap)
+    spent, previous = collections.Counter(), None
+    for (start, end, tag, age), row in zip(heap, sorted(rows, key=lambda row: row[1])):
+        epoch, new_tag = row[0], row[5]
+        assert row[1:5] == (start, end, end - start, tag)
+        assert 1 <= new_tag <= 15 and new_tag != tag and (tag != 0 or epoch == 1)
+        assert 1 <= epoch <= MAX_AGE - age
+        spent[epoch] += end - start
+        if previous and previous[2] == start:
+            for after in (1, epoch, previous[0]):
+                assert tag_after(previous, after) != tag_after(row, after)
+        previous = row
+    assert max(spent.values()) <= budget
+    return max(spent.values())
+
+
+def tag_after(row, epoch):
+    return row[5] if epoch >= row[0] else row[4]
+
+
+heap = make_heap()
+snapshot = as_largest_file(heap)
+total = sum(end - start for start, end, _, _ in heap)
+budget = total // MAX_AGE * 2
+
+server = start_server()
+try:
+    headers["authorization"] = "Bearer " + post("/join", {"name": "ann", "password": "a long password"})["token"]
+    red, blue = create_team("red"), create_team("blue")
+    roomy, tight = upload(red, snapshot, budget), upload(red, snapshot, (total - 1) // MAX_AGE)
+
+    # Planning is cut short here, and has to begin again by itself.
+    server.kill()
+    server.wait()
+    server = start_server()
+
+    # Another team doesn't wait behind those two.
+    assert finished(upload(blue, b"start,end,tag,age\n0,8,1,0\n", 8))["status"] == "planned"
+    assert json.loads(call(roomy))["status"] == "planning"
+
+    summary = finished(roomy)["plan"]
+    rows = sheet(roomy + "/retags.csv")
+    assert summary["peak_bytes"] == check_plan(heap, budget, rows) <= total / MAX_AGE * 1.05
+    assert sheet(roomy + "/retags.csv?epoch=5000") == [row for row in rows if row[0] == 5000]
+    assert len(json.loads(call(roomy + "/retags?limit=10000"))["retags"]) == 10_000
+    assert call(roomy + "/snapshot.csv") == snapshot
+
+    report = finished(tight)["report"]
+    assert (report["reason"], report["epoch"], report["total_bytes"]) == ("too_much_due", MAX_AGE, total)
+    assert call(tight + "/report.csv").count(b"\n") == OBJECTS + 1
+
+    server.terminate()
+    assert server.wait(30) == 0, "the server didn't stop cleanly"
+finally:
+    server.kill()
