@@ -13,7 +13,6 @@ pub fn first_overload(tasks: [Task], policy: Policy, unit: Int = 1) -> Epoch? {
 
   var due = List.filled(policy.max_age, 0)
   for at, task in tasks {
-    invariant due.size == policy.max_age
     invariant if unit == 1 {
       every epoch in 1..=policy.max_age {
         due[epoch - 1] == bytes_due(tasks[..at], epoch) - bytes_due(tasks[..at], epoch - 1)

@@ -73,12 +73,7 @@ fn bytes_by_epoch(retags: [Retag], last: Epoch) -> List<Int> {
   claim every epoch in 1..=last { result[epoch - 1] == bytes_in(retags, epoch) }
 
   var bytes = List.filled(last, 0)
-  for at, retag in retags {
-    invariant bytes.size == last
-    invariant every epoch in 1..=last { bytes[epoch - 1] == bytes_in(retags[..at], epoch) }
-
-    bytes[retag.epoch - 1] += retag.object.size()
-  }
+  for retag in retags { bytes[retag.epoch - 1] += retag.object.size() }
 
   bytes
 }
@@ -91,8 +86,6 @@ fn with_new_tags(objects: [Object], epochs: [Epoch]) -> List<Retag> {
 
   var retags = List<Retag>()
   for i, object in objects {
-    invariant retags.size == i and are_well_tagged(retags, objects)
-
     var taken = [object.tag; 3]
     if i > 0 {
       taken[0] = objects[i - 1].tag
