@@ -37,4 +37,4 @@
 - A snapshot can have 128 MiB, 100 columns and a million objects of up to 2^40 bytes. `budget_bytes` is
   from 1 to 2^48, and `max_age` from 1 to 10,000.
 - A team can keep 5,000 plans (then 409) and 1 GiB of snapshots (then 403), and has two of them
-  planned at a time. A member can export four spreadsheets of retags at a time (then 429).
+  planned at a time.

@@ -4,6 +4,7 @@ import error
 import server/http
 import server/private_rows { Private, Reader }
 import server/saved_state { Tx }
+import ./retag_rows { RetagBatch }
 import ./state { Outcome, PlanKey, State, Team, Upload }
 
 // A member who is at work in one of their teams.
@@ -41,14 +42,9 @@ pub fn Viewer.outcome(self, state: State, plan_id: Str) -> Outcome? {
   opened(try state.outcomes.get(@key(plan_id)), @reader)
 }
 
-// A long download asks this again as it goes.
-pub fn may_still_read(
-  state: State,
-  caller: http.SignedIn<Text>,
-  team_id: Str,
-  plan_id: Str,
-) -> Bool {
-  state.is_member(caller.id, team_id) and state.uploads.has((team_id, plan_id))
+pub fn Viewer.retag_batch(self, state: State, plan_id: Str, number: Int) -> RetagBatch {
+  stored = state.retags.get((@team_id(), plan_id, number)) else panic("a plan has all its batches")
+  opened(stored, @reader)
 }
 
 // For the workers, which act for no member.

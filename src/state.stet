@@ -4,6 +4,7 @@ import server/private_rows { Private }
 import server/saved_state { Tx }
 import server/store
 import ./core/snapshot { Policy }
+import ./retag_rows { RetagBatch }
 import ./summary { Summary }
 
 pub const max_teams_per_member = 100
@@ -24,17 +25,21 @@ pub TeamIndexes is store.Indexes<Text, Private<Team>> {
 // A team's id and a plan's id.
 pub type PlanKey = (Text, Text)
 
+// The same, and a batch's number.
+pub type BatchKey = (Text, Text, Int)
+
 // What a team asked to have planned.
 pub data Upload { at: Moment, policy: Policy, snapshot: File }
 
 // What came of it. An upload that has no outcome yet is waiting to be planned.
-pub data Outcome { summary: Summary, details: File? = none }
+pub data Outcome { summary: Summary, report_csv: File? = none }
 
 // Each row is private to its team, so it can only be read through access.stet.
 pub type State {
   pub teams: store.Table<Text, Private<Team>, store.InMemory, TeamIndexes> = store.Table(),
   pub uploads: store.Table<PlanKey, Private<Upload>> = store.Table(),
   pub outcomes: store.Table<PlanKey, Private<Outcome>> = store.Table(),
+  pub retags: store.Table<BatchKey, Private<RetagBatch>> = store.Table(),
 }
 
 pub State is store.Tables
@@ -54,14 +59,16 @@ pub fn State.is_waiting(self, key: PlanKey) -> Bool { @uploads.has(key) and not 
 pub fn State.remove_plan(edit self, key: PlanKey) {
   @uploads.remove(key)
   @outcomes.remove(key)
+  _ = @retags.remove_range(:under(key))
 }
 
 pub fn State.remove_team(edit self, team_id: Str) {
   // A new table won't compile until it's listed here.
-  State { teams: _, uploads: _, outcomes: _ } = self
+  State { teams: _, uploads: _, outcomes: _, retags: _ } = self
   @teams.remove(team_id)
   _ = @uploads.remove_range(:under(team_id))
   _ = @outcomes.remove_range(:under(team_id))
+  _ = @retags.remove_range(:under(team_id))
 }
 
 pub State is saved_state.Stored {
@@ -72,7 +79,8 @@ pub State is saved_state.Stored {
   // This runs after every change, whichever route or job made it. If a rule is broken, nothing is
   // saved.
   fn rules(before: State, after: State, edit tx: Tx) {
-    State { teams, uploads, outcomes } = after  // A new table won't compile until it's listed here.
+    // A new table won't compile until it's listed here.
+    State { teams, uploads, outcomes, retags } = after
 
     by_member = teams.all_changes(before.teams, (id, was, _) => {
       if was is none { after.is_member(tx.user_id, id) } else { before.is_member(tx.user_id, id) }
@@ -83,6 +91,7 @@ pub State is saved_state.Stored {
     own_rows = teams.all_changes(before.teams, (id, _, row) => is_owned_by(row, id))
       and uploads.all_changes(before.uploads, ((id, _), _, row) => is_owned_by(row, id))
       and outcomes.all_changes(before.outcomes, ((id, _), _, row) => is_owned_by(row, id))
+      and retags.all_changes(before.retags, ((id, _, _), _, row) => is_owned_by(row, id))
     tx.guard_rule("a row is private to the team in its key", own_rows)
 
     own_uploads =
@@ -98,6 +107,17 @@ pub State is saved_state.Stored {
       (key, _, _) => outcomes.has(key) == uploads.has(key),
     ) and uploads.all_changes(before.uploads, (key, _, _) => not outcomes.has(key))
     tx.guard_rule("an outcome is kept just as long as its upload", go_together)
+
+    with_outcome = retags.all_changes(before.retags, ((team_id, id, _), _, row) => {
+      key = (team_id, id)
+      if row is none { not outcomes.has(key) } else { before.is_waiting(key) and outcomes.has(key) }
+    })
+
+    none_left = outcomes.all_changes(
+      before.outcomes,
+      (key, _, row) => row is not none or retags.count_under(key) == 0,
+    )
+    tx.guard_rule("retags are saved and removed with their outcome", with_outcome and none_left)
 
     within_limit = uploads.all_changes(before.uploads, ((id, _), _, row) => {
       row is none or uploads.count_under(id) <= max_plans_per_team

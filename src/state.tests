@@ -18,6 +18,10 @@ fn put_outcome(edit state: State, id: Str, summary: Summary = :failed) {
   state.outcomes.put(("red", id), Private("red", Outcome { summary }))
 }
 
+fn put_retags(edit state: State, id: Str, number: Int, owner: Str = "red") {
+  state.retags.put(("red", id, number), Private(owner, RetagBatch { rows: [] }))
+}
+
 // Returns whether the rules let `user_id` make this edit, when Ann is alone in the team "red",
 // which has the plans "first", which is waiting, and "done".
 fn is_allowed(user_id: Str, make_edit: fn(edit State)) -> Bool {
@@ -26,6 +30,7 @@ fn is_allowed(user_id: Str, make_edit: fn(edit State)) -> Bool {
   put_upload(edit before, "first")
   put_upload(edit before, "done")
   put_outcome(edit before, "done")
+  put_retags(edit before, "done", 0)
   var after = copy before, tx = saved_state.fake_tx(user_id, Moment.epoch())
   make_edit(edit after)
   saved_state.run_rules(before, after, edit tx)
@@ -74,4 +79,21 @@ test "an outcome is kept just as long as its upload" {
 test "a team has at most 5,000 plans" {
   expect is_allowed("ann", state => for i in 2..5_000 { put_upload(edit state, "{i}") })
   expect not is_allowed("ann", state => for i in 2..5_001 { put_upload(edit state, "{i}") })
+}
+
+test "retags are saved and removed with their outcome, and are private to their team" {
+  owner = each("red", "blue")
+  with_outcome = is_allowed("", state => {
+    put_outcome(edit state, "first")
+    put_retags(edit state, "first", 0, owner)
+  })
+
+  expect with_outcome == (owner == "red")
+  expect not is_allowed("", state => put_retags(edit state, "first", 0))
+  expect not is_allowed("", state => put_retags(edit state, "done", 1))
+  expect not is_allowed("ann", state => state.retags.remove(("red", "done", 0)))
+  expect not is_allowed("ann", state => {
+    state.uploads.remove(("red", "done"))
+    state.outcomes.remove(("red", "done"))
+  })
 }

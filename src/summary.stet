@@ -3,7 +3,7 @@ import csv
 import ./core/plan { Plan }
 import ./core/planner { Reason, Report }
 import ./core/snapshot { Object, Policy, address_text }
-import ./retag_file
+import ./retag_rows { RetagBatch }
 
 // `:failed` means that the server couldn't finish, and says nothing about the snapshot.
 pub type Summary = planned(PlanSummary) | infeasible(ReportSummary) | invalid(Text) | failed
@@ -21,8 +21,12 @@ pub data ReportSummary {
 
 const max_largest = 20
 
-// `details` is a retag file for a plan, and CSV of all the objects for a report.
-pub data Summarized { summary: Summary, details: List<u8>? = none }
+// A plan has `retags`, and a report has `report_csv`, which lists all of its objects.
+pub data Summarized {
+  summary: Summary,
+  retags: List<RetagBatch> = [],
+  report_csv: List<u8>? = none,
+}
 
 pub fn plan_file(contents: [u8], policy: Policy) -> Summarized {
   heap = snapshot.parse(contents) catch snapshot.Invalid(e) {
@@ -32,11 +36,11 @@ pub fn plan_file(contents: [u8], policy: Policy) -> Summarized {
   match planner.answer(heap, policy) {
     :planned(plan) => Summarized {
       summary: :planned(of_plan(plan)),
-      details: retag_file.encode(plan),
+      retags: retag_rows.batches_of(plan),
     }
     :infeasible(report) => Summarized {
       summary: :infeasible(of_report(report)),
-      details: as_csv(report.objects),
+      report_csv: as_csv(report.objects),
     }
   }
 }

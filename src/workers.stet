@@ -13,6 +13,7 @@ import server/saved_state { Tx }
 import server/work_queue
 import ./access
 import ./files
+import ./retag_rows { RetagBatch }
 import ./state { database, Outcome, PlanKey, State }
 import ./summary { Summarized }
 
@@ -75,21 +76,31 @@ fn plan_and_save(key: PlanKey) {
   planned =
     cores.compute(() => summary.plan_file(contents, uploaded.policy)) else fail error.unavailable()
 
-  // The plan owns its details, so that a team whose quota is now full still gets its answer.
-  details: List<[u8]> = if planned.details is some(bytes) { [bytes[..]] } else { [] }
+  // The plan owns its report, so that a team whose quota is now full still gets its answer.
+  csv_files: List<[u8]> = if planned.report_csv is some(bytes) { [bytes[..]] } else { [] }
   attachments.create_many(
     rules.no_caller(),
     key.1,
     database.upload_folder(),
-    details,
+    csv_files,
     database,
     (state, _, saved) => {
-      finish(edit state, key, Outcome { summary: planned.summary, details: saved.first() })
+      finish(
+        edit state,
+        key,
+        Outcome { summary: planned.summary, report_csv: saved.first() },
+        planned.retags,
+      )
     },
   )
 }
 
 // The plan may have been deleted by now, or finished by an earlier try.
-fn finish(edit state: State, key: PlanKey, take outcome: Outcome) {
-  if state.is_waiting(key) { state.outcomes.insert(key, Private(key.0, outcome)) }
+fn finish(edit state: State, key: PlanKey, take outcome: Outcome, retags: [RetagBatch] = []) {
+  if not state.is_waiting(key) { return }
+  (team_id, id) = key
+  state.outcomes.insert(key, Private(team_id, outcome))
+  for number, batch in retags {
+    state.retags.insert((team_id, id, number), Private(team_id, batch))
+  }
 }

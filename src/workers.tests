@@ -1,11 +1,7 @@
-import io
-import server/scenarios {
-  Reply, TestClient, kill, read_file, remove_file, set_disk_fault, start, stored_rows, wait,
-}
-import ./client {
-  create_team, finished, post_snapshot, sample_snapshot, sign_up, upload, with_team,
-}
-import ./main
+import server/scenarios { Reply, TestClient, kill, set_disk_fault, start, stored_rows, wait }
+import ./client { create_team, finished, post_snapshot, upload, with_team }
+import ./core/snapshot { Policy }
+import ./state { Upload }
 
 with scenarios
 
@@ -78,11 +74,12 @@ test "teams upload and delete at once, and only the plans that are kept get outc
   })
 }
 
-// Slows the disk, so that the plan isn't finished yet when this returns its path.
+// Returns the path of a plan that isn't finished yet, because the disk is slow and its report has a
+// file to save first.
 fn upload_slowly(client: TestClient, team: Str) -> Text {
   set_disk_fault(:slow(2s))
-  plan = upload(client, team)
-  expect client.get("{plan}/retags.csv").text_at("error") == "planning"
+  plan = upload(client, team, budget_bytes: 1)
+  expect client.get("{plan}/report.csv").text_at("error") == "planning"
   plan
 }
 
@@ -90,29 +87,33 @@ test "planning waits out a full disk" {
   with_team((ann, team) => {
     plan = upload_slowly(ann, team)
     set_disk_fault(:full)
-    wait(1m)
+    wait(1h)
     expect ann.get(plan).text_at("status") == "planning"
     set_disk_fault(:ok)
-    expect finished(ann, plan).text_at("status") == "planned"
+    expect finished(ann, plan).text_at("status") == "infeasible"
   })
 }
 
-test "after a crash planning starts again, and ends as failed if the snapshot's file is gone" {
-  is_lost = each(false, true)
-  scenarios.run(main.main, settings: ["DATA=data"], () => {
-    ann = sign_up("ann")
-    plan = upload_slowly(ann, create_team(ann, "runtime"))
+test "planning starts again after a crash" {
+  with_team((ann, team) => {
+    plan = upload_slowly(ann, team)
     kill()
     set_disk_fault(:ok)
-    for name in io.list_names("data/blobs") {
-      path = "data/blobs/{name}"
-      if is_lost and read_file(path) is some(text) and text.starts_with(sample_snapshot) {
-        remove_file(path)
-      }
-    }
-
+    expect stored_rows("outcomes").is_empty()
     start([])
-    wait(1h)
-    expect ann.get(plan).text_at("status") == if is_lost { "failed" } else { "planned" }
+    expect finished(ann, plan).text_at("status") == "infeasible"
   })
+}
+
+test "a job that ends with no outcome marks its plan as failed, unless that was deleted" {
+  var state = State {}, tx = saved_state.fake_tx("", Moment.epoch())
+  policy = Policy { budget_bytes: 1, max_age: 1 }
+  uploaded = Upload { at: Moment.epoch(), policy, snapshot: attachments.fake_file() }
+  state.uploads.put(("red", "kept"), Private("red", uploaded))
+  for plan_id in ["kept", "deleted"] {
+    end_job(edit state, edit tx, PlanJob { team_id: "red", plan_id }, ())
+  }
+
+  expect state.outcomes.size() == 1
+  expect state.outcomes.get(("red", "kept")) == Private("red", Outcome { summary: :failed })
 }
