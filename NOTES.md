@@ -30,11 +30,11 @@
 - A new tag is the next one after the old, going round from 15 to 1, that can't match the object on
   either side, even across a gap.
 - An object may be retagged well before it's due, if that evens out the epochs.
-- The same snapshot and policy always get the same answer.
-- A file is only read in the background, so a bad one gets 202, and then the status `invalid`.
+- The same snapshot and policy always get the same answer. If the team already has a plan for that
+  file and policy, an upload returns that plan, so it needs no idempotency key.
 - Asking for the retags or the report of a plan that has none, or none yet, gets 409. An epoch with no
   retags gives an empty list.
 - A snapshot can have 128 MiB, 100 columns and a million objects of up to 2^40 bytes. `budget_bytes` is
   from 1 to 2^48, and `max_age` from 1 to 10,000.
-- A team can keep 5,000 plans (then 409) and 1 GiB of snapshots (then 403), and has two of them
-  planned at a time.
+- A team can keep 5,000 plans with ten million objects in all (then 409), and 1 GiB of snapshots (then
+  403). It has two of them planned at a time.

@@ -4,6 +4,7 @@ import error
 import server/http
 import server/private_rows { Private, Reader }
 import server/saved_state { Tx }
+import ./core/snapshot { Object, Policy }
 import ./retag_rows { RetagBatch }
 import ./state { Outcome, PlanKey, State, Team, Upload }
 
@@ -47,10 +48,13 @@ pub fn Viewer.retag_batch(self, state: State, plan_id: Str, number: Int) -> Reta
   opened(stored, @reader)
 }
 
-// For the workers, which act for no member.
-pub fn waiting_upload(state: State, key: PlanKey) -> Upload? {
+// For the workers, which act for no member. Returns none unless the plan is waiting.
+pub fn waiting_work(state: State, key: PlanKey) -> (List<Object>, Policy)? {
   if not state.is_waiting(key) { return none }
-  opened(try state.uploads.get(key), private_rows.read_as(key.0))
+  reader = private_rows.read_as(key.0)
+  var objects = List<Object>()
+  for row in state.objects.all().under(key) { objects.extend(opened(row.value(), reader).objects) }
+  (objects, opened(try state.uploads.get(key), reader).policy)
 }
 
 fn opened<T: Copy>(stored: Private<T>, reader: Reader) -> T {

@@ -23,10 +23,10 @@ import ./workers { Planners }
 claim never uses private_rows.read_as except [
   access.viewer_for,
   access.writer_for,
-  access.waiting_upload,
+  access.waiting_work,
 ]
 
-claim never uses access.waiting_upload except [workers.add_background_work]
+claim never uses access.waiting_work except [workers.add_background_work]
 
 fn add_routes(edit router: http.Router<Text>) {
   accounts.add_routes(edit router)

@@ -6,16 +6,16 @@ import server/private_rows { Private }
 import server/rules
 import server/verbs { Verbs }
 import ./access { Viewer }
-import ./core/snapshot { Budget, Epoch, Policy }
+import ./core/snapshot { Budget, Epoch, Policy, Snapshot }
 import ./responses { PlanResponse }
-import ./state { database, State, Upload }
+import ./state { database, question, State, Upload }
 import ./workers
 
 const max_snapshot_bytes = 128 << 20
 
 pub fn add_routes(edit router: http.Router<Text>) {
-  large_body = http.Options { max_body: max_snapshot_bytes, stream_body: true }
-  router.with(large_body, group => group.write_stream("POST /teams/:team_id/plans", create))
+  large_body = http.Options { max_body: max_snapshot_bytes, cpu: 10s, memory: 1 << 30 }
+  router.with(large_body, group => group.write("POST /teams/:team_id/plans", create))
   router.read("GET /teams/:team_id/plans", list)
   router.read("GET /teams/:team_id/plans/:id", show)
   router.write("DELETE /teams/:team_id/plans/:id", delete)
@@ -28,31 +28,55 @@ fn describe(state: State, viewer: Viewer, id: Str) -> PlanResponse {
 
 data PolicyQuery is http.Query { budget_bytes: Budget, max_age: Epoch }
 
+data InvalidResponse is Json { error: Text = "invalid_snapshot", message: Text }
+
 fn create(
   caller: SignedIn<Text>,
-  edit out: http.Stream,
   request: Request,
   team_id: Str,
   query: PolicyQuery,
-) {
-  attachments.receive(
-    request,
+  body: http.Body,
+) -> Response {
+  // A stranger's file isn't read or stored. The change below checks again.
+  database.read(request, state => { _ = access.viewer_for(state, caller, team_id) })
+
+  heap = match take request.compute(() => read_snapshot(body.bytes)) {
+    :valid(heap) => heap
+    :invalid(message) => return http.json(400, json.encode(InvalidResponse { message }))
+  }
+
+  policy = Policy { budget_bytes: query.budget_bytes, max_age: query.max_age }
+  accepted = attachments.create_many(
     rules.caller(caller),
+    team_id,
     database.upload_folder(),
-    max_snapshot_bytes,
-    edit out,
+    [body.bytes],
     database,
-    (state, tx) => access.writer_for(state, tx, team_id).team_id(),
-    (state, tx, file) => {
+    (state, tx, files) => {
       viewer = access.writer_for(state, tx, team_id)
+
+      // The same question gets the same plan, which also makes it safe to retry an upload.
+      if state.uploads.find(it => it.questions, question(team_id, files[0], policy))
+          is some(((_, earlier), _)) {
+        return describe(state, viewer, earlier)
+      }
+
       id = tx.new_id()
-      policy = Policy { budget_bytes: query.budget_bytes, max_age: query.max_age }
-      uploaded = Upload { at: tx.now, policy, snapshot: file }
+      uploaded = Upload { at: tx.now, policy, snapshot: files[0], object_count: heap.objects.size }
       state.uploads.insert(viewer.key(id), Private(team_id, uploaded))
-      workers.request_plan(edit tx, team_id, id)
-      Accepted(describe(state, viewer, id)).respond()
+      workers.request_plan(edit state, edit tx, viewer.key(id), heap)
+      describe(state, viewer, id)
     },
   )
+
+  Accepted(accepted).respond()
+}
+
+type Reading = valid(Frozen<Snapshot>) | invalid(Text)
+
+fn read_snapshot(contents: [u8]) -> Reading {
+  heap = snapshot.parse(contents) catch snapshot.Invalid(e) { return :invalid(e.message) }
+  :valid(Frozen.of(heap))
 }
 
 type PageSize = Int where 1 <= it <= 200

@@ -1,5 +1,6 @@
+import tasks
 import server/scenarios { count_files_containing, power_loss, start, wait }
-import ./client { post_snapshot, sample_snapshot, upload, with_team }
+import ./client { create_team, post_snapshot, sample_snapshot, upload, with_team }
 
 with scenarios
 
@@ -38,5 +39,23 @@ test "plans are listed in pages, newest first" {
     expect first.int_at("plans.size") == 2 and first.int_at("plans.0.max_age") == 3
     rest = ann.get("{team}/plans?from={first.text_at("next")}")
     expect rest.int_at("plans.size") == 1 and rest.int_at("plans.0.max_age") == 1
+  })
+}
+
+test "a file that isn't a snapshot is told why" {
+  with_team((ann, team) => {
+    refused = post_snapshot(ann, team, "start,end,tag,age\n0,8,16,0\n")
+    expect refused.status() == 400 and refused.text_at("error") == "invalid_snapshot"
+    expect refused.text_at("message") == "line 2: tag must be from 0 to 15"
+    expect ann.get("{team}/plans").int_at("plans.size") == 0
+  })
+}
+
+test "the same snapshot and policy get the same plan, even at once, but only within a team" {
+  with_team((ann, team) => {
+    plans = simulate(only: [], () => tasks.map_index(2, _ => upload(ann, team)))
+    expect plans[0] == plans[1] and upload(ann, team, max_age: 4) != plans[0]
+    elsewhere = post_snapshot(ann, create_team(ann, "other"))
+    expect not plans[0].ends_with(elsewhere.text_at("id"))
   })
 }

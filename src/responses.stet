@@ -4,9 +4,9 @@ import ./core/snapshot { Object, address_text }
 import ./state { Outcome, Upload }
 import ./summary { PlanSummary, ReportSummary }
 
-type Status = planning | planned | infeasible | invalid | failed
+type Status = planning | planned | infeasible | failed
 
-// `plan`, `report` and `problem` go with the statuses planned, infeasible and invalid.
+// `plan` goes with the status planned, and `report` with infeasible.
 pub data PlanResponse {
   id: Text,
   status: Status,
@@ -15,7 +15,6 @@ pub data PlanResponse {
   max_age: Int,
   plan: PlanSummary? = none,
   report: ReportResponse? = none,
-  problem: Text? = none,
 }
 
 pub PlanResponse is Json
@@ -48,7 +47,6 @@ pub fn describe(id: Str, uploaded: Upload, outcome: Outcome?) -> PlanResponse {
       status: :infeasible,
       report: describe_report(report, waiting.budget_bytes),
     }
-    :invalid(problem) => PlanResponse { ..waiting, status: :invalid, problem }
     :failed => PlanResponse { ..waiting, status: :failed }
   }
 }

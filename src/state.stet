@@ -3,12 +3,13 @@ import server/attachments { File }
 import server/private_rows { Private }
 import server/saved_state { Tx }
 import server/store
-import ./core/snapshot { Policy }
+import ./core/snapshot { Object, Policy }
 import ./retag_rows { RetagBatch }
 import ./summary { Summary }
 
 pub const max_teams_per_member = 100
 const max_plans_per_team = 5_000
+const max_objects_per_team = 10_000_000
 
 pub type TeamName = Text where 1 <= it.size <= 200
 pub data Team { name: TeamName, member_ids: List<Text> }
@@ -29,15 +30,36 @@ pub type PlanKey = (Text, Text)
 pub type BatchKey = (Text, Text, Int)
 
 // What a team asked to have planned.
-pub data Upload { at: Moment, policy: Policy, snapshot: File }
+pub data Upload { at: Moment, policy: Policy, snapshot: File, object_count: Size }
 
-// What came of it. An upload that has no outcome yet is waiting to be planned.
+// A team's id, a snapshot's hash, and a policy's budget and age. These decide a plan's answer.
+pub type Question = (Text, Text, Int, Int)
+
+pub fn question(team_id: Str, snapshot: File, policy: Policy) -> Question {
+  (team_id, snapshot.sha256, policy.budget_bytes, policy.max_age)
+}
+
+pub data UploadIndexes { questions: store.Index<Question>, objects_by_team: store.Index<Text> }
+
+pub UploadIndexes is store.Indexes<PlanKey, Private<Upload>> {
+  fn add_keys(edit self, key: PlanKey, stored: Private<Upload>) {
+    uploaded = stored.read_for_index(@questions)
+    @questions.add_unique(question(key.0, uploaded.snapshot, uploaded.policy))
+    @objects_by_team.add_amount(key.0, uploaded.object_count)
+  }
+}
+
+// Some of a snapshot's objects, which are kept for the workers until it has an outcome.
+pub data ObjectBatch { objects: List<Object> }
+
+// What came of an upload. One that has no outcome yet is waiting to be planned.
 pub data Outcome { summary: Summary, report_csv: File? = none }
 
 // Each row is private to its team, so it can only be read through access.stet.
 pub type State {
   pub teams: store.Table<Text, Private<Team>, store.InMemory, TeamIndexes> = store.Table(),
-  pub uploads: store.Table<PlanKey, Private<Upload>> = store.Table(),
+  pub uploads: store.Table<PlanKey, Private<Upload>, store.InMemory, UploadIndexes> = store.Table(),
+  pub objects: store.Table<BatchKey, Private<ObjectBatch>> = store.Table(),
   pub outcomes: store.Table<PlanKey, Private<Outcome>> = store.Table(),
   pub retags: store.Table<BatchKey, Private<RetagBatch>> = store.Table(),
 }
@@ -58,15 +80,17 @@ pub fn State.is_waiting(self, key: PlanKey) -> Bool { @uploads.has(key) and not 
 
 pub fn State.remove_plan(edit self, key: PlanKey) {
   @uploads.remove(key)
+  _ = @objects.remove_range(:under(key))
   @outcomes.remove(key)
   _ = @retags.remove_range(:under(key))
 }
 
 pub fn State.remove_team(edit self, team_id: Str) {
   // A new table won't compile until it's listed here.
-  State { teams: _, uploads: _, outcomes: _, retags: _ } = self
+  State { teams: _, uploads: _, objects: _, outcomes: _, retags: _ } = self
   @teams.remove(team_id)
   _ = @uploads.remove_range(:under(team_id))
+  _ = @objects.remove_range(:under(team_id))
   _ = @outcomes.remove_range(:under(team_id))
   _ = @retags.remove_range(:under(team_id))
 }
@@ -80,7 +104,7 @@ pub State is saved_state.Stored {
   // saved.
   fn rules(before: State, after: State, edit tx: Tx) {
     // A new table won't compile until it's listed here.
-    State { teams, uploads, outcomes, retags } = after
+    State { teams, uploads, objects, outcomes, retags } = after
 
     by_member = teams.all_changes(before.teams, (id, was, _) => {
       if was is none { after.is_member(tx.user_id, id) } else { before.is_member(tx.user_id, id) }
@@ -90,6 +114,7 @@ pub State is saved_state.Stored {
 
     own_rows = teams.all_changes(before.teams, (id, _, row) => is_owned_by(row, id))
       and uploads.all_changes(before.uploads, ((id, _), _, row) => is_owned_by(row, id))
+      and objects.all_changes(before.objects, ((id, _, _), _, row) => is_owned_by(row, id))
       and outcomes.all_changes(before.outcomes, ((id, _), _, row) => is_owned_by(row, id))
       and retags.all_changes(before.retags, ((id, _, _), _, row) => is_owned_by(row, id))
     tx.guard_rule("a row is private to the team in its key", own_rows)
@@ -108,6 +133,17 @@ pub State is saved_state.Stored {
     ) and uploads.all_changes(before.uploads, (key, _, _) => not outcomes.has(key))
     tx.guard_rule("an outcome is kept just as long as its upload", go_together)
 
+    while_waiting = objects.all_changes(before.objects, ((team_id, id, _), _, row) => {
+      key = (team_id, id)
+      if row is none {
+        not after.is_waiting(key)
+      } else {
+        after.is_waiting(key) and not before.uploads.has(key)
+      }
+    })
+
+    tx.guard_rule("a waiting plan's objects never change", while_waiting)
+
     with_outcome = retags.all_changes(before.retags, ((team_id, id, _), _, row) => {
       key = (team_id, id)
       if row is none { not outcomes.has(key) } else { before.is_waiting(key) and outcomes.has(key) }
@@ -120,13 +156,15 @@ pub State is saved_state.Stored {
     tx.guard_rule("retags are saved and removed with their outcome", with_outcome and none_left)
 
     within_limit = uploads.all_changes(before.uploads, ((id, _), _, row) => {
-      row is none or uploads.count_under(id) <= max_plans_per_team
+      row is none
+        or (uploads.count_under(id) <= max_plans_per_team
+          and uploads.sum_by(it => it.objects_by_team, id) <= max_objects_per_team)
     })
 
     tx.guard_rule(
       "a team's plans are within the limit",
       within_limit,
-      message: "The team has too many plans.",
+      message: "The team has too many plans, or too many objects in them.",
     )
   }
 }

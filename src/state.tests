@@ -6,12 +6,17 @@ fn put_team(edit state: State, id: Str, member_ids: List<Text>) {
   state.teams.put(id, Private(id, Team { name: "a team", member_ids }))
 }
 
-fn an_upload(budget_bytes: Int = 64) -> Upload {
-  Upload { at: Moment.epoch(), policy: Policy { budget_bytes, max_age: 2 }, snapshot: fake_file() }
+fn an_upload(contents: Str, budget_bytes: Int = 64, object_count: Size = 0) -> Upload {
+  policy = Policy { budget_bytes, max_age: 2 }
+  Upload { at: Moment.epoch(), policy, snapshot: fake_file(contents), object_count }
 }
 
-fn put_upload(edit state: State, id: Str, budget_bytes: Int = 64) {
-  state.uploads.put(("red", id), Private("red", an_upload(budget_bytes)))
+fn put_upload(edit state: State, id: Str, budget_bytes: Int = 64, object_count: Size = 0) {
+  state.uploads.put(("red", id), Private("red", an_upload(id, budget_bytes, object_count)))
+}
+
+fn put_objects(edit state: State, id: Str, number: Int, owner: Str = "red") {
+  state.objects.put(("red", id, number), Private(owner, ObjectBatch { objects: [] }))
 }
 
 fn put_outcome(edit state: State, id: Str, summary: Summary = :failed) {
@@ -28,6 +33,7 @@ fn is_allowed(user_id: Str, make_edit: fn(edit State)) -> Bool {
   var before = State {}
   put_team(edit before, "red", ["ann"])
   put_upload(edit before, "first")
+  put_objects(edit before, "first", 0)
   put_upload(edit before, "done")
   put_outcome(edit before, "done")
   put_retags(edit before, "done", 0)
@@ -52,7 +58,7 @@ test "a row is private to the team in its key" {
   expect not is_allowed("", state => state.outcomes.put(("red", "first"), outcome))
   expect not is_allowed(
     "ann",
-    state => state.uploads.put(("red", "new"), Private("blue", an_upload())),
+    state => state.uploads.put(("red", "new"), Private("blue", an_upload("new"))),
   )
 }
 
@@ -63,8 +69,15 @@ test "only a team's members can add or remove its plans" {
 }
 
 test "a plan never changes" {
+  no_objects = summary.PlanSummary {
+    object_count: 0,
+    total_bytes: 0,
+    peak_bytes: 0,
+    overdue_count: 0,
+  }
+
   expect not is_allowed("ann", state => put_upload(edit state, "first", budget_bytes: 65))
-  expect not is_allowed("", state => put_outcome(edit state, "done", :invalid("no")))
+  expect not is_allowed("", state => put_outcome(edit state, "done", :planned(no_objects)))
 }
 
 test "an outcome is kept just as long as its upload" {
@@ -76,7 +89,9 @@ test "an outcome is kept just as long as its upload" {
   expect not is_allowed("ann", state => state.uploads.remove(("red", "done")))
 }
 
-test "a team has at most 5,000 plans" {
+test "a team has at most 5,000 plans, with ten million objects" {
+  expect is_allowed("ann", state => put_upload(edit state, "new", object_count: 10_000_000))
+  expect not is_allowed("ann", state => put_upload(edit state, "new", object_count: 10_000_001))
   expect is_allowed("ann", state => for i in 2..5_000 { put_upload(edit state, "{i}") })
   expect not is_allowed("ann", state => for i in 2..5_001 { put_upload(edit state, "{i}") })
 }
@@ -96,4 +111,17 @@ test "retags are saved and removed with their outcome, and are private to their 
     state.uploads.remove(("red", "done"))
     state.outcomes.remove(("red", "done"))
   })
+}
+
+test "a waiting plan's objects never change, and are private to their team" {
+  owner = each("red", "blue")
+  with_upload = is_allowed("ann", state => {
+    put_upload(edit state, "new")
+    put_objects(edit state, "new", 0, owner)
+  })
+
+  expect with_upload == (owner == "red")
+  expect not is_allowed("ann", state => put_objects(edit state, "first", 1))
+  expect not is_allowed("ann", state => put_objects(edit state, "unknown", 0))
+  expect not is_allowed("ann", state => state.objects.remove(("red", "first", 0)))
 }

@@ -1,12 +1,12 @@
-// Plans an uploaded file, and puts the answer in the form that's saved.
+// Plans a snapshot, and puts the answer in the form that's saved.
 import csv
 import ./core/plan { Plan }
 import ./core/planner { Reason, Report }
-import ./core/snapshot { Object, Policy, address_text }
+import ./core/snapshot { Object, Policy, Snapshot, address_text }
 import ./retag_rows { RetagBatch }
 
 // `:failed` means that the server couldn't finish, and says nothing about the snapshot.
-pub type Summary = planned(PlanSummary) | infeasible(ReportSummary) | invalid(Text) | failed
+pub type Summary = planned(PlanSummary) | infeasible(ReportSummary) | failed
 
 pub data PlanSummary { object_count: Int, total_bytes: Int, peak_bytes: Int, overdue_count: Int }
 
@@ -28,11 +28,7 @@ pub data Summarized {
   report_csv: List<u8>? = none,
 }
 
-pub fn plan_file(contents: [u8], policy: Policy) -> Summarized {
-  heap = snapshot.parse(contents) catch snapshot.Invalid(e) {
-    return Summarized { summary: :invalid(e.message) }
-  }
-
+pub fn plan_heap(heap: Snapshot, policy: Policy) -> Summarized {
   match planner.answer(heap, policy) {
     :planned(plan) => Summarized {
       summary: :planned(of_plan(plan)),

@@ -12,9 +12,9 @@ import server/rules
 import server/saved_state { Tx }
 import server/work_queue
 import ./access
-import ./files
+import ./core/snapshot { Snapshot }
 import ./retag_rows { RetagBatch }
-import ./state { database, Outcome, PlanKey, State }
+import ./state { database, ObjectBatch, Outcome, PlanKey, State }
 import ./summary { Summarized }
 
 // One team can't take every worker.
@@ -24,6 +24,8 @@ const max_jobs = 32
 
 // The waits between tries double from a second, so this many take about half an hour.
 const max_tries = 12
+
+const objects_per_batch = 2_000
 
 data PlanJob { team_id: Text, plan_id: Text }
 PlanJob is Json { is_saved = true }
@@ -42,7 +44,14 @@ pub locked port Planners = work_queue.Queue<PlanKey, ()>
 pub fn new_queue() -> work_queue.Queue<PlanKey, ()> { work_queue.new(max_jobs, reserve: 0) }
 
 // Call this in the change that saves the upload.
-pub fn request_plan(edit tx: Tx, team_id: Str, plan_id: Str) {
+pub fn request_plan(edit state: State, edit tx: Tx, key: PlanKey, heap: Snapshot) {
+  (team_id, plan_id) = key
+  for number, chunk in heap.objects.chunks(objects_per_batch) {
+    state.objects.insert((team_id, plan_id, number), Private(team_id, ObjectBatch {
+      objects: copy chunk,
+    }))
+  }
+
   PlanJobs {}.add(edit tx, team_id, PlanJob { team_id, plan_id })
 }
 
@@ -71,10 +80,11 @@ fn end_job(edit state: State, edit _tx: Tx, job: PlanJob, _: ()) {
 }
 
 fn plan_and_save(key: PlanKey) {
-  uploaded = access.waiting_upload(database.state(), key) else return
-  contents = files.read_range(uploaded.snapshot, 0, uploaded.snapshot.blob.size)
-  planned =
-    cores.compute(() => summary.plan_file(contents, uploaded.policy)) else fail error.unavailable()
+  (objects, policy) = access.waiting_work(database.state(), key) else return
+  planned = cores.compute(() => {
+    heap = Snapshot(objects) catch _ { panic("the objects were checked when they were uploaded") }
+    summary.plan_heap(heap, policy)
+  }) else fail error.unavailable()
 
   // The plan owns its report, so that a team whose quota is now full still gets its answer.
   csv_files: List<[u8]> = if planned.report_csv is some(bytes) { [bytes[..]] } else { [] }
@@ -99,6 +109,7 @@ fn plan_and_save(key: PlanKey) {
 fn finish(edit state: State, key: PlanKey, take outcome: Outcome, retags: [RetagBatch] = []) {
   if not state.is_waiting(key) { return }
   (team_id, id) = key
+  _ = state.objects.remove_range(:under(key))
   state.outcomes.insert(key, Private(team_id, outcome))
   for number, batch in retags {
     state.retags.insert((team_id, id, number), Private(team_id, batch))

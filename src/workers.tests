@@ -1,4 +1,4 @@
-import server/scenarios { Reply, TestClient, kill, set_disk_fault, start, stored_rows, wait }
+import server/scenarios { TestClient, kill, set_disk_fault, start, stored_rows, wait }
 import ./client { create_team, finished, post_snapshot, upload, with_team }
 import ./core/snapshot { Policy }
 import ./state { Upload }
@@ -28,29 +28,17 @@ test "an infeasible snapshot gets a report that names the epoch and the objects,
   })
 }
 
-test "a file that isn't a snapshot is told why" {
-  with_team((ann, team) => {
-    plan = finished(ann, upload(ann, team, "start,end,tag,age\n0,8,16,0\n"))
-    expect plan.text_at("status") == "invalid"
-    expect plan.text_at("problem") == "line 2: tag must be from 0 to 15"
-  })
-}
-
-fn post_once(client: TestClient, team: Str, i: Int) -> Reply {
-  post_snapshot(client.with_header("idempotency-key", "key-{i}"), team)
-}
-
 test "whatever fails, an accepted snapshot is planned, and a retry doesn't add it twice" {
   set_time_limit(5m)
   with_team((ann, team) => {
     replies = simulate(() => {
-      sent = tasks.map_index(2, i => post_once(ann, team, i))
+      sent = tasks.map_index(2, i => post_snapshot(ann, team, budget_bytes: 112 + i))
       wait(1s)
       sent
     })
 
     for i, reply in replies {
-      id = post_once(ann, team, i).text_at("id")
+      id = post_snapshot(ann, team, budget_bytes: 112 + i).text_at("id")
       if reply.end is :status(202) { expect reply.text_at("id") == id }
       expect finished(ann, "{team}/plans/{id}").text_at("status") == "planned"
     }
@@ -70,7 +58,7 @@ test "teams upload and delete at once, and only the plans that are kept get outc
 
     for plan in plans[..4] { expect finished(ann, plan).text_at("status") == "planned" }
     wait(5s)
-    expect stored_rows("outcomes").size == 4
+    expect stored_rows("outcomes").size == 4 and stored_rows("objects").is_empty()
   })
 }
 
@@ -108,7 +96,13 @@ test "planning starts again after a crash" {
 test "a job that ends with no outcome marks its plan as failed, unless that was deleted" {
   var state = State {}, tx = saved_state.fake_tx("", Moment.epoch())
   policy = Policy { budget_bytes: 1, max_age: 1 }
-  uploaded = Upload { at: Moment.epoch(), policy, snapshot: attachments.fake_file() }
+  uploaded = Upload {
+    at: Moment.epoch(),
+    policy,
+    snapshot: attachments.fake_file(),
+    object_count: 0,
+  }
+
   state.uploads.put(("red", "kept"), Private("red", uploaded))
   for plan_id in ["kept", "deleted"] {
     end_job(edit state, edit tx, PlanJob { team_id: "red", plan_id }, ())

@@ -98,14 +98,14 @@ server = start_server()
 try:
     headers["authorization"] = "Bearer " + post("/join", {"name": "ann", "password": "a long password"})["token"]
     red, blue = create_team("red"), create_team("blue")
-    roomy, tight = upload(red, snapshot, budget), upload(red, snapshot, (total - 1) // MAX_AGE)
+    tight, roomy = upload(red, snapshot, (total - 1) // MAX_AGE), upload(red, snapshot, budget)
 
     # Planning is cut short here, and has to begin again by itself.
     server.kill()
     server.wait()
     server = start_server()
 
-    # Another team doesn't wait behind those two.
+    # Another team doesn't wait behind it.
     assert finished(upload(blue, b"start,end,tag,age\n0,8,1,0\n", 8))["status"] == "planned"
     assert json.loads(call(roomy))["status"] == "planning"
 
