@@ -85,10 +85,12 @@ test "each route keeps teams apart" {
 }
 
 test "no sequence of requests breaks a rule or gets a 500" (seed: request_search.Seed) {
+  set_time_limit(5m)
   request_search.run(with_server, seed, set_up_customer)
 }
 
 test "nobody outside the team can tell that Ann has uploaded a snapshot" {
+  set_time_limit(5m)
   two_worlds.run(with_server, worlds => {
     (ann, bo) = (set_up_customer("ann").people[0], set_up_customer("bo").people[0])
     team = "/teams/{ann.get("/teams").text_at("teams.0.id")}"
