@@ -1,22 +1,25 @@
 // Quick ways to show that tasks can't fit the budget.
-import ./plan { Plan, Retag, bytes_in }
-import ./snapshot { Epoch, Policy, Snapshot }
+import ./schedule { Schedule, fits, load, none_fits }
+import ./snapshot { Epoch, Policy }
 import ./work { Task }
 
 // Returns the first epoch by which more is due than the epochs so far can hold. Sizes and the
 // budget are counted in whole `unit`s of bytes, so a large unit shows room that can't be used.
 pub fn first_overload(tasks: [Task], policy: Policy, unit: Int = 1) -> Epoch? {
   require unit >= 1
-  claim if unit == 1 and result is some(epoch) {
-    epoch <= policy.max_age and bytes_due(tasks, epoch) > epoch * policy.budget_bytes
+  claim if result is some(epoch) {
+    epoch <= policy.max_age and is_overloaded(tasks, policy, epoch, unit)
+  }
+
+  claim every epoch in 1..(result else policy.max_age + 1) {
+    not is_overloaded(tasks, policy, epoch, unit)
   }
 
   var due = List.filled(policy.max_age, 0)
   for at, task in tasks {
-    invariant if unit == 1 {
-      every epoch in 1..=policy.max_age {
-        due[epoch - 1] == bytes_due(tasks[..at], epoch) - bytes_due(tasks[..at], epoch - 1)
-      }
+    invariant every epoch in 1..=policy.max_age {
+      due[epoch - 1]
+        == units_due(tasks[..at], epoch, unit) - units_due(tasks[..at], epoch - 1, unit)
     }
 
     due[task.deadline - 1] += task.size / unit
@@ -24,7 +27,7 @@ pub fn first_overload(tasks: [Task], policy: Policy, unit: Int = 1) -> Epoch? {
 
   var total = 0
   for epoch in 1..=policy.max_age {
-    invariant if unit == 1 { total == bytes_due(tasks, epoch - 1) }
+    invariant total == units_due(tasks, epoch - 1, unit)
 
     total += due[epoch - 1]
     if total > epoch * (policy.budget_bytes / unit) { return epoch }
@@ -36,73 +39,102 @@ pub fn first_overload(tasks: [Task], policy: Policy, unit: Int = 1) -> Epoch? {
 // Whether tasks are sure not to fit because they can't be split, as when each takes just over half
 // of the budget, or all sizes are multiples of 16 and the budget isn't.
 pub fn are_too_coarse(tasks: [Task], policy: Policy) -> Bool {
+  claim if result { none_fits(tasks, policy) }
+
   var common = 0
   for task in tasks { common = common.gcd(task.size) }
-  if common > 1 and first_overload(tasks, policy, common) is not none { return true }
+  if common > 1 and has_overload(tasks, policy, common) { return true }
 
   for parts in 2..=16 {
-    if first_overload(tasks, policy, policy.budget_bytes / parts + 1) is not none { return true }
+    if has_overload(tasks, policy, policy.budget_bytes / parts + 1) { return true }
   }
 
   false
 }
 
-pub spec fn bytes_due(tasks: [Task], epoch: Int) -> Int {
-  tasks.sum(task => if task.deadline <= epoch { task.size } else { 0 })
+fn has_overload(tasks: [Task], policy: Policy, unit: Int) -> Bool {
+  require unit >= 1
+  claim if result { none_fits(tasks, policy) }
+
+  epoch = first_overload(tasks, policy, unit) else return false
+  proof overload_rules_out(tasks, policy, epoch, unit)
+  true
 }
 
-spec fn bytes_through(retags: [Retag], epoch: Int) -> Int {
-  retags.sum(retag => if retag.epoch <= epoch { retag.object.end - retag.object.start } else { 0 })
+pub spec fn is_overloaded(tasks: [Task], policy: Policy, epoch: Int, unit: Int) -> Bool {
+  require unit >= 1
+
+  units_due(tasks, epoch, unit) > epoch * (policy.budget_bytes / unit)
 }
 
-// No task is larger than the budget, and what's due by each epoch fits in the budgets up to it.
-pub spec fn are_met(tasks: [Task], policy: Policy) -> Bool {
-  (every i in 0..tasks.size { tasks[i].size <= policy.budget_bytes })
-    and every epoch in 1..=policy.max_age { bytes_due(tasks, epoch) <= epoch * policy.budget_bytes }
+pub spec fn units_due(tasks: [Task], epoch: Int, unit: Int) -> Int {
+  require unit >= 1
+
+  tasks.sum(task => if task.deadline <= epoch { task.size / unit } else { 0 })
 }
 
-pub proof fn hold_for_any_plan(plan: Plan, heap: Snapshot, tasks: [Task]) {
-  require plan.is_for(heap), work.stand_for(tasks, heap, plan.policy)
-  claim are_met(tasks, plan.policy)
+// What's scheduled in the epochs from `first` to `last`.
+pub spec fn units_in(tasks: [Task], epochs: [Int], first: Int, last: Int, unit: Int) -> Int {
+  require epochs.size == tasks.size, unit >= 1
 
-  prove every i in 0..tasks.size { tasks[i].size <= plan.policy.budget_bytes } by {
-    counts_in_its_epoch(plan.retags, i)
+  range_list(0, tasks.size)
+    .sum(i => if first <= epochs[i] <= last { tasks[i].size / unit } else { 0 })
+}
+
+pub proof fn too_large_rules_out(tasks: [Task], policy: Policy, i: Int) {
+  require 0 <= i < tasks.size, tasks[i].size > policy.budget_bytes
+  claim none_fits(tasks, policy)
+
+  prove every schedule: Schedule {
+    if schedule.epochs.size == tasks.size {
+      tasks[i].size <= load(tasks, schedule.epochs, schedule.epochs[i])
+    }
   }
+}
 
-  prove every epoch in 1..=plan.policy.max_age {
-    bytes_due(tasks, epoch) <= epoch * plan.policy.budget_bytes
+pub proof fn overload_rules_out(tasks: [Task], policy: Policy, epoch: Int, unit: Int) {
+  require 1 <= epoch <= policy.max_age, unit >= 1, is_overloaded(tasks, policy, epoch, unit)
+  claim none_fits(tasks, policy)
+
+  prove every schedule: Schedule {
+    if fits(tasks, policy, schedule.epochs) { not is_overloaded(tasks, policy, epoch, unit) }
   } by {
-    due_is_done(tasks, plan.retags, epoch)
-    budgets_add_up(plan, epoch)
+    due_is_done(tasks, schedule.epochs, epoch, unit)
+    budgets_add_up(tasks, policy, schedule.epochs, epoch, unit)
   }
 }
 
-proof fn counts_in_its_epoch(retags: [Retag], i: Int) {
-  require 0 <= i < retags.size
-  claim retags[i].object.end - retags[i].object.start <= bytes_in(retags, retags[i].epoch)
+proof fn due_is_done(tasks: [Task], epochs: [Int], epoch: Int, unit: Int) {
+  require epochs.size == tasks.size, unit >= 1
+  require every i in 0..tasks.size { 1 <= epochs[i] <= tasks[i].deadline }
+  claim units_due(tasks, epoch, unit) <= units_in(tasks, epochs, 1, epoch, unit)
 }
 
-proof fn due_is_done(tasks: [Task], retags: [Retag], epoch: Int) {
-  require tasks.size == retags.size
-  require every i in 0..tasks.size {
-    tasks[i].size == retags[i].object.end - retags[i].object.start
-      and retags[i].epoch <= tasks[i].deadline
-  }
+pub proof fn budgets_add_up(tasks: [Task], policy: Policy, epochs: [Int], last: Int, unit: Int) {
+  require fits(tasks, policy, epochs), 0 <= last <= policy.max_age, unit >= 1
+  claim units_in(tasks, epochs, 1, last, unit) <= last * (policy.budget_bytes / unit)
 
-  claim bytes_due(tasks, epoch) <= bytes_through(retags, epoch)
+  if last > 0 {
+    budgets_add_up(tasks, policy, epochs, last - 1, unit)
+    rounds_down(tasks, epochs, last, unit)
+    prove units_in(tasks, epochs, last, last, unit) <= policy.budget_bytes / unit
+    prove units_in(tasks, epochs, 1, last, unit)
+      == units_in(tasks, epochs, 1, last - 1, unit) + units_in(tasks, epochs, last, last, unit)
+  }
+}
+
+proof fn rounds_down(tasks: [Task], epochs: [Int], epoch: Int, unit: Int) {
+  require epochs.size == tasks.size, unit >= 1
+  claim units_in(tasks, epochs, epoch, epoch, unit) * unit <= load(tasks, epochs, epoch)
 
   if tasks.size > 0 {
-    due_is_done(tasks[..tasks.size - 1], retags[..tasks.size - 1], epoch)
-  }
-}
-
-proof fn budgets_add_up(plan: Plan, epoch: Int) {
-  require 0 <= epoch <= plan.policy.max_age
-  claim bytes_through(plan.retags, epoch) <= epoch * plan.policy.budget_bytes
-
-  if epoch > 0 {
-    budgets_add_up(plan, epoch - 1)
-    prove bytes_through(plan.retags, epoch)
-      == bytes_through(plan.retags, epoch - 1) + bytes_in(plan.retags, epoch)
+    last = tasks.size - 1
+    rounds_down(tasks[..last], epochs[..last], epoch, unit)
+    prove units_in(tasks, epochs, epoch, epoch, unit)
+      == units_in(tasks[..last], epochs[..last], epoch, epoch, unit)
+        + if epochs[last] == epoch { tasks[last].size / unit } else { 0 }
+    prove load(tasks, epochs, epoch)
+      == load(tasks[..last], epochs[..last], epoch)
+        + if epochs[last] == epoch { tasks[last].size } else { 0 }
   }
 }

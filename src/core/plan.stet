@@ -61,6 +61,10 @@ pub spec fn Plan.is_for(self, heap: Snapshot) -> Bool {
     and every i in 0..@retags.size { @retags[i].object == heap.objects[i] }
 }
 
+pub spec fn has_no_plan(heap: Snapshot, policy: Policy) -> Bool {
+  every plan: Plan { not (plan.policy == policy and plan.is_for(heap)) }
+}
+
 // The most bytes that any one epoch retags.
 pub fn Plan.peak_bytes(self) -> Int {
   bytes_by_epoch(@retags, @policy.max_age).max() else panic("a plan has an epoch")

@@ -2,8 +2,9 @@
 import ./bounds
 import ./clashes
 import ./packing
-import ./plan { Plan }
+import ./plan { Plan, has_no_plan }
 import ./repair
+import ./schedule
 import ./search
 import ./snapshot { Epoch, Object, Policy, Snapshot }
 import ./work { Task }
@@ -24,22 +25,20 @@ pub fn answer(heap: Snapshot, policy: Policy, max_steps: Int = search.usual_max_
 
   // Nobody is given one of these reports for a snapshot that has a plan.
   claim if result is :infeasible(report) and report.reason is :too_large | :too_much_due {
-    every plan: Plan { not (plan.policy == policy and plan.is_for(heap)) }
+    has_no_plan(heap, policy)
   }
 
   tasks = work.tasks_for(heap, policy)
-  prove every plan: Plan {
-    if plan.policy == policy and plan.is_for(heap) { bounds.are_met(tasks, policy) }
-  } by {
-    if plan.policy == policy and plan.is_for(heap) { bounds.hold_for_any_plan(plan, heap, tasks) }
-  }
+  proof schedule.rules_out_plans(heap, policy, tasks)
 
   too_large = work.positions_where(tasks, task => task.size > policy.budget_bytes)
   if not too_large.is_empty() {
+    proof bounds.too_large_rules_out(tasks, policy, too_large[0])
     return :infeasible(misfits(:too_large, too_large, heap, tasks))
   }
 
   if bounds.first_overload(tasks, policy) is some(epoch) {
+    proof bounds.overload_rules_out(tasks, policy, epoch, 1)
     return :infeasible(Report { reason: :too_much_due, epoch, objects: due_by(epoch, heap, tasks) })
   }
 

@@ -18,6 +18,7 @@ pub spec fn stand_for(tasks: [Task], heap: Snapshot, policy: Policy) -> Bool {
   tasks.size == heap.objects.size and every i in 0..tasks.size {
     tasks[i].size == heap.objects[i].size()
       and tasks[i].deadline == policy.deadline(heap.objects[i])
+      and tasks[i].clashes == (i > 0 and heap.objects[i - 1].clashes_with(heap.objects[i]))
   }
 }
 

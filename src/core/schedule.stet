@@ -1,0 +1,68 @@
+// What the proofs mean by a way to do some tasks. Every plan gives one, so if there's no schedule
+// that fits, there's no plan.
+import ./plan { Plan, Retag, bytes_in, has_no_plan, tag_after }
+import ./snapshot { Policy, Snapshot }
+import ./work { Task }
+
+// An epoch for each task, at the task's own position.
+pub spec data Schedule { epochs: List<Int> }
+
+pub spec fn fits(tasks: [Task], policy: Policy, epochs: [Int]) -> Bool {
+  epochs.size == tasks.size
+    and (every i in 0..tasks.size { 1 <= epochs[i] <= tasks[i].deadline <= policy.max_age })
+    and (every epoch in 1..=policy.max_age { load(tasks, epochs, epoch) <= policy.budget_bytes })
+    and every i in 1..tasks.size {
+      if tasks[i].clashes { epochs[i - 1] == 1 or epochs[i] == 1 }
+    }
+}
+
+pub spec fn none_fits(tasks: [Task], policy: Policy) -> Bool {
+  every schedule: Schedule { not fits(tasks, policy, schedule.epochs) }
+}
+
+// The bytes that are scheduled in `epoch`.
+pub spec fn load(tasks: [Task], epochs: [Int], epoch: Int) -> Int {
+  require epochs.size == tasks.size
+
+  range_list(0, tasks.size).sum(i => if epochs[i] == epoch { tasks[i].size } else { 0 })
+}
+
+pub spec fn of_plan(plan: Plan) -> [Int] { plan.retags.map(retag => Int(retag.epoch)) }
+
+pub proof fn plan_fits(plan: Plan, heap: Snapshot, tasks: [Task]) {
+  require plan.is_for(heap), work.stand_for(tasks, heap, plan.policy)
+  claim fits(tasks, plan.policy, of_plan(plan))
+
+  prove every epoch in 1..=plan.policy.max_age {
+    load(tasks, of_plan(plan), epoch) == bytes_in(plan.retags, epoch)
+  } by {
+    loads_agree(tasks, of_plan(plan), plan.retags, epoch)
+  }
+
+  prove every i in 1..tasks.size {
+    if tasks[i].clashes { plan.retags[i - 1].epoch == 1 or plan.retags[i].epoch == 1 }
+  } by {
+    prove tag_after(plan.retags[i - 1], 1) != tag_after(plan.retags[i], 1)
+  }
+}
+
+pub proof fn rules_out_plans(heap: Snapshot, policy: Policy, tasks: [Task]) {
+  require work.stand_for(tasks, heap, policy)
+  claim if none_fits(tasks, policy) { has_no_plan(heap, policy) }
+
+  prove every plan: Plan {
+    if plan.policy == policy and plan.is_for(heap) { not none_fits(tasks, policy) }
+  } by {
+    plan_fits(plan, heap, tasks)
+    prove fits(tasks, policy, Schedule { epochs: of_plan(plan) }.epochs)
+  }
+}
+
+proof fn loads_agree(tasks: [Task], epochs: [Int], retags: [Retag], epoch: Int) {
+  require tasks.size == retags.size == epochs.size
+  require every i in 0..tasks.size {
+    tasks[i].size == retags[i].object.end - retags[i].object.start and retags[i].epoch == epochs[i]
+  }
+
+  claim load(tasks, epochs, epoch) == bytes_in(retags, epoch)
+}
