@@ -4,7 +4,7 @@ import ./clashes
 import ./packing
 import ./plan { Plan, has_no_plan }
 import ./repair
-import ./schedule
+import ./schedule { Schedule, fits }
 import ./search
 import ./snapshot { Epoch, Object, Policy, Snapshot }
 import ./work { Task }
@@ -24,7 +24,8 @@ pub fn answer(heap: Snapshot, policy: Policy, max_steps: Int = search.usual_max_
   claim if result is :planned(plan) { plan.policy == policy and plan.is_for(heap) }
 
   // Nobody is given one of these reports for a snapshot that has a plan.
-  claim if result is :infeasible(report) and report.reason is :too_large | :too_much_due {
+  claim if result is :infeasible(report)
+      and report.reason is :too_large | :too_much_due | :clashes {
     has_no_plan(heap, policy)
   }
 
@@ -48,6 +49,12 @@ pub fn answer(heap: Snapshot, policy: Policy, max_steps: Int = search.usual_max_
     settled = clashes.settle(tasks, focus: epoch)
     objects = due_by(epoch, heap, settled)
     if objects.sum(object => object.size()) > epoch * policy.budget_bytes {
+      prove every other: Schedule { not fits(tasks, policy, other.epochs) } by {
+        if fits(tasks, policy, other.epochs) {
+          bounds.budgets_add_up(tasks, policy, other.epochs, epoch, 1)
+        }
+      }
+
       return :infeasible(Report { reason: :clashes, epoch, objects })
     }
   }
@@ -83,7 +90,18 @@ fn spread_plan(heap: Snapshot, policy: Policy, settled: [Task], take epochs: Lis
 }
 
 fn due_by(epoch: Epoch, heap: Snapshot, tasks: [Task]) -> List<Object> {
-  work.positions_where(tasks, task => task.deadline <= epoch).map(i => heap.objects[i])
+  proved require tasks.size == heap.objects.size
+  proved require every i in 0..tasks.size { tasks[i].size == heap.objects[i].size() }
+  claim result.sum(object => object.size()) == bounds.units_due(tasks, epoch, 1)
+
+  var objects = List<Object>()
+  for i, task in tasks {
+    invariant objects.sum(object => object.size()) == bounds.units_due(tasks[..i], epoch, 1)
+
+    if task.deadline <= epoch { objects.push(heap.objects[i]) }
+  }
+
+  objects
 }
 
 // Reports objects that have nowhere to go, at the epoch when the first of them is due.

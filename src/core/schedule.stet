@@ -8,9 +8,15 @@ import ./work { Task }
 pub spec data Schedule { epochs: List<Int> }
 
 pub spec fn fits(tasks: [Task], policy: Policy, epochs: [Int]) -> Bool {
+  meets_deadlines(tasks, epochs)
+    and (every task in tasks { task.deadline <= policy.max_age })
+    and every epoch in 1..=policy.max_age { load(tasks, epochs, epoch) <= policy.budget_bytes }
+}
+
+// Every task is done when it's due, and one of each pair that clashes is done in epoch 1.
+pub spec fn meets_deadlines(tasks: [Task], epochs: [Int]) -> Bool {
   epochs.size == tasks.size
-    and (every i in 0..tasks.size { 1 <= epochs[i] <= tasks[i].deadline <= policy.max_age })
-    and (every epoch in 1..=policy.max_age { load(tasks, epochs, epoch) <= policy.budget_bytes })
+    and (every i in 0..tasks.size { 1 <= epochs[i] <= tasks[i].deadline })
     and every i in 1..tasks.size {
       if tasks[i].clashes { epochs[i - 1] == 1 or epochs[i] == 1 }
     }
