@@ -23,11 +23,8 @@ pub type Answer = planned(Plan) | infeasible(Report)
 pub fn answer(heap: Snapshot, policy: Policy, max_steps: Int = search.usual_max_steps) -> Answer {
   claim if result is :planned(plan) { plan.policy == policy and plan.is_for(heap) }
 
-  // Nobody is given one of these reports for a snapshot that has a plan.
-  claim if result is :infeasible(report)
-      and report.reason is :too_large | :too_much_due | :clashes {
-    has_no_plan(heap, policy)
-  }
+  // Nobody is told for certain that a snapshot is infeasible when it has a plan.
+  claim if result is :infeasible(report) and report.is_certain { has_no_plan(heap, policy) }
 
   tasks = work.tasks_for(heap, policy)
   proof schedule.rules_out_plans(heap, policy, tasks)

@@ -1,4 +1,7 @@
 // An exhaustive search for epochs, for when packing leaves tasks over.
+import ./bounds { units_due }
+import ./pruning { committed, is_bounded, is_frontier }
+import ./schedule { Schedule, load, none_fits }
 import ./snapshot { Epoch, Policy }
 import ./work { Task, largest_first }
 
@@ -10,7 +13,7 @@ pub const usual_max_steps = 100_000_000
 // `loads`, `slack` and `is_deadline` are indexed by epoch.
 type Search {
   tasks: [Task],
-  budget_bytes: Int,
+  policy: Policy,
   order: List<Int>,
   epochs: List<Int>,  // By task, and 0 until it's placed.
   loads: List<Int>,
@@ -19,18 +22,45 @@ type Search {
   is_deadline: List<Bool>,
   steps: Int = 0,
 }
+  claim @epochs.size == @tasks.size and work.is_order(@order, @tasks.size)
+  claim @loads.size == @slack.size == @is_deadline.size == @policy.max_age + 1
+  claim every task in @tasks {
+    task.deadline <= @policy.max_age and @is_deadline[task.deadline]
+  }
+  claim every i in 0..@tasks.size { 0 <= @epochs[i] <= @tasks[i].deadline }
 
 // Tries each task, largest first, in each epoch, latest first, and backs up when one has no room.
 pub fn run(tasks: [Task], policy: Policy, max_steps: Int) -> Outcome {
+  claim if result is :impossible { none_fits(tasks, policy) }
+
   var search = Search(tasks, policy), depth = 0
   while depth < tasks.size {
+    invariant search.tasks == tasks and search.policy == policy and 0 <= depth <= tasks.size
+    invariant search.has_loads_of(search.epochs) and search.has_slack_of(search.epochs)
+    invariant every later in (depth + 1)..tasks.size { search.epochs[search.order[later]] == 0 }
+    invariant if depth < tasks.size { search.is_ready_at(depth) }
+
     if search.steps > max_steps { return :gave_up }
     if search.try_next_epoch(depth) {
+      prove is_frontier(tasks, policy, search.epochs, search.order[..depth + 1])
       depth += 1
+      prove if depth < tasks.size { search.placed_before(depth) == search.epochs }
     } else if depth == 0 {
+      prove every schedule: Schedule {
+        not pruning.completes(tasks, policy, search.epochs, schedule.epochs)
+      }
+
       return :impossible
     } else {
+      prove is_frontier(tasks, policy, search.epochs, search.order[..depth])
       depth -= 1
+      proof pruning.when_dead_end(
+        tasks,
+        policy,
+        search.epochs,
+        search.order[depth],
+        search.order[depth + 1],
+      )
     }
   }
 
@@ -38,20 +68,49 @@ pub fn run(tasks: [Task], policy: Policy, max_steps: Int) -> Outcome {
 }
 
 fn Search.new(tasks: [Task], policy: Policy) -> Search {
+  claim result.tasks == tasks and result.policy == policy
+  claim every epoch in result.epochs { epoch == 0 }
+  claim result.has_loads_of(result.epochs) and result.has_slack_of(result.epochs)
+
   count = policy.max_age + 1
   var slack = List.filled(count, 0), is_deadline = List.filled(count, false)
-  for task in tasks {
+  for at, task in tasks {
+    invariant slack.size == is_deadline.size == count and slack[0] == 0
+    invariant every i in 0..at { tasks[i].deadline < count and is_deadline[tasks[i].deadline] }
+    invariant every epoch in 1..count {
+      slack[epoch] == units_due(tasks[..at], epoch - 1, 1) - units_due(tasks[..at], epoch, 1)
+    }
+
     slack[task.deadline] -= task.size
     is_deadline[task.deadline] = true
   }
 
-  for epoch in 1..count { slack[epoch] += slack[epoch - 1] + policy.budget_bytes }
+  for epoch in 1..count {
+    invariant slack.size == count
+    invariant every done in 0..epoch {
+      slack[done] == done * policy.budget_bytes - units_due(tasks, done, 1)
+    }
+
+    invariant every later in epoch..count {
+      slack[later] == units_due(tasks, later - 1, 1) - units_due(tasks, later, 1)
+    }
+
+    slack[epoch] += slack[epoch - 1] + policy.budget_bytes
+  }
+
+  epochs = List.filled(tasks.size, 0)
+  prove every epoch in 1..count {
+    load(tasks, epochs, epoch) == 0
+      and committed(tasks, epochs, epoch) == units_due(tasks, epoch, 1)
+  } by {
+    pruning.at_first(tasks, epochs, epoch)
+  }
 
   Search {
     tasks,
-    budget_bytes: policy.budget_bytes,
+    policy,
     order: largest_first(tasks),
-    epochs: List.filled(tasks.size, 0),
+    epochs,
     loads: List.filled(count, 0),
     slack,
     is_deadline,
@@ -61,12 +120,34 @@ fn Search.new(tasks: [Task], policy: Policy) -> Search {
 // Moves the task at `depth` to the next epoch that's worth trying. If there's none, this takes the
 // task out and returns false.
 fn Search.try_next_epoch(edit self, depth: Int) -> Bool {
+  proved require 0 <= depth < @tasks.size and @is_ready_at(depth)
+  proved require @has_loads_of(@epochs) and @has_slack_of(@epochs)
+  claim @placed_before(depth) == (old self).placed_before(depth)
+  claim @has_loads_of(@epochs) and @has_slack_of(@epochs)
+  claim result == (@epochs[@order[depth]] != 0)
+  claim is_bounded(@tasks, @policy, @placed_before(depth), @order[depth], @epochs[@order[depth]])
+
   i = @order[depth]
   Task { size, deadline, .. } = @tasks[i]
   @steps += 1
 
+  spec placed = @placed_before(depth)
+  prove every to in 1..=deadline {
+    every other in 1..=@policy.max_age {
+      load(@tasks, placed.with_item_at(i, to), other)
+          == load(@tasks, placed, other) + (if other == to { size } else { 0 })
+        and committed(@tasks, placed.with_item_at(i, to), other)
+          == committed(@tasks, placed, other) + if to <= other < deadline { size } else { 0 }
+    }
+  } by {
+    pruning.moves_load(@tasks, placed, i, to, other)
+    pruning.moves_commitment(@tasks, placed, i, to, other)
+  }
+
   var epoch = @epochs[i]
+  prove @epochs == placed.with_item_at(i, epoch)
   if epoch == 0 {
+    prove @epochs == placed
     epoch = deadline
     if @try_place(depth, epoch) { return true }
   } else {
@@ -74,24 +155,64 @@ fn Search.try_next_epoch(edit self, depth: Int) -> Bool {
   }
 
   while epoch > 1 and @slack[epoch - 1] >= size {
+    invariant 1 <= epoch <= deadline and @epochs == old @epochs
+    invariant @has_loads_of(placed) and @has_slack_of(placed.with_item_at(i, epoch))
+    invariant is_bounded(@tasks, @policy, placed, i, epoch - 1)
+
     @steps += 1
     epoch -= 1
     @slack[epoch] -= size
+    prove if @mirrors_next(epoch) { is_bounded(@tasks, @policy, placed, i, epoch - 1) } by {
+      pruning.when_mirrored(@tasks, @policy, placed, i, epoch)
+    }
+
     if not @mirrors_next(epoch) and @try_place(depth, epoch) { return true }
   }
 
-  for passed in epoch..deadline { @slack[passed] += size }
+  prove is_bounded(@tasks, @policy, placed, i, 0) by {
+    if epoch > 1 {
+      pruning.when_out_of_slack(@tasks, @policy, placed, i, epoch - 1)
+    }
+  }
+
+  for passed in epoch..deadline {
+    invariant @has_slack_of(placed.with_item_at(i, passed))
+
+    @slack[passed] += size
+  }
+
   @epochs[i] = 0
+  prove @epochs == placed
   false
 }
 
 fn Search.try_place(edit self, depth: Int, epoch: Int) -> Bool {
+  proved require 0 <= depth < @tasks.size and 1 <= epoch <= @tasks[@order[depth]].deadline
+  proved require is_frontier(@tasks, @policy, @placed_before(depth), @order[..depth])
+  proved require is_bounded(@tasks, @policy, @placed_before(depth), @order[depth], epoch)
+  proved require @has_loads_of(@placed_before(depth))
+  claim if result {
+    @epochs == (old self).placed_before(depth).with_item_at(@order[depth], epoch)
+      and @loads
+        == (old @loads).with_item_at(epoch, (old @loads)[epoch] + @tasks[@order[depth]].size)
+  } else {
+    @epochs == old @epochs
+      and @loads == old @loads
+      and is_bounded(@tasks, @policy, @placed_before(depth), @order[depth], epoch - 1)
+  }
+
   i = @order[depth]
-  if @loads[epoch] + @tasks[i].size > @budget_bytes { return false }
+  spec placed = @placed_before(depth)
+  if @loads[epoch] + @tasks[i].size > @policy.budget_bytes {
+    proof pruning.when_full(@tasks, @policy, placed, i, epoch)
+    return false
+  }
+
   if epoch > 1 and @has_waiting_rival(i) { return false }
 
   // Tasks that can stand in for each other are only tried in one order.
   if depth > 0 and @are_twins(i, @order[depth - 1]) and epoch > @epochs[@order[depth - 1]] {
+    proof pruning.when_after_twin(@tasks, @policy, placed, i, @order[depth - 1])
     return false
   }
 
@@ -113,4 +234,34 @@ fn Search.has_waiting_rival(self, i: Int) -> Bool {
 
 fn Search.are_twins(self, i: Int, j: Int) -> Bool {
   @tasks[i] == @tasks[j] and not work.has_clash(@tasks, i) and not work.has_clash(@tasks, j)
+}
+
+// The epochs with the task at `depth` taken out.
+spec fn Search.placed_before(self, depth: Int) -> [Int] {
+  require 0 <= depth < @tasks.size
+
+  @epochs.with_item_at(@order[depth], 0)
+}
+
+// The tasks before `depth` are placed. If the one at `depth` is too, its epoch led nowhere.
+spec fn Search.is_ready_at(self, depth: Int) -> Bool {
+  require 0 <= depth < @tasks.size
+
+  i = @order[depth]
+  is_frontier(@tasks, @policy, @placed_before(depth), @order[..depth])
+    and (@epochs[i] == 0 or is_bounded(@tasks, @policy, @placed_before(depth), i, @epochs[i] - 1))
+}
+
+spec fn Search.has_loads_of(self, placed: [Int]) -> Bool {
+  require placed.size == @tasks.size
+
+  every epoch in 1..=@policy.max_age { @loads[epoch] == load(@tasks, placed, epoch) }
+}
+
+spec fn Search.has_slack_of(self, placed: [Int]) -> Bool {
+  require placed.size == @tasks.size
+
+  every epoch in 1..=@policy.max_age {
+    @slack[epoch] == epoch * @policy.budget_bytes - committed(@tasks, placed, epoch)
+  }
 }

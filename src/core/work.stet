@@ -30,10 +30,19 @@ pub fn has_clash(tasks: [Task], i: Int) -> Bool { tasks[i].clashes or clashes_wi
 
 // Returns the tasks' positions. Of two that are the same size, the more urgent comes first.
 pub fn largest_first(tasks: [Task]) -> List<Int> {
+  claim is_order(result, tasks.size)
+
   var order = List.filled_by(tasks.size, i => Int(i))
   order.sort_by_int(i => tasks[i].deadline)
   order.sort_by_int(i => -tasks[i].size)
   order
+}
+
+// Each position below `count` comes once.
+pub spec fn is_order(order: [Int], count: Int) -> Bool {
+  order.size == count and every at in 0..count {
+    0 <= order[at] < count and every earlier in 0..at { order[earlier] != order[at] }
+  }
 }
 
 pub fn positions_where(tasks: [Task], test: fn(Task) -> Bool) -> List<Int> {
