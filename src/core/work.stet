@@ -30,7 +30,7 @@ pub fn has_clash(tasks: [Task], i: Int) -> Bool { tasks[i].clashes or clashes_wi
 
 // Returns the tasks' positions. Of two that are the same size, the more urgent comes first.
 pub fn largest_first(tasks: [Task]) -> List<Int> {
-  claim is_order(result, tasks.size)
+  claim is_order(result, tasks.size) and every i in 0..tasks.size { result.has(i) }
 
   var order = List.filled_by(tasks.size, i => Int(i))
   order.sort_by_int(i => tasks[i].deadline)
@@ -42,6 +42,13 @@ pub fn largest_first(tasks: [Task]) -> List<Int> {
 pub spec fn is_order(order: [Int], count: Int) -> Bool {
   order.size == count and every at in 0..count {
     0 <= order[at] < count and every earlier in 0..at { order[earlier] != order[at] }
+  }
+}
+
+// The positions are below `count`, and in order, with none twice.
+pub spec fn are_positions(positions: [Int], count: Int) -> Bool {
+  every at in 0..positions.size {
+    0 <= positions[at] < count and (at == 0 or positions[at - 1] < positions[at])
   }
 }
 
