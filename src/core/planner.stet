@@ -1,9 +1,10 @@
 // From a snapshot to a plan, or to a report of why there's none.
 import ./bounds
 import ./clashes
-import ./packing
+import ./packing { Packing }
 import ./plan { Plan, has_no_plan }
 import ./repair
+import ./reports
 import ./schedule { Schedule, fits }
 import ./search
 import ./snapshot { Epoch, Object, Policy, Snapshot }
@@ -18,6 +19,15 @@ pub type Reason =
 // It's certain unless the planner gave up looking for a plan.
 pub data Report { reason: Reason, epoch: Epoch, objects: List<Object>, is_certain: Bool = true }
 
+pub spec fn Report.is_true_of(self, heap: Snapshot, policy: Policy) -> Bool {
+  @epoch <= policy.max_age and reports.are_from(heap, @objects) and match @reason {
+    :too_large => reports.are_too_large(heap, policy, @objects, @epoch)
+    :too_much_due => reports.are_too_much(heap, policy, @objects, @epoch)
+    :clashes => reports.are_too_much_with_clashes(heap, policy, @objects, @epoch)
+    :no_room => reports.are_left_over(heap, policy, @objects, @epoch)
+  }
+}
+
 pub type Answer = planned(Plan) | infeasible(Report)
 
 pub fn answer(heap: Snapshot, policy: Policy, max_steps: Int = search.usual_max_steps) -> Answer {
@@ -25,6 +35,12 @@ pub fn answer(heap: Snapshot, policy: Policy, max_steps: Int = search.usual_max_
 
   // Nobody is told for certain that a snapshot is infeasible when it has a plan.
   claim if result is :infeasible(report) and report.is_certain { has_no_plan(heap, policy) }
+
+  // A report names the snapshot's own objects, and they would break the budget at its epoch.
+  claim if result is :infeasible(report) { report.is_true_of(heap, policy) }
+
+  // Only a search that gave up leaves any doubt.
+  claim if result is :infeasible(report) { report.is_certain or report.reason is :no_room }
 
   tasks = work.tasks_for(heap, policy)
   proof schedule.rules_out_plans(heap, policy, tasks)
@@ -52,6 +68,10 @@ pub fn answer(heap: Snapshot, policy: Policy, max_steps: Int = search.usual_max_
         }
       }
 
+      prove reports.are_too_much_with_clashes(heap, policy, objects, epoch) by {
+        reports.settled_objects(heap, policy, tasks, settled)
+      }
+
       return :infeasible(Report { reason: :clashes, epoch, objects })
     }
   }
@@ -61,7 +81,7 @@ pub fn answer(heap: Snapshot, policy: Policy, max_steps: Int = search.usual_max_
     return :planned(spread_plan(heap, policy, settled, packed.epochs))
   }
 
-  left_over = misfits(:no_room, packed.left_over, heap, settled)
+  left_over = no_room(heap, policy, tasks, settled, packed)
   if bounds.are_too_coarse(tasks, policy) { return :infeasible(left_over) }
 
   packing.spread(settled, policy, edit packed.epochs)
@@ -86,14 +106,48 @@ fn spread_plan(heap: Snapshot, policy: Policy, settled: [Task], take epochs: Lis
   Plan(heap, policy, epochs) else panic("the schedulers keep the rules")
 }
 
+fn no_room(
+  heap: Snapshot,
+  policy: Policy,
+  tasks: [Task],
+  settled: [Task],
+  packed: Packing,
+) -> Report {
+  proved require work.stand_for(tasks, heap, policy) and clashes.are_settled(settled, tasks)
+  proved require packed.epochs.size == tasks.size
+    and work.are_positions(packed.left_over, tasks.size)
+  proved require packing.leaves_no_room(settled, policy, packed.placed())
+  claim result.reason is :no_room and result.is_true_of(heap, policy)
+
+  report = misfits(:no_room, packed.left_over, heap, settled)
+  proof reports.settled_objects(heap, policy, tasks, settled)
+  proof reports.left_over_by_packing(
+    heap,
+    policy,
+    report.objects,
+    report.epoch,
+    settled,
+    packed.placed(),
+  )
+  report
+}
+
 fn due_by(epoch: Epoch, heap: Snapshot, tasks: [Task]) -> List<Object> {
   proved require tasks.size == heap.objects.size
   proved require every i in 0..tasks.size { tasks[i].size == heap.objects[i].size() }
   claim result.sum(object => object.size()) == bounds.units_due(tasks, epoch, 1)
+  claim reports.are_from(heap, result)
+  claim every i in 0..tasks.size { result.has(heap.objects[i]) == (tasks[i].deadline <= epoch) }
 
+  proof heap.is_in_order()
   var objects = List<Object>()
   for i, task in tasks {
     invariant objects.sum(object => object.size()) == bounds.units_due(tasks[..i], epoch, 1)
+    invariant reports.are_from(heap, objects)
+    invariant every object in objects { i == tasks.size or object.start < heap.objects[i].start }
+    invariant every j in 0..tasks.size {
+      objects.has(heap.objects[j]) == (j < i and tasks[j].deadline <= epoch)
+    }
 
     if task.deadline <= epoch { objects.push(heap.objects[i]) }
   }
@@ -103,6 +157,13 @@ fn due_by(epoch: Epoch, heap: Snapshot, tasks: [Task]) -> List<Object> {
 
 // Reports objects that have nowhere to go, at the epoch when the first of them is due.
 fn misfits(reason: Reason, positions: [Int], heap: Snapshot, tasks: [Task]) -> Report {
+  proved require tasks.size == heap.objects.size and work.are_positions(positions, tasks.size)
+  claim result.reason == reason and result.is_certain and reports.are_from(heap, result.objects)
+  claim every i in 0..tasks.size { result.objects.has(heap.objects[i]) == positions.has(i) }
+  claim every i in positions { result.epoch <= tasks[i].deadline }
+  claim any i in positions { result.epoch == tasks[i].deadline }
+
+  proof heap.is_in_order()
   epoch = positions.map(i => tasks[i].deadline).min() else panic("a report has an object")
   Report { reason, epoch, objects: positions.map(i => heap.objects[i]) }
 }

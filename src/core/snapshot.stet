@@ -36,6 +36,12 @@ pub fn Policy.deadline(self, object: Object) -> Epoch {
 pub type Snapshot { pub readonly objects: List<Object> }
   claim every i in 1..@objects.size { @objects[i - 1].end <= @objects[i].start }
 
+pub proof fn Snapshot.is_in_order(self) {
+  claim every j in 0..@objects.size {
+    every i in 0..j { @objects[i].end <= @objects[j].start }
+  }
+}
+
 // Why a file isn't a snapshot, in words for whoever uploaded it.
 pub data Invalid { message: Text }
 

@@ -53,7 +53,8 @@ pub spec fn are_positions(positions: [Int], count: Int) -> Bool {
 }
 
 pub fn positions_where(tasks: [Task], test: fn(Task) -> Bool) -> List<Int> {
-  claim every i in result { 0 <= i < tasks.size and test(tasks[i]) }
+  claim are_positions(result, tasks.size)
+  claim every i in 0..tasks.size { result.has(i) == test(tasks[i]) }
 
   var positions = List<Int>()
   for i, task in tasks {
