@@ -6,7 +6,7 @@ import server/private_rows { Private, Reader }
 import server/saved_state { Tx }
 import ./core/snapshot { Object, Policy }
 import ./retag_rows { RetagBatch }
-import ./state { Outcome, PlanKey, State, Team, Upload }
+import ./state { Outcome, PlanKey, State, Team, Upload, objects_per_batch }
 
 // A member who is at work in one of their teams.
 pub check Viewer { reader: Reader }
@@ -50,11 +50,33 @@ pub fn Viewer.retag_batch(self, state: State, plan_id: Str, number: Int) -> Reta
 
 // For the workers, which act for no member. Returns none unless the plan is waiting.
 pub fn waiting_work(state: State, key: PlanKey) -> (List<Object>, Policy)? {
+  claim (result is not none) == state.is_waiting(key)
+  claim if result is some((objects, policy)) {
+    every asked: List<Object> {
+      every asked_policy: Policy {
+        if state.asks_for(key, asked, asked_policy) { objects == asked and policy == asked_policy }
+      }
+    }
+  }
+
   if not state.is_waiting(key) { return none }
   reader = private_rows.read_as(key.0)
+  uploaded = opened(try state.uploads.get(key), reader)
   var objects = List<Object>()
-  for row in state.objects.all().under(key) { objects.extend(opened(row.value(), reader).objects) }
-  (objects, opened(try state.uploads.get(key), reader).policy)
+  for number in 0..uploaded.object_count.ceil_div(objects_per_batch) {
+    invariant every asked: List<Object> {
+      every asked_policy: Policy {
+        if state.asks_for(key, asked, asked_policy) {
+          objects == asked[..min(number * objects_per_batch, asked.size)]
+        }
+      }
+    }
+
+    stored = state.objects.get((key.0, key.1, number)) else panic("an upload has all its batches")
+    objects.extend(opened(stored, reader).objects)
+  }
+
+  (objects, uploaded.policy)
 }
 
 fn opened<T: Copy>(stored: Private<T>, reader: Reader) -> T {

@@ -2,13 +2,12 @@
 import json { Json }
 import server/attachments
 import server/http { Accepted, Reply, Request, Response, SignedIn }
-import server/private_rows { Private }
 import server/rules
 import server/verbs { Verbs }
 import ./access { Viewer }
 import ./core/snapshot { Budget, Epoch, Policy, Snapshot }
 import ./responses { PlanResponse }
-import ./state { database, question, State, Upload }
+import ./state { database, question, State }
 import ./workers
 
 const max_snapshot_bytes = 128 << 20
@@ -37,6 +36,15 @@ fn create(
   query: PolicyQuery,
   body: http.Body,
 ) -> Response {
+  // What's stored is the snapshot that was read from the body, with the policy that was asked for.
+  claim before workers.request_plan(_, _, _, _, heap, policy) {
+    policy.budget_bytes == query.budget_bytes
+      and policy.max_age == query.max_age
+      and any snapshot.parse(contents, _) returned parsed {
+        contents == body.bytes and parsed.objects == heap.objects
+      }
+  }
+
   // A stranger's file isn't read or stored. The change below checks again.
   database.read(request, state => { _ = access.viewer_for(state, caller, team_id) })
 
@@ -62,9 +70,7 @@ fn create(
       }
 
       id = tx.new_id()
-      uploaded = Upload { at: tx.now, policy, snapshot: files[0], object_count: heap.objects.size }
-      state.uploads.insert(viewer.key(id), Private(team_id, uploaded))
-      workers.request_plan(edit state, edit tx, viewer.key(id), heap)
+      workers.request_plan(edit state, edit tx, viewer.key(id), files[0], heap, policy)
       describe(state, viewer, id)
     },
   )

@@ -52,6 +52,8 @@ pub UploadIndexes is store.Indexes<PlanKey, Private<Upload>> {
 // Some of a snapshot's objects, which are kept for the workers until it has an outcome.
 pub data ObjectBatch { objects: List<Object> }
 
+pub const objects_per_batch = 2_000
+
 // What came of an upload. One that has no outcome yet is waiting to be planned.
 pub data Outcome { summary: Summary, report_csv: File? = none }
 
@@ -77,6 +79,24 @@ pub fn State.team_ids_of(self, member_id: Str) -> List<Text> {
 }
 
 pub fn State.is_waiting(self, key: PlanKey) -> Bool { @uploads.has(key) and not @outcomes.has(key) }
+
+// The upload `key` asks for just these objects to be planned, under this policy.
+pub spec fn State.asks_for(self, key: PlanKey, objects: [Object], policy: Policy) -> Bool {
+  (any uploaded: Upload {
+    @uploads.row(key) == Private(key.0, uploaded)
+      and uploaded.policy == policy
+      and uploaded.object_count == objects.size
+  })
+    and every number in 0..objects.size.ceil_div(objects_per_batch) {
+      any batch: ObjectBatch {
+        @objects.row((key.0, key.1, number)) == Private(key.0, batch)
+          and batch.objects
+            == objects[
+              (number * objects_per_batch)..min((number + 1) * objects_per_batch, objects.size)
+            ]
+      }
+    }
+}
 
 pub fn State.remove_plan(edit self, key: PlanKey) {
   @uploads.remove(key)

@@ -4,7 +4,7 @@ import cores
 import error
 import json { Json }
 import tasks
-import server/attachments
+import server/attachments { File }
 import server/http
 import server/jobs
 import server/private_rows { Private }
@@ -12,9 +12,9 @@ import server/rules
 import server/saved_state { Tx }
 import server/work_queue
 import ./access
-import ./core/snapshot { Snapshot }
+import ./core/snapshot { Policy, Snapshot }
 import ./retag_rows { RetagBatch }
-import ./state { database, ObjectBatch, Outcome, PlanKey, State }
+import ./state { database, ObjectBatch, Outcome, PlanKey, State, Upload, objects_per_batch }
 import ./summary { Summarized }
 
 // One team can't take every worker.
@@ -24,8 +24,6 @@ const max_jobs = 32
 
 // The waits between tries double from a second, so this many take about half an hour.
 const max_tries = 12
-
-const objects_per_batch = 2_000
 
 data PlanJob { team_id: Text, plan_id: Text }
 PlanJob is Json { is_saved = true }
@@ -43,9 +41,20 @@ pub locked port Planners = work_queue.Queue<PlanKey, ()>
 
 pub fn new_queue() -> work_queue.Queue<PlanKey, ()> { work_queue.new(max_jobs, reserve: 0) }
 
-// Call this in the change that saves the upload.
-pub fn request_plan(edit state: State, edit tx: Tx, key: PlanKey, heap: Snapshot) {
+// Saves an upload with its objects, and the job that has them planned.
+pub fn request_plan(
+  edit state: State,
+  edit tx: Tx,
+  key: PlanKey,
+  file: File,
+  heap: Snapshot,
+  policy: Policy,
+) {
+  claim state.asks_for(key, heap.objects, policy)
+
   (team_id, plan_id) = key
+  uploaded = Upload { at: tx.now, policy, snapshot: file, object_count: heap.objects.size }
+  state.uploads.insert(key, Private(team_id, uploaded))
   for number, chunk in heap.objects.chunks(objects_per_batch) {
     state.objects.insert((team_id, plan_id, number), Private(team_id, ObjectBatch {
       objects: copy chunk,
@@ -80,6 +89,16 @@ fn end_job(edit state: State, edit _tx: Tx, job: PlanJob, _: ()) {
 }
 
 fn plan_and_save(key: PlanKey) {
+  // What's planned is what's stored under this key.
+  claim before summary.plan_heap(heap, policy) {
+    any access.waiting_work(_, asked) returned work {
+      asked == key
+        and work is some((objects, stored_policy))
+        and policy == stored_policy
+        and if snapshot.are_in_order(objects) { heap.objects == objects }
+    }
+  }
+
   (objects, policy) = access.waiting_work(database.state(), key) else return
   planned = cores.compute(() => {
     heap = Snapshot(objects) catch _ { panic("the objects were checked when they were uploaded") }

@@ -36,16 +36,19 @@ pub fn Policy.deadline(self, object: Object) -> Epoch {
 pub type Snapshot { pub readonly objects: List<Object> }
   claim every i in 1..@objects.size { @objects[i - 1].end <= @objects[i].start }
 
-pub proof fn Snapshot.is_in_order(self) {
-  claim every j in 0..@objects.size {
-    every i in 0..j { @objects[i].end <= @objects[j].start }
-  }
-}
+pub proof fn Snapshot.is_in_order(self) { claim are_in_order(@objects) }
 
 // Why a file isn't a snapshot, in words for whoever uploaded it.
 pub data Invalid { message: Text }
 
 pub fn Snapshot.new(take objects: List<Object>) -> Snapshot {
+  // It has just the objects that it was given, and they're only refused if two of them overlap.
+  claim if succeeds { is_permutation(result.objects, old objects) }
+  claim succeeds == are_apart(old objects)
+
+  // So the workers get back the snapshot that was stored.
+  claim if are_in_order(old objects) { succeeds and result.objects == old objects }
+
   objects.sort_by(object => object.start)
   for i in 1..objects.size {
     if objects[i - 1].end > objects[i].start {
@@ -57,6 +60,20 @@ pub fn Snapshot.new(take objects: List<Object>) -> Snapshot {
   Snapshot { objects }
 }
 
+pub spec fn are_apart(objects: [Object]) -> Bool {
+  every j in 0..objects.size {
+    every i in 0..j {
+      objects[i].end <= objects[j].start or objects[j].end <= objects[i].start
+    }
+  }
+}
+
+pub spec fn are_in_order(objects: [Object]) -> Bool {
+  every j in 0..objects.size {
+    every i in 0..j { objects[i].end <= objects[j].start }
+  }
+}
+
 pub fn address_text(address: u64) -> Text { "0x{address.hex(1)}" }
 
 const columns: List<Text> = ["start", "end", "tag", "age"]
@@ -64,6 +81,11 @@ const max_columns = 100
 
 // Reads CSV whose header names `columns`, in any order. Other columns are ignored.
 pub fn parse(contents: [u8], object_limit: Int = max_objects) -> Snapshot {
+  // The snapshot has the objects that were read, each once, and no others.
+  claim if succeeds {
+    any read_objects(_, _) returned objects { is_permutation(result.objects, objects) }
+  }
+
   text = contents.utf8() else fail Invalid { message: "the file isn't UTF-8 text" }
   objects = read_objects(text, object_limit) catch csv.ParseError(e) {
     fail invalid_line(e.line, "{e.kind.message()}")
@@ -73,6 +95,11 @@ pub fn parse(contents: [u8], object_limit: Int = max_objects) -> Snapshot {
 }
 
 fn read_objects(text: Str, object_limit: Int) -> List<Object> {
+  // There's an object for each row.
+  claim if succeeds {
+    result.size == read_object.calls.size and last csv.Reader.next returned false
+  }
+
   var reader = csv.named_reader(text, ',', max_cells: max_columns), objects = List<Object>()
   reader.rename_columns(name => name.trim().lower_ascii())
   for name in columns {

@@ -17,6 +17,26 @@ test "objects are read in decimal or hex, and put in order of address" {
   expect parse(header).objects.is_empty()
 }
 
+type Gap = Int where 0 <= it <= 2
+data WrittenObject { gap: Gap, size: ObjectSize, tag: Tag, age: Age, is_hex: Bool, place: u8 }
+
+test "objects read back as they were written, in any order" (
+  first: u32,
+  rows: List<WrittenObject>,
+) {
+  var objects = List<Object>(), lines = List<(u8, Text)>(), end = u64(first) << 31
+  for row in rows {
+    start = end + u64(row.gap)
+    end = start + u64(row.size)
+    objects.push(Object { start, end, tag: row.tag, age: row.age })
+    cells = [start, end, u64(row.tag), u64(row.age)]
+    texts = cells.map(cell => if row.is_hex { "0x{cell.hex(1)}" } else { "{cell}" })
+    lines.push((row.place, texts.join(",")))
+  }
+
+  expect parse(header + lines.sorted().map(line => line.1).join("\n")).objects == objects
+}
+
 test "a bad row is named by its line" {
   (row, problem) = each(
     ("8,8,1,0", "end must be greater than start"),
