@@ -8,7 +8,7 @@ import server/sheets
 import server/verbs { Verbs }
 import ./access { Viewer }
 import ./core/snapshot { Epoch, address_text }
-import ./retag_rows { Row }
+import ./retag_rows { Page, Row, Selection }
 import ./state { database, Outcome, State }
 
 pub fn add_routes(edit router: http.Router<Text>) {
@@ -26,12 +26,18 @@ fn find_outcome(state: State, viewer: Viewer, id: Str) -> Outcome {
   viewer.outcome(state, id) else fail error.conflict("it's still being planned", code: "planning")
 }
 
-// Returns where the rows that were asked for begin and end.
-fn find_retags(state: State, viewer: Viewer, id: Str, epoch: Epoch?) -> (Int, Int) {
+fn read_retags(state: State, viewer: Viewer, id: Str, wanted: Selection) -> Page {
+  // A plan's saved rows are never refused, and each page has just the ones that were asked for.
+  claim every rows: List<Row> {
+    if state.has_retags(viewer.key(id), rows) {
+      succeeds and retag_rows.is_page_of(result, rows, wanted)
+    }
+  }
+
   :planned(plan) = find_outcome(state, viewer, id).summary
     else fail error.conflict("this snapshot has no plan", code: "no_plan")
 
-  retag_rows.find_rows(epoch, plan.object_count, number => viewer.retag_batch(state, id, number))
+  retag_rows.read_page(plan.object_count, wanted, number => viewer.retag_batch(state, id, number))
 }
 
 data SheetQuery is http.Query { epoch: Epoch? }
@@ -45,15 +51,10 @@ fn download_retags(
 ) -> Response {
   database.read(request, state => {
     viewer = access.viewer_for(state, caller, team_id)
-    (first, end) = find_retags(state, viewer, id, query.epoch)
+    page = read_retags(state, viewer, id, Selection { epoch: query.epoch })
     var sheet = csv.Writer.for_people(',')
     sheet.write_row(["epoch", "start", "end", "bytes", "old_tag", "new_tag"])
-    retag_rows.each_row(
-      first,
-      end,
-      number => viewer.retag_batch(state, id, number),
-      row => sheet.write_row(cells_of(row)),
-    )
+    for row in page.rows { sheet.write_row(cells_of(row)) }
 
     suffix = if query.epoch is some(epoch) { "-epoch-{epoch}" } else { "" }
     sheets.download("retags-{id}{suffix}.csv", sheet)
@@ -86,17 +87,9 @@ fn list_retags(
 ) -> RetagsResponse {
   database.read(request, state => {
     viewer = access.viewer_for(state, caller, team_id)
-    (first, end) = find_retags(state, viewer, id, query.epoch)
-    page_start = min(first + query.from, end)
-    page_end = min(page_start + query.limit, end)
-    var retags = List<RetagResponse>()
-    retag_rows.each_row(
-      page_start,
-      page_end,
-      number => viewer.retag_batch(state, id, number),
-      row => retags.push(describe(row)),
-    )
-    RetagsResponse { retags, next: if page_end < end { page_end - first } else { none } }
+    wanted = Selection { epoch: query.epoch, from: query.from, limit: query.limit }
+    page = read_retags(state, viewer, id, wanted)
+    RetagsResponse { retags: page.rows.map(describe), next: page.next }
   })
 }
 

@@ -26,10 +26,8 @@ test "each epoch's rows are found, wherever the batches end" {
     else panic("that keeps the rules")
   batches = batches_of(plan)
   for epoch in 1..=5 {
-    (first, end) = find_rows(epoch, count, number => batches[number])
-    var starts = List<u64>()
-    each_row(first, end, number => batches[number], row => starts.push(row.start))
-    expect starts
+    page = read_page(count, Selection { epoch }, number => batches[number])
+    expect page.rows.map(row => row.start)
       == plan.retags.filter(retag => retag.epoch == epoch).map(retag => retag.object.start)
   }
 }

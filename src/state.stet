@@ -4,7 +4,7 @@ import server/private_rows { Private }
 import server/saved_state { Tx }
 import server/store
 import ./core/snapshot { Object, Policy }
-import ./retag_rows { RetagBatch }
+import ./retag_rows { RetagBatch, Row }
 import ./summary { Summary }
 
 pub const max_teams_per_member = 100
@@ -94,6 +94,23 @@ pub spec fn State.asks_for(self, key: PlanKey, objects: [Object], policy: Policy
             == objects[
               (number * objects_per_batch)..min((number + 1) * objects_per_batch, objects.size)
             ]
+      }
+    }
+}
+
+// The upload `key` has been planned, and these are its rows.
+pub spec fn State.has_retags(self, key: PlanKey, rows: [Row]) -> Bool {
+  @uploads.row(key) is not none
+    and retag_rows.are_by_epoch(rows)
+    and (any outcome: Outcome {
+      @outcomes.row(key) == Private(key.0, outcome)
+        and outcome.summary is :planned(plan)
+        and plan.object_count == rows.size
+    })
+    and every number in 0..rows.size.ceil_div(retag_rows.batch_size) {
+      any batch: RetagBatch {
+        @retags.row((key.0, key.1, number)) == Private(key.0, batch)
+          and batch.rows == retag_rows.batch_at(rows, number)
       }
     }
 }
