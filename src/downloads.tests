@@ -1,4 +1,4 @@
-import server/scenarios { Reply, kill, start }
+import server/scenarios { Reply, TestClient, kill, start }
 import ./client { finished, sign_up, upload, with_team }
 
 with scenarios
@@ -49,6 +49,46 @@ test "retags come as JSON in pages" {
     expect ann.get("{plan}/retags?epoch=3").body == last
     expect ann.get("{plan}/retags?epoch=1&from=1").text_at("retags.0.start") == "0x1040"
     expect ann.get("{plan}/retags?epoch=1&from=9").int_at("retags.size") == 0
+  })
+}
+
+// Follows `next` through all the pages, and returns the retags in the form that `rows_of` does.
+fn paged_rows(client: TestClient, path: Str) -> List<Text> {
+  var rows = List<Text>(), from: Int? = 0
+  while from is some(at) {
+    page = json.decode<RetagsResponse>(client.get("{path}&from={at}").body)
+    for row in page.retags {
+      rows.push("{row.epoch} {row.start} {row.end} {row.bytes} {row.old_tag} {row.new_tag}")
+    }
+
+    from = page.next
+  }
+
+  rows
+}
+
+test "a plan of several batches has each object once, however it's downloaded" {
+  count = each(4_000, 4_001)
+  var snapshot = "start,end,tag,age\n", objects = List<Text>()
+  for i in reverse 0..count {
+    (start, size, tag) = (64 * i, 1 + i % 64, 1 + i % 15)
+    snapshot.add("{start},{start + size},{tag},{i % 2}\n")
+    objects.push("0x{start.hex(1)} 0x{(start + size).hex(1)} {size} {tag}")
+  }
+
+  with_team((ann, team) => {
+    plan = upload(ann, team, snapshot, budget_bytes: 50_000)
+    expect finished(ann, plan).int_at("plan.object_count") == count
+
+    rows = rows_of(ann.get("{plan}/retags.csv"))
+    expect rows.map(row => row.words().list()[1..5].join(" ")).sorted() == objects.sorted()
+    expect paged_rows(ann, "{plan}/retags?limit=1999") == rows
+    for epoch in 1..=3 {
+      in_epoch = rows.filter(row => row.starts_with("{epoch} "))
+      expect in_epoch.size > 500  // so that it takes more than one page
+      expect rows_of(ann.get("{plan}/retags.csv?epoch={epoch}")) == in_epoch
+      expect paged_rows(ann, "{plan}/retags?limit=500&epoch={epoch}") == in_epoch
+    }
   })
 }
 

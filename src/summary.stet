@@ -29,6 +29,12 @@ pub data Summarized {
 }
 
 pub fn plan_heap(heap: Snapshot, policy: Policy) -> Summarized {
+  // What's saved is the planner's answer.
+  claim match planner.answer(heap, policy) {
+    :planned(plan) => result.is_of_plan(plan)
+    :infeasible(report) => result.is_of_report(report)
+  }
+
   match planner.answer(heap, policy) {
     :planned(plan) => Summarized {
       summary: :planned(of_plan(plan)),
@@ -39,6 +45,27 @@ pub fn plan_heap(heap: Snapshot, policy: Policy) -> Summarized {
       report_csv: as_csv(report.objects),
     }
   }
+}
+
+pub spec fn Summarized.is_of_plan(self, plan: Plan) -> Bool {
+  @summary is :planned(totals)
+    and totals.object_count == plan.retags.size
+    and retag_rows.are_batches_of(@retags, retag_rows.rows_of(plan))
+    and @report_csv is none
+}
+
+// A report has no retags.
+pub spec fn Summarized.is_of_report(self, report: Report) -> Bool {
+  @summary is :infeasible(saved)
+    and saved.reason == report.reason
+    and saved.epoch == report.epoch
+    and saved.is_certain == report.is_certain
+    and saved.object_count == report.objects.size
+    and saved.total_bytes == report.objects.sum(object => object.size())
+    and saved.largest.size == min(report.objects.size, 20)
+    and (every object in saved.largest { report.objects.has(object) })
+    and @retags.is_empty()
+    and @report_csv is not none
 }
 
 fn of_plan(plan: Plan) -> PlanSummary {

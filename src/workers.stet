@@ -13,7 +13,7 @@ import server/saved_state { Tx }
 import server/work_queue
 import ./access
 import ./core/snapshot { Policy, Snapshot }
-import ./retag_rows { RetagBatch }
+import ./retag_rows { RetagBatch, Row }
 import ./state { database, ObjectBatch, Outcome, PlanKey, State, Upload, objects_per_batch }
 import ./summary { Summarized }
 
@@ -99,6 +99,13 @@ fn plan_and_save(key: PlanKey) {
     }
   }
 
+  // What's saved under it is the answer.
+  claim before finish(_, saved_key, outcome, retags) {
+    saved_key == key and any summary.plan_heap(_, _) returned planned {
+      outcome.summary == planned.summary and retags == planned.retags
+    }
+  }
+
   (objects, policy) = access.waiting_work(database.state(), key) else return
   planned = cores.compute(() => {
     heap = Snapshot(objects) catch _ { panic("the objects were checked when they were uploaded") }
@@ -126,11 +133,31 @@ fn plan_and_save(key: PlanKey) {
 
 // The plan may have been deleted by now, or finished by an earlier try.
 fn finish(edit state: State, key: PlanKey, take outcome: Outcome, retags: [RetagBatch] = []) {
+  claim if (old state).is_waiting(key) {
+    state.outcomes.row(key) == Private(key.0, old outcome)
+  } else {
+    identical(state, old state)
+  }
+
+  claim every rows: List<Row> {
+    if (old state).is_waiting(key)
+        and (old outcome).summary is :planned(plan)
+        and plan.object_count == rows.size
+        and retag_rows.are_by_epoch(rows)
+        and retag_rows.are_batches_of(retags, rows) {
+      state.has_retags(key, rows)
+    }
+  }
+
   if not state.is_waiting(key) { return }
   (team_id, id) = key
   _ = state.objects.remove_range(:under(key))
   state.outcomes.insert(key, Private(team_id, outcome))
   for number, batch in retags {
+    invariant every earlier in 0..number {
+      state.retags.row((team_id, id, earlier)) == Private(team_id, retags[earlier])
+    }
+
     state.retags.insert((team_id, id, number), Private(team_id, batch))
   }
 }
