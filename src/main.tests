@@ -23,6 +23,23 @@ test "a team survives a crash, and goes with its last member's account" {
   })
 }
 
+test "a deleted account's own teams go with all their rows, and a shared team keeps its plans" {
+  with_server(() => {
+    (ann, bo) = (sign_up("ann"), sign_up("bo"))
+    teams = ["first", "shared", "last"].map(name => create_team(ann, name))
+    _ = add_member(ann, teams[1], "bo")
+    plans = teams.map(team => upload(ann, team))
+    for plan in plans { _ = finished(ann, plan) }
+    retags = bo.get("{plans[1]}/retags.csv").body
+
+    expect ann.delete("/me").status() == 204
+    wait(1m)
+    for table in ["teams", "uploads", "outcomes", "retags"] { expect stored_rows(table).size == 1 }
+    expect bo.get("{teams[1]}/members").int_at("members.size") == 1
+    expect bo.get("{plans[1]}/retags.csv").body == retags
+  })
+}
+
 test "a member sees the team from when they're added until they're removed" {
   with_server(() => {
     (ann, bo) = (sign_up("ann"), sign_up("bo"))

@@ -19,6 +19,12 @@ pub data TeamIndexes { seats: store.Index<(Text, Text)> }
 
 pub TeamIndexes is store.Indexes<Text, Private<Team>> {
   fn add_keys(edit self, team_id: Text, stored: Private<Team>) {
+    claim every seat: (Text, Text) {
+      @seats.has(seat)
+        == ((old @seats).has(seat)
+          or (seat.1 == team_id and stored.read_for_index(@seats).member_ids.has(seat.0)))
+    }
+
     for member_id in stored.read_for_index(@seats).member_ids { @seats.add((member_id, team_id)) }
   }
 }
@@ -147,28 +153,34 @@ pub State is saved_state.Stored {
       if was is none { after.is_member(tx.user_id, id) } else { before.is_member(tx.user_id, id) }
     })
 
-    tx.guard_rule("only its members can change a team", by_member)
+    kept_by_member = tx.keeps_rule("only its members can change a team", by_member)
+    proved require kept_by_member
 
     own_rows = teams.all_changes(before.teams, (id, _, row) => is_owned_by(row, id))
       and uploads.all_changes(before.uploads, ((id, _), _, row) => is_owned_by(row, id))
       and objects.all_changes(before.objects, ((id, _, _), _, row) => is_owned_by(row, id))
       and outcomes.all_changes(before.outcomes, ((id, _), _, row) => is_owned_by(row, id))
       and retags.all_changes(before.retags, ((id, _, _), _, row) => is_owned_by(row, id))
-    tx.guard_rule("a row is private to the team in its key", own_rows)
+    kept_own_rows = tx.keeps_rule("a row is private to the team in its key", own_rows)
+    proved require kept_own_rows
 
     own_uploads =
       uploads.all_changes(before.uploads, ((id, _), _, _) => before.is_member(tx.user_id, id))
-    tx.guard_rule("only a team's members can add or remove its plans", own_uploads)
+    kept_own_uploads =
+      tx.keeps_rule("only a team's members can add or remove its plans", own_uploads)
+    proved require kept_own_uploads
 
     is_fixed = uploads.all_changes(before.uploads, (_, was, row) => was is none or row is none)
       and outcomes.all_changes(before.outcomes, (_, was, row) => was is none or row is none)
-    tx.guard_rule("a plan never changes", is_fixed)
+    kept_is_fixed = tx.keeps_rule("a plan never changes", is_fixed)
+    proved require kept_is_fixed
 
     go_together = outcomes.all_changes(
       before.outcomes,
       (key, _, _) => outcomes.has(key) == uploads.has(key),
     ) and uploads.all_changes(before.uploads, (key, _, _) => not outcomes.has(key))
-    tx.guard_rule("an outcome is kept just as long as its upload", go_together)
+    kept_go_together = tx.keeps_rule("an outcome is kept just as long as its upload", go_together)
+    proved require kept_go_together
 
     while_waiting = objects.all_changes(before.objects, ((team_id, id, _), _, row) => {
       key = (team_id, id)
@@ -179,7 +191,8 @@ pub State is saved_state.Stored {
       }
     })
 
-    tx.guard_rule("a waiting plan's objects never change", while_waiting)
+    kept_while_waiting = tx.keeps_rule("a waiting plan's objects never change", while_waiting)
+    proved require kept_while_waiting
 
     with_outcome = retags.all_changes(before.retags, ((team_id, id, _), _, row) => {
       key = (team_id, id)
@@ -190,7 +203,9 @@ pub State is saved_state.Stored {
       before.outcomes,
       (key, _, row) => row is not none or retags.count_under(key) == 0,
     )
-    tx.guard_rule("retags are saved and removed with their outcome", with_outcome and none_left)
+    kept_with_outcome =
+      tx.keeps_rule("retags are saved and removed with their outcome", with_outcome and none_left)
+    proved require kept_with_outcome
 
     within_limit = uploads.all_changes(before.uploads, ((id, _), _, row) => {
       row is none

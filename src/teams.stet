@@ -6,7 +6,7 @@ import server/private_rows { Private }
 import server/saved_state { Tx }
 import server/verbs { Verbs }
 import ./access
-import ./state { database, max_teams_per_member, State, Team, TeamName }
+import ./state { database, max_teams_per_member, PlanKey, State, Team, TeamName }
 
 pub fn add_routes(edit router: http.Router<Text>) {
   router.write("POST /teams", create)
@@ -112,8 +112,15 @@ fn require_room_for_team(state: State, member_id: Str) {
 // Takes a deleted account out of its teams, and deletes those that it leaves empty. The library
 // calls this as that member.
 pub fn leave_all(edit state: State, edit tx: Tx, _member_id: Str) {
-  for team_id in state.team_ids_of(tx.user_id) {
-    var team = access.writer_for(state, tx, team_id).team(state)
+  viewers = state.team_ids_of(tx.user_id).map(id => access.writer_for(state, tx, id))
+  for viewer in viewers {
+    invariant every key: PlanKey {
+      identical(state.outcomes.row(key), (old state).outcomes.row(key))
+        or state.retags.count_in(:under(key)) == 0
+    }
+
+    team_id = viewer.team_id()
+    var team = viewer.team(state)
     team.member_ids.retain(id => id != tx.user_id)
     if team.member_ids.is_empty() {
       state.remove_team(team_id)

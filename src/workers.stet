@@ -50,6 +50,7 @@ pub fn request_plan(
   heap: Snapshot,
   policy: Policy,
 ) {
+  require not state.uploads.has(key) and not state.outcomes.has(key)
   claim state.asks_for(key, heap.objects, policy)
 
   (team_id, plan_id) = key
