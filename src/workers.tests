@@ -1,4 +1,5 @@
-import server/scenarios { TestClient, kill, set_disk_fault, start, stored_rows, wait }
+import io
+import server/scenarios { TestClient, checkpoint, kill, set_disk_fault, start, stored_rows, wait }
 import ./client { create_team, finished, post_snapshot, upload, with_team }
 import ./core/snapshot { Policy }
 import ./state { Upload }
@@ -90,6 +91,67 @@ test "planning starts again after a crash" {
     expect stored_rows("outcomes").is_empty()
     start([])
     expect finished(ann, plan).text_at("status") == "infeasible"
+  })
+}
+
+// Returns the path of a plan whose every try fails until `mend_uploads`, because its report has
+// nowhere to go. The store itself still works.
+fn upload_and_break(client: TestClient, team: Str) -> Text {
+  plan = upload_slowly(client, team)
+  io.rename("data/blobs", "data/moved")
+  scenarios.write_file("data/blobs", "not a folder")
+  set_disk_fault(:ok)
+  plan
+}
+
+fn mend_uploads() {
+  scenarios.remove_file("data/blobs")
+  io.rename("data/moved", "data/blobs")
+}
+
+fn failed_tries(since: scenarios.Checkpoint) -> Int {
+  since.log_lines().count(line => line.contains("in plans failed, so it will be retried"))
+}
+
+test "after twelve tries in half an hour a plan has failed, until it's deleted and uploaded again" {
+  with_team((ann, team) => {
+    since = checkpoint()
+    plan = upload_and_break(ann, team)
+    wait(20m)
+    expect ann.get(plan).text_at("status") == "planning"
+    wait(20m)
+    expect ann.get(plan).text_at("status") == "failed"
+    expect failed_tries(since) == 11 and since.was_logged("gave up on plan")
+    expect stored_rows("objects").is_empty()
+
+    mend_uploads()
+    kill()
+    start([])
+    wait(1h)
+    expect upload(ann, team, budget_bytes: 1) == plan
+    shown = ann.get(plan)
+    expect shown.text_at("status") == "failed"
+    expect not shown.contains(`"plan"`) and not shown.contains(`"report"`)
+    expect ann.get("{plan}/retags.csv").text_at("error") == "no_plan"
+    expect ann.get("{plan}/report.csv").text_at("error") == "no_report"
+
+    expect ann.delete(plan).status() == 204
+    expect finished(ann, upload(ann, team, budget_bytes: 1)).text_at("status") == "infeasible"
+  })
+}
+
+test "a plan gets its answer if just the last try works" {
+  with_team((ann, team) => {
+    since = checkpoint()
+    plan = upload_and_break(ann, team)
+    while failed_tries(since) < 11 {
+      expect ann.get(plan).text_at("status") == "planning"
+      wait(1m)
+    }
+
+    mend_uploads()
+    expect finished(ann, plan).text_at("status") == "infeasible"
+    expect ann.get("{plan}/report.csv").contains("0x1060,0x10c0,96,7,1")
   })
 }
 
