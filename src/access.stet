@@ -13,6 +13,11 @@ pub check Viewer { reader: Reader }
 
 pub fn viewer_for(state: State, caller: http.SignedIn<Text>, team_id: Str) -> Viewer {
   claim if succeeds { state.is_member(caller.id, result.reader.owner) }
+  claim if state.is_member(caller.id, team_id) {
+    succeeds and result.reader.owner == team_id
+  } else {
+    fails
+  }
 
   if not state.is_member(caller.id, team_id) { fail error.not_found() }
   Viewer { reader: private_rows.read_as(team_id) }
@@ -21,6 +26,11 @@ pub fn viewer_for(state: State, caller: http.SignedIn<Text>, team_id: Str) -> Vi
 // For the member that a change is made for, which a handler can't set.
 pub fn writer_for(state: State, tx: Tx, team_id: Str) -> Viewer {
   claim if succeeds { state.is_member(tx.user_id, result.reader.owner) }
+  claim if state.is_member(tx.user_id, team_id) {
+    succeeds and result.reader.owner == team_id
+  } else {
+    fails
+  }
 
   if not state.is_member(tx.user_id, team_id) { fail error.not_found() }
   Viewer { reader: private_rows.read_as(team_id) }

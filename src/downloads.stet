@@ -4,6 +4,7 @@ import error
 import json { Json }
 import server/attachments
 import server/http { Request, Response, SignedIn }
+import server/private_rows { Private }
 import server/sheets
 import server/verbs { Verbs }
 import ./access { Viewer }
@@ -111,6 +112,16 @@ fn download_report(
   team_id: Str,
   id: Str,
 ) {
+  // What's sent is this plan's own report, and the caller is in its team.
+  claim before attachments.send(_, _, sent, _, _, _) {
+    any access.viewer_for(state, _, _) returned _ {
+      state.is_member(caller.id, team_id) and any outcome: Outcome {
+        state.outcomes.row((team_id, id)) == Private(team_id, outcome)
+          and outcome.report_csv == sent
+      }
+    }
+  }
+
   file = database.read(request, state => {
     find_outcome(state, access.viewer_for(state, caller, team_id), id).report_csv
       else fail error.conflict("this snapshot has no report", code: "no_report")

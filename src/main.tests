@@ -1,4 +1,5 @@
 // These tests run the real server on a simulated network, disk and clock.
+import codec
 import tasks
 import server/access_test { Customer }
 import server/request_search
@@ -83,8 +84,12 @@ fn set_up_customer(name: Str) -> Customer {
   (founder, spare) = (sign_up(name), sign_up("{name}-spare"))
   team = create_team(founder, "{name} team")
   seat = add_member(founder, team, "{name}-spare")
+
+  // A report has only numbers, so the object's address spells the name, and is as long as an id.
+  address = codec.hex(name.pad_end(7, '_').first_bytes(7))
+  snapshot = "start,end,tag,age,note\n0x{address}00,0x{address}40,1,0,{name}\n"
   for (budget_bytes, downloads) in [(1, ["report.csv"][..]), (64, ["retags", "retags.csv"][..])] {
-    plan = upload(founder, team, "start,end,tag,age,note\n0,64,1,0,{name}\n", budget_bytes)
+    plan = upload(founder, team, snapshot, budget_bytes)
     _ = finished(founder, plan)
     for download in downloads { expect founder.get("{plan}/{download}").status() == 200 }
   }
@@ -99,6 +104,47 @@ test "each route keeps teams apart" {
   access_test.run(with_server, set_up_customer, [
     :shared_input("POST /teams/:team_id/members", "name"),
   ])
+}
+
+// The access test only notes it if both teams get the same report.csv, so this compares the rows.
+test "each download has its own plan's objects, and only for its team" {
+  with_server(() => {
+    people = [sign_up("ann"), sign_up("bo")]
+    (both, teams) = (sign_up("cy"), people.map(person => create_team(person, "runtime")))
+    for at, person in people { _ = add_member(person, teams[at], "cy") }
+
+    // Each team has two reports and two plans, and each of those has an address of its own.
+    addresses = List.filled_by(8, i => "0xfeed{i}00")
+    plans = simulate(only: [], () => tasks.map_index(8, i => {
+      snapshot = "start,end,tag,age\n{addresses[i]},0xfeed{i}40,1,0\n"
+      upload(people[i % 2], teams[i % 2], snapshot, budget_bytes: if i < 4 { 1 } else { 64 })
+    }))
+
+    for i, plan in plans {
+      (owner, stranger) = (people[i % 2], people[1 - i % 2])
+      _ = finished(owner, plan)
+      downloads: List<Text> = if i < 4 { ["", "/report.csv"] } else { ["/retags", "/retags.csv"] }
+      for download in downloads + ["/snapshot.csv"] {
+        for member in [owner, both] {
+          reply = member.get(plan + download)
+          expect addresses.filter(address => reply.contains(address)) == [addresses[i]]
+        }
+
+        // A refusal is the same as for a plan that doesn't exist.
+        missing = owner.get("{teams[i % 2]}/plans/unknown{download}")
+        misplaced = plan.replace(teams[i % 2], teams[1 - i % 2]) + download
+        for refused in [
+          stranger.get(plan + download),
+          stranger.get(misplaced),
+          both.get(misplaced),
+        ] {
+          expect refused.status() == 404 and refused.body == missing.body
+        }
+
+        expect anonymous().get(plan + download).status() == 401
+      }
+    }
+  })
 }
 
 test "no sequence of requests breaks a rule or gets a 500" (seed: request_search.Seed) {

@@ -2,12 +2,13 @@
 import json { Json }
 import server/attachments
 import server/http { Accepted, Reply, Request, Response, SignedIn }
+import server/private_rows { Private }
 import server/rules
 import server/verbs { Verbs }
 import ./access { Viewer }
 import ./core/snapshot { Budget, Epoch, Policy, Snapshot }
 import ./responses { PlanResponse }
-import ./state { database, question, State }
+import ./state { database, question, State, Upload }
 import ./workers
 
 const max_snapshot_bytes = 128 << 20
@@ -122,6 +123,15 @@ fn download_snapshot(
   team_id: Str,
   id: Str,
 ) {
+  // What's sent is this plan's own snapshot, and the caller is in its team.
+  claim before attachments.send(_, _, sent, _, _, _) {
+    any access.viewer_for(state, _, _) returned _ {
+      state.is_member(caller.id, team_id) and any uploaded: Upload {
+        state.uploads.row((team_id, id)) == Private(team_id, uploaded) and uploaded.snapshot == sent
+      }
+    }
+  }
+
   file = database.read(request, state => {
     access.viewer_for(state, caller, team_id).upload(state, id).snapshot
   })
