@@ -1,7 +1,7 @@
 // Choosing which of the adjacent objects that share a tag are retagged in the first epoch.
 import ./bounds { units_due, units_in }
-import ./schedule { Schedule, meets_deadlines }
-import ./snapshot { Epoch }
+import ./schedule { Schedule, are_in_budget, are_in_time, fits, load, meets_deadlines }
+import ./snapshot { Epoch, Policy }
 import ./work { Task, has_clash }
 
 // What a choice costs. The fields are compared in this order.
@@ -94,6 +94,10 @@ pub spec fn is_settled(settled: [Task], tasks: [Task], i: Int) -> Bool {
 
 // Returns the tasks with their clashes settled as they are in `epochs`.
 pub fn settle_as(tasks: [Task], epochs: [Epoch]) -> List<Task> {
+  proved require meets_deadlines(tasks, epochs)
+  claim are_settled(result, tasks)
+  claim every i in 0..tasks.size { epochs[i] <= result[i].deadline }
+
   List.filled_by(tasks.size, i => settled_task(tasks[i], epochs[i] == 1 and has_clash(tasks, i)))
 }
 
@@ -129,5 +133,19 @@ proof fn least_due_is_least(tasks: [Task], epochs: [Int], focus: Epoch) {
     prove units_in(tasks, epochs, 1, focus, 1)
       == units_in(tasks[..last], epochs[..last], 1, focus, 1)
         + if epochs[last] <= focus { tasks[last].size } else { 0 }
+  }
+}
+
+// Settling leaves the sizes alone, and only makes deadlines sooner.
+pub proof fn settled_fit(tasks: [Task], settled: [Task], policy: Policy, epochs: [Int]) {
+  require are_settled(settled, tasks), epochs.size == tasks.size
+  require every task in tasks { task.deadline <= policy.max_age }
+  claim are_in_budget(settled, policy, epochs) == are_in_budget(tasks, policy, epochs)
+  claim if are_in_time(settled, policy, epochs) and are_in_budget(settled, policy, epochs) {
+    fits(tasks, policy, epochs)
+  }
+
+  prove every epoch in 1..=policy.max_age {
+    load(tasks, epochs, epoch) == load(settled, epochs, epoch)
   }
 }

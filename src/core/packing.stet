@@ -1,7 +1,7 @@
 // Fast ways to give tasks their epochs. These look at sizes and deadlines, and not at clashes.
 import ./epoch_loads { EpochLoads }
 import ./pruning
-import ./schedule { load }
+import ./schedule { are_in_budget, are_in_time, load }
 import ./snapshot { Epoch, Policy }
 import ./work { Task, largest_first }
 
@@ -14,6 +14,8 @@ pub fn pack(tasks: [Task], policy: Policy) -> Packing {
   proved require every task in tasks { task.deadline <= policy.max_age }
   claim result.epochs.size == tasks.size and work.are_positions(result.left_over, tasks.size)
   claim leaves_no_room(tasks, policy, result.placed())
+  claim are_in_time(tasks, policy, result.epochs)
+  claim if result.left_over.is_empty() { are_in_budget(tasks, policy, result.epochs) }
 
   var loads = EpochLoads(policy.max_age), left_over = List<Int>()
   var epochs = tasks.map(task => task.deadline)
@@ -22,7 +24,10 @@ pub fn pack(tasks: [Task], policy: Policy) -> Packing {
   for done, i in order {
     invariant placed.size == epochs.size == tasks.size and loads.width >= policy.max_age
     invariant every later in done..tasks.size { placed[order[later]] == 0 }
-    invariant every j in 0..tasks.size { 0 <= placed[j] <= tasks[j].deadline }
+    invariant every j in 0..tasks.size {
+      0 <= placed[j] <= tasks[j].deadline and epochs[j] <= tasks[j].deadline
+    }
+
     invariant every earlier in 0..done {
       placed[order[earlier]]
         == if left_over.has(order[earlier]) { 0 } else { epochs[order[earlier]] }
@@ -91,22 +96,53 @@ const max_rounds = 16
 // Spreads the work, by moving a task to its lightest epoch whenever that leaves both epochs lighter
 // than the one that it was in. So an epoch that was within the budget stays within it.
 pub fn spread(tasks: [Task], policy: Policy, edit epochs: List<Epoch>) {
+  proved require are_in_time(tasks, policy, epochs)
+  claim are_in_time(tasks, policy, epochs)
+  claim if are_in_budget(tasks, policy, old epochs) { are_in_budget(tasks, policy, epochs) }
+
   var loads = EpochLoads(policy.max_age)
-  for i, task in tasks { loads.add(epochs[i], task.size) }
+  for i, task in tasks {
+    invariant loads.width >= policy.max_age and every epoch in 1..=policy.max_age {
+      loads.load(epoch) == load(tasks[..i], epochs[..i], epoch)
+    }
+
+    loads.add(epochs[i], task.size)
+  }
 
   order = largest_first(tasks)
   for _ in 0..max_rounds {
+    invariant are_in_time(tasks, policy, epochs) and are_loads_of(loads, tasks, policy, epochs)
+    invariant if are_in_budget(tasks, policy, old epochs) { are_in_budget(tasks, policy, epochs) }
+
     var has_moved = false
     for i in order {
+      invariant are_in_time(tasks, policy, epochs) and are_loads_of(loads, tasks, policy, epochs)
+      invariant if are_in_budget(tasks, policy, old epochs) { are_in_budget(tasks, policy, epochs) }
+
       task = tasks[i]
+      spec before = epochs
       least = loads.least_through(task.deadline)
       if least + task.size >= loads.of(epochs[i]) { continue }
       loads.add(epochs[i], -task.size)
       epochs[i] = loads.latest_within(task.deadline, least) else panic("an epoch has that load")
       loads.add(epochs[i], task.size)
+      prove are_loads_of(loads, tasks, policy, epochs) by {
+        prove every epoch in 1..=policy.max_age {
+          loads.load(epoch) == load(tasks, epochs, epoch)
+        } by {
+          pruning.moves_load(tasks, before, i, epochs[i], epoch)
+        }
+      }
+
       has_moved = true
     }
 
     if not has_moved { return }
   }
+}
+
+spec fn are_loads_of(loads: EpochLoads, tasks: [Task], policy: Policy, epochs: [Int]) -> Bool {
+  epochs.size == tasks.size
+    and loads.width >= policy.max_age
+    and every epoch in 1..=policy.max_age { loads.load(epoch) == load(tasks, epochs, epoch) }
 }

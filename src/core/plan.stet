@@ -1,6 +1,8 @@
 // A plan, and the rules that every plan keeps. Other modules only propose an epoch for each object.
 // This one picks the tags, and refuses a proposal that would break a rule.
+import ./schedule
 import ./snapshot { Epoch, Object, Policy, Snapshot, Tag }
+import ./work { Task }
 
 // The object gets the tag `tag` in the epoch `epoch`.
 pub data Retag { object: Object, epoch: Epoch, tag: Tag }
@@ -41,7 +43,28 @@ pub fn Plan.new(heap: Snapshot, policy: Policy, epochs: [Epoch]) -> Plan? {
   require epochs.size == heap.objects.size
   claim if result is some(plan) { plan.policy == policy and plan.is_for(heap) }
 
+  // Tags never get in the way: any epochs that are in time and within the budget give a plan.
+  claim every tasks: List<Task> {
+    if work.stand_for(tasks, heap, policy) and schedule.fits(tasks, policy, epochs) {
+      result is not none
+    }
+  }
+
   retags = with_new_tags(heap.objects, epochs)
+  prove every tasks: List<Task> {
+    if work.stand_for(tasks, heap, policy) {
+      every epoch in 1..=policy.max_age {
+        schedule.load(tasks, epochs, epoch) == bytes_in(retags, epoch)
+      }
+    }
+  } by {
+    prove every epoch in 1..=policy.max_age {
+      schedule.load(tasks, epochs, epoch) == bytes_in(retags, epoch)
+    } by {
+      schedule.loads_agree(tasks, epochs, retags, epoch)
+    }
+  }
+
   if retags.any(retag => retag.epoch > policy.deadline(retag.object)) { return none }
   if bytes_by_epoch(retags, policy.max_age).any(bytes => bytes > policy.budget_bytes) {
     return none
@@ -50,6 +73,20 @@ pub fn Plan.new(heap: Snapshot, policy: Policy, epochs: [Epoch]) -> Plan? {
   for i in 1..retags.size {
     (left, right) = (retags[i - 1], retags[i])
     if left.object.clashes_with(right.object) and left.epoch > 1 and right.epoch > 1 { return none }
+  }
+
+  // Only neighbors in the list can be adjacent.
+  prove every i in 0..retags.size {
+    every j in 0..retags.size {
+      if retags[i].object.end == retags[j].object.start { j == i + 1 }
+    }
+  } by {
+    heap.is_in_order()
+  }
+
+  // So these are the only pairs whose tags matter.
+  prove every i in 1..retags.size {
+    if retags[i - 1].object.end == retags[i].object.start { never_match(retags[i - 1], retags[i]) }
   }
 
   Plan { policy, retags }
@@ -87,6 +124,7 @@ fn bytes_by_epoch(retags: [Retag], last: Epoch) -> List<Int> {
 fn with_new_tags(objects: [Object], epochs: [Epoch]) -> List<Retag> {
   require epochs.size == objects.size
   claim result.size == objects.size and are_well_tagged(result, objects)
+  claim every i in 0..objects.size { result[i].epoch == epochs[i] }
 
   var retags = List<Retag>()
   for i, object in objects {

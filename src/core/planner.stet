@@ -5,7 +5,7 @@ import ./packing { Packing }
 import ./plan { Plan, has_no_plan }
 import ./repair
 import ./reports
-import ./schedule { Schedule, fits }
+import ./schedule { Schedule, are_in_budget, are_in_time, fits }
 import ./search
 import ./snapshot { Epoch, Object, Policy, Snapshot }
 import ./work { Task }
@@ -90,7 +90,11 @@ pub fn answer(heap: Snapshot, policy: Policy, max_steps: Int = search.usual_max_
   }
 
   match take search.run(tasks, policy, max_steps) {
-    :found(epochs) => :planned(spread_plan(heap, policy, clashes.settle_as(tasks, epochs), epochs))
+    :found(epochs) => {
+      settled = clashes.settle_as(tasks, epochs)
+      proof clashes.settled_fit(tasks, settled, policy, epochs)
+      :planned(spread_plan(heap, policy, settled, epochs))
+    }
     :impossible => :infeasible(left_over)
     :gave_up => :infeasible(Report { ..left_over, is_certain: false })
   }
@@ -102,8 +106,29 @@ fn repair_tries(tasks: [Task], max_steps: Int) -> Int {
 }
 
 fn spread_plan(heap: Snapshot, policy: Policy, settled: [Task], take epochs: List<Epoch>) -> Plan {
+  proved require are_settled_for(settled, heap, policy)
+  proved require are_in_time(settled, policy, epochs) and are_in_budget(settled, policy, epochs)
+  claim result.policy == policy and result.is_for(heap)
+
+  // The schedulers never propose epochs that are refused.
+  claim every Plan.new(_, _, _) returned plan { plan is not none }
+
   packing.spread(settled, policy, edit epochs)
+  prove every tasks: List<Task> {
+    if work.stand_for(tasks, heap, policy) and clashes.are_settled(settled, tasks) {
+      fits(tasks, policy, epochs)
+    }
+  } by {
+    clashes.settled_fit(tasks, settled, policy, epochs)
+  }
+
   Plan(heap, policy, epochs) else panic("the schedulers keep the rules")
+}
+
+spec fn are_settled_for(settled: [Task], heap: Snapshot, policy: Policy) -> Bool {
+  any tasks: List<Task> {
+    work.stand_for(tasks, heap, policy) and clashes.are_settled(settled, tasks)
+  }
 }
 
 fn no_room(

@@ -1,17 +1,32 @@
 // Mends a schedule that's a little over the budget, by moving and swapping tasks at random. Unlike
 // the search, this can't show that there's no plan, but it finds one among many more tasks.
 import random
+import ./pruning
+import ./schedule { are_in_budget, are_in_time, load }
 import ./snapshot { Epoch, Policy }
 import ./work { Task }
 
 // Returns whether it got every epoch within the budget. The tasks' clashes have to be settled.
 pub fn run(tasks: [Task], policy: Policy, edit epochs: List<Epoch>, max_tries: Int) -> Bool {
+  proved require are_in_time(tasks, policy, epochs)
+  claim are_in_time(tasks, policy, epochs)
+  claim if result { are_in_budget(tasks, policy, epochs) }
+
   var loads = List.filled(policy.max_age + 1, 0)
-  for i, task in tasks { loads[epochs[i]] += task.size }
+  for i, task in tasks {
+    invariant loads.size == policy.max_age + 1
+      and every epoch in 1..=policy.max_age { loads[epoch] == load(tasks[..i], epochs[..i], epoch) }
+
+    loads[epochs[i]] += task.size
+  }
 
   // The seed is fixed, so that a snapshot gets the same answer every time.
-  var rng = random.new(0), excess = loads.sum(load => excess_of(load, policy))
+  var rng = random.new(0), excess = loads.sum(bytes => excess_of(bytes, policy))
   for attempt in 0..max_tries {
+    invariant are_in_time(tasks, policy, epochs) and loads.size == policy.max_age + 1
+    invariant every epoch in 1..=policy.max_age { loads[epoch] == load(tasks, epochs, epoch) }
+    invariant excess == loads.sum(bytes => max(bytes - policy.budget_bytes, 0))
+
     if excess == 0 { break }
     i = rng.below(tasks.size)
     other = if attempt % 4 == 0 { none } else { some(rng.below(tasks.size)) }
@@ -33,11 +48,18 @@ pub fn run(tasks: [Task], policy: Policy, edit epochs: List<Epoch>, max_tries: I
     excess += after - before
     loads[from] -= bytes
     loads[to] += bytes
+    spec unmoved = epochs
     epochs[i] = to
     if other is some(j) { epochs[j] = from }
+    prove every epoch in 1..=policy.max_age { loads[epoch] == load(tasks, epochs, epoch) } by {
+      pruning.moves_load(tasks, unmoved, i, to, epoch)
+      if other is some(j) {
+        pruning.moves_load(tasks, unmoved.with_item_at(i, to), j, from, epoch)
+      }
+    }
   }
 
   excess == 0
 }
 
-fn excess_of(load: Int, policy: Policy) -> Int { max(load - policy.budget_bytes, 0) }
+fn excess_of(bytes: Int, policy: Policy) -> Int { max(bytes - policy.budget_bytes, 0) }

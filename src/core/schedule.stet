@@ -10,7 +10,7 @@ pub spec data Schedule { epochs: List<Int> }
 pub spec fn fits(tasks: [Task], policy: Policy, epochs: [Int]) -> Bool {
   meets_deadlines(tasks, epochs)
     and (every task in tasks { task.deadline <= policy.max_age })
-    and every epoch in 1..=policy.max_age { load(tasks, epochs, epoch) <= policy.budget_bytes }
+    and are_in_budget(tasks, policy, epochs)
 }
 
 // Every task is done when it's due, and one of each pair that clashes is done in epoch 1.
@@ -20,6 +20,16 @@ pub spec fn meets_deadlines(tasks: [Task], epochs: [Int]) -> Bool {
     and every i in 1..tasks.size {
       if tasks[i].clashes { epochs[i - 1] == 1 or epochs[i] == 1 }
     }
+}
+
+pub spec fn are_in_time(tasks: [Task], policy: Policy, epochs: [Int]) -> Bool {
+  epochs.size == tasks.size
+    and every i in 0..tasks.size { 1 <= epochs[i] <= tasks[i].deadline <= policy.max_age }
+}
+
+pub spec fn are_in_budget(tasks: [Task], policy: Policy, epochs: [Int]) -> Bool {
+  epochs.size == tasks.size
+    and every epoch in 1..=policy.max_age { load(tasks, epochs, epoch) <= policy.budget_bytes }
 }
 
 pub spec fn none_fits(tasks: [Task], policy: Policy) -> Bool {
@@ -64,7 +74,7 @@ pub proof fn rules_out_plans(heap: Snapshot, policy: Policy, tasks: [Task]) {
   }
 }
 
-proof fn loads_agree(tasks: [Task], epochs: [Int], retags: [Retag], epoch: Int) {
+pub proof fn loads_agree(tasks: [Task], epochs: [Int], retags: [Retag], epoch: Int) {
   require tasks.size == retags.size == epochs.size
   require every i in 0..tasks.size {
     tasks[i].size == retags[i].object.end - retags[i].object.start and retags[i].epoch == epochs[i]

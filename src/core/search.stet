@@ -1,7 +1,7 @@
 // An exhaustive search for epochs, for when packing leaves tasks over.
 import ./bounds { units_due }
 import ./pruning { committed, is_bounded, is_frontier }
-import ./schedule { Schedule, load, none_fits }
+import ./schedule { Schedule, fits, load, none_fits }
 import ./snapshot { Epoch, Policy }
 import ./work { Task, largest_first }
 
@@ -28,16 +28,22 @@ type Search {
     task.deadline <= @policy.max_age and @is_deadline[task.deadline]
   }
   claim every i in 0..@tasks.size { 0 <= @epochs[i] <= @tasks[i].deadline }
+  claim every bytes in @loads { bytes <= @policy.budget_bytes }
+  claim every i in 1..@tasks.size {
+    if @tasks[i].clashes { @epochs[i - 1] <= 1 or @epochs[i] <= 1 }
+  }
 
 // Tries each task, largest first, in each epoch, latest first, and backs up when one has no room.
 pub fn run(tasks: [Task], policy: Policy, max_steps: Int) -> Outcome {
   claim if result is :impossible { none_fits(tasks, policy) }
+  claim if result is :found(epochs) { fits(tasks, policy, epochs) }
 
   var search = Search(tasks, policy), depth = 0
   while depth < tasks.size {
     invariant search.tasks == tasks and search.policy == policy and 0 <= depth <= tasks.size
     invariant search.has_loads_of(search.epochs) and search.has_slack_of(search.epochs)
     invariant every later in (depth + 1)..tasks.size { search.epochs[search.order[later]] == 0 }
+    invariant every earlier in 0..depth { search.epochs[search.order[earlier]] != 0 }
     invariant if depth < tasks.size { search.is_ready_at(depth) }
 
     if search.steps > max_steps { return :gave_up }
@@ -64,7 +70,9 @@ pub fn run(tasks: [Task], policy: Policy, max_steps: Int) -> Outcome {
     }
   }
 
-  :found(search.epochs.map(epoch => Epoch(epoch)))
+  found = search.epochs.map(epoch => Epoch(epoch))
+  prove found == search.epochs
+  :found(found)
 }
 
 fn Search.new(tasks: [Task], policy: Policy) -> Search {

@@ -30,7 +30,7 @@ pub fn has_clash(tasks: [Task], i: Int) -> Bool { tasks[i].clashes or clashes_wi
 
 // Returns the tasks' positions. Of two that are the same size, the more urgent comes first.
 pub fn largest_first(tasks: [Task]) -> List<Int> {
-  claim is_order(result, tasks.size) and every i in 0..tasks.size { result.has(i) }
+  claim is_order(result, tasks.size)
 
   var order = List.filled_by(tasks.size, i => Int(i))
   order.sort_by_int(i => tasks[i].deadline)
@@ -40,7 +40,7 @@ pub fn largest_first(tasks: [Task]) -> List<Int> {
 
 // Each position below `count` comes once.
 pub spec fn is_order(order: [Int], count: Int) -> Bool {
-  order.size == count and every at in 0..count {
+  order.size == count and (every i in 0..count { order.has(i) }) and every at in 0..count {
     0 <= order[at] < count and every earlier in 0..at { order[earlier] != order[at] }
   }
 }
