@@ -76,6 +76,75 @@ test "a small heap gets a valid plan if there is one, and else a certain report"
   }
 }
 
+// Returns a heap that has a plan with no byte to spare, since each epoch's budget was cut into
+// objects that can wait until then. Some of those from epoch 1 clash with a neighbor.
+fn heap_with_plan(edit rng: random.Rng, policy: Policy) -> Snapshot {
+  var pieces = List<(Int, Int)>()
+  for epoch in 1..=policy.max_age {
+    var left: Int = policy.budget_bytes
+    while left > 0 {
+      size = min(1 + rng.below(policy.budget_bytes / 2), left)
+      pieces.push((size, epoch))
+      left -= size
+    }
+  }
+
+  rng.shuffle(edit pieces)
+  var rows = List<(Int, Tag, Int)>(), tag: Tag = 1
+  for i, (size, epoch) in pieces {
+    may_clash = epoch == 1 or (i > 0 and pieces[i - 1].1 == 1)
+    if not may_clash or rng.below(2) == 0 { tag = tag % 15 + 1 }
+    rows.push((size, tag, rng.below(policy.max_age - epoch + 1)))
+  }
+
+  packed_heap(rows)
+}
+
+test "a heap of some thirty objects that only just has a plan is never ruled out" (seed: u64) {
+  var rng = random.new(seed)
+  policy = Policy { budget_bytes: 20, max_age: 7 }
+  heap = heap_with_plan(edit rng, policy)
+  match answer(heap, policy, max_steps: 100_000) {
+    :planned(plan) => expect keeps_rules(heap.objects, policy, plan.retags)
+    :infeasible(report) => expect not report.is_certain
+  }
+}
+
+test "the search is seldom cut short on those heaps" {
+  var rng = random.new(1), planned = 0
+  policy = Policy { budget_bytes: 20, max_age: 7 }
+  for _ in 0..200 {
+    if answer(heap_with_plan(edit rng, policy), policy, max_steps: 100_000) is :planned(_) {
+      planned += 1
+    }
+  }
+
+  expect planned >= 190
+}
+
+test "50,000 objects are reported for their clashes, and planned once the budget holds those" {
+  var rng = random.new(5)
+  heap =
+    packed_heap(List.filled_by(50_000, _ => (16 * (1 + rng.below(64)), Tag(1 + rng.below(15)), 0)))
+  :infeasible(report) =
+    answer(heap, Policy { budget_bytes: 600_000, max_age: 100 }) else panic("it was planned")
+  expect report.reason is :clashes and report.epoch == 1 and report.is_certain
+
+  needed = report.objects.sum(object => object.size())
+  expect answer(heap, Policy { budget_bytes: needed, max_age: 100 }) is :planned(_)
+  expect answer(heap, Policy { budget_bytes: needed - 1, max_age: 100 }) == :infeasible(report)
+}
+
+test "50,000 objects find no room for certain, until the budget holds one more in each epoch" {
+  heap = packed_heap(List.filled_by(50_000, i => (48, Tag(1 + i % 15), 0)))
+  expect answer(heap, Policy { budget_bytes: 167 * 48, max_age: 300 }) is :planned(_)
+
+  :infeasible(report) =
+    answer(heap, Policy { budget_bytes: 167 * 48 - 1, max_age: 300 }) else panic("it was planned")
+  expect report.reason is :no_room and report.is_certain
+  expect report.epoch == 300 and report.objects.size == 50_000 - 166 * 300
+}
+
 test "a mixed heap is planned on a budget that's 0.1% over its average" {
   var rng = random.new(7)
   rows = List.filled_by(
