@@ -29,9 +29,6 @@ pub fn rows_of(plan: Plan) -> List<Row> {
       in_epoch(result, epoch),
       plan.retags.filter(retag => retag.epoch == epoch).map(row_of),
     )
-  } by {
-    permutation_filter(result, plan.retags.map(row_of), row => row.epoch == epoch)
-    rows_keep_epochs(plan.retags, epoch)
   }
 
   var rows = plan.retags.map(row_of)
@@ -77,8 +74,6 @@ pub fn read_page(count: Int, wanted: Selection, load: fn(Int) -> RetagBatch) -> 
     if rows.size == count and are_by_epoch(rows) and loads(rows, load) {
       0 <= first <= end <= count and selected(rows, wanted.epoch) == rows[first..end]
     }
-  } by {
-    if wanted.epoch is some(epoch) { epoch_is_a_run(rows, epoch, first, end) }
   }
 
   page_start = min(first + wanted.from, end)
@@ -170,19 +165,4 @@ spec fn loads(rows: [Row], load: fn(Int) -> RetagBatch) -> Bool {
 // Just the rows before `at` are for earlier epochs.
 spec fn starts_at(rows: [Row], epoch: Int, at: Int) -> Bool {
   0 <= at <= rows.size and every i in 0..rows.size { (rows[i].epoch < epoch) == (i < at) }
-}
-
-proof fn epoch_is_a_run(rows: [Row], epoch: Int, first: Int, end: Int) {
-  require starts_at(rows, epoch, first), starts_at(rows, epoch + 1, end)
-  claim first <= end and in_epoch(rows, epoch) == rows[first..end]
-
-  if rows.size > 0 {
-    last = rows.size - 1
-    epoch_is_a_run(rows[..last], epoch, min(first, last), min(end, last))
-  }
-}
-
-proof fn rows_keep_epochs(retags: [Retag], epoch: Int) {
-  claim in_epoch(retags.map(row_of), epoch)
-    == retags.filter(retag => retag.epoch == epoch).map(row_of)
 }

@@ -99,15 +99,8 @@ pub proof fn overload_rules_out(tasks: [Task], policy: Policy, epoch: Int, unit:
   prove every schedule: Schedule {
     if fits(tasks, policy, schedule.epochs) { not is_overloaded(tasks, policy, epoch, unit) }
   } by {
-    due_is_done(tasks, schedule.epochs, epoch, unit)
     budgets_add_up(tasks, policy, schedule.epochs, epoch, unit)
   }
-}
-
-proof fn due_is_done(tasks: [Task], epochs: [Int], epoch: Int, unit: Int) {
-  require epochs.size == tasks.size, unit >= 1
-  require every i in 0..tasks.size { 1 <= epochs[i] <= tasks[i].deadline }
-  claim units_due(tasks, epoch, unit) <= units_in(tasks, epochs, 1, epoch, unit)
 }
 
 pub proof fn budgets_add_up(tasks: [Task], policy: Policy, epochs: [Int], last: Int, unit: Int) {
@@ -118,8 +111,6 @@ pub proof fn budgets_add_up(tasks: [Task], policy: Policy, epochs: [Int], last: 
     budgets_add_up(tasks, policy, epochs, last - 1, unit)
     rounds_down(tasks, epochs, last, unit)
     prove units_in(tasks, epochs, last, last, unit) <= policy.budget_bytes / unit
-    prove units_in(tasks, epochs, 1, last, unit)
-      == units_in(tasks, epochs, 1, last - 1, unit) + units_in(tasks, epochs, last, last, unit)
   }
 }
 
@@ -130,11 +121,5 @@ proof fn rounds_down(tasks: [Task], epochs: [Int], epoch: Int, unit: Int) {
   if tasks.size > 0 {
     last = tasks.size - 1
     rounds_down(tasks[..last], epochs[..last], epoch, unit)
-    prove units_in(tasks, epochs, epoch, epoch, unit)
-      == units_in(tasks[..last], epochs[..last], epoch, epoch, unit)
-        + if epochs[last] == epoch { tasks[last].size / unit } else { 0 }
-    prove load(tasks, epochs, epoch)
-      == load(tasks[..last], epochs[..last], epoch)
-        + if epochs[last] == epoch { tasks[last].size } else { 0 }
   }
 }

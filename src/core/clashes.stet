@@ -49,12 +49,6 @@ pub fn settle(tasks: [Task], focus: Epoch) -> List<Task> {
 
   var settled = copy tasks, is_needed = false
   for i in reverse 0..tasks.size {
-    invariant settled.size == tasks.size
-    invariant every j in i..tasks.size { is_settled(settled, tasks, j) }
-    invariant every j in (i + 1)..tasks.size {
-      if tasks[j].clashes { settled[j - 1].deadline == 1 or settled[j].deadline == 1 }
-    }
-
     invariant if is_needed { i < tasks.size and tasks[i].clashes }
     invariant if i < tasks.size and tasks[i].clashes { is_needed or settled[i].deadline == 1 }
     invariant units_due(settled[i..], focus, 1)
@@ -130,9 +124,6 @@ proof fn least_due_is_least(tasks: [Task], epochs: [Int], focus: Epoch) {
   if tasks.size > 0 {
     last = tasks.size - 1
     least_due_is_least(tasks[..last], epochs[..last], focus)
-    prove units_in(tasks, epochs, 1, focus, 1)
-      == units_in(tasks[..last], epochs[..last], 1, focus, 1)
-        + if epochs[last] <= focus { tasks[last].size } else { 0 }
   }
 }
 

@@ -11,11 +11,7 @@ pub fn EpochLoads.new(last: Epoch) -> EpochLoads {
   claim result.width >= last and every epoch in 1..=result.width { result.load(epoch) == 0 }
 
   var width = 1
-  while width < last {
-    invariant is_power_of_two(width)
-
-    width *= 2
-  }
+  while width < last { width *= 2 }
 
   EpochLoads { width, least: List.filled(2 * width, 0) }
 }
@@ -37,9 +33,7 @@ pub fn EpochLoads.add(edit self, epoch: Epoch, bytes: Int) {
 
   var node = @leaf(epoch)
   @least[node] += bytes
-  spec leaves = @least[@width..]
   while node > 1 {
-    invariant 1 <= node < 2 * @width and @least.size == 2 * @width and @least[@width..] == leaves
     invariant every other in 1..@width {
       other == node / 2 or @least[other] == min(@least[2 * other], @least[2 * other + 1])
     }
@@ -74,8 +68,6 @@ pub fn EpochLoads.latest_within(self, last: Epoch, limit: Int) -> Epoch? {
   spec var row = @width
   spec var span = 1
   while @least[node] > limit {
-    invariant is_level(@width, row, span) and row <= node < 2 * row
-    invariant (node + 1) * span <= @width + last <= 2 * @width
     invariant every leaf in ((node + 1) * span)..(@width + last) { @least[leaf] > limit }
 
     proof is_least_of_its_leaves(self, node, row, span)

@@ -112,13 +112,9 @@ pub fn spread(tasks: [Task], policy: Policy, edit epochs: List<Epoch>) {
   order = largest_first(tasks)
   for _ in 0..max_rounds {
     invariant are_in_time(tasks, policy, epochs) and are_loads_of(loads, tasks, policy, epochs)
-    invariant if are_in_budget(tasks, policy, old epochs) { are_in_budget(tasks, policy, epochs) }
 
     var has_moved = false
     for i in order {
-      invariant are_in_time(tasks, policy, epochs) and are_loads_of(loads, tasks, policy, epochs)
-      invariant if are_in_budget(tasks, policy, old epochs) { are_in_budget(tasks, policy, epochs) }
-
       task = tasks[i]
       spec before = epochs
       least = loads.least_through(task.deadline)

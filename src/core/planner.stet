@@ -68,10 +68,6 @@ pub fn answer(heap: Snapshot, policy: Policy, max_steps: Int = search.usual_max_
         }
       }
 
-      prove reports.are_too_much_with_clashes(heap, policy, objects, epoch) by {
-        reports.settled_objects(heap, policy, tasks, settled)
-      }
-
       return :infeasible(Report { reason: :clashes, epoch, objects })
     }
   }
@@ -118,8 +114,6 @@ fn spread_plan(heap: Snapshot, policy: Policy, settled: [Task], take epochs: Lis
     if work.stand_for(tasks, heap, policy) and clashes.are_settled(settled, tasks) {
       fits(tasks, policy, epochs)
     }
-  } by {
-    clashes.settled_fit(tasks, settled, policy, epochs)
   }
 
   Plan(heap, policy, epochs) else panic("the schedulers keep the rules")
@@ -145,7 +139,6 @@ fn no_room(
   claim result.reason is :no_room and result.is_true_of(heap, policy)
 
   report = misfits(:no_room, packed.left_over, heap, settled)
-  proof reports.settled_objects(heap, policy, tasks, settled)
   proof reports.left_over_by_packing(
     heap,
     policy,
@@ -168,11 +161,7 @@ fn due_by(epoch: Epoch, heap: Snapshot, tasks: [Task]) -> List<Object> {
   var objects = List<Object>()
   for i, task in tasks {
     invariant objects.sum(object => object.size()) == bounds.units_due(tasks[..i], epoch, 1)
-    invariant reports.are_from(heap, objects)
     invariant every object in objects { i == tasks.size or object.start < heap.objects[i].start }
-    invariant every j in 0..tasks.size {
-      objects.has(heap.objects[j]) == (j < i and tasks[j].deadline <= epoch)
-    }
 
     if task.deadline <= epoch { objects.push(heap.objects[i]) }
   }

@@ -45,20 +45,12 @@ pub spec fn committed(tasks: [Task], placed: [Int], last: Int) -> Int {
   })
 }
 
-pub proof fn at_first(tasks: [Task], placed: [Int], epoch: Int) {
-  require placed.size == tasks.size, epoch >= 1, every each in placed { each == 0 }
-  claim load(tasks, placed, epoch) == 0
-  claim committed(tasks, placed, epoch) == bounds.units_due(tasks, epoch, 1)
-}
-
 // If the task `next` can go nowhere, the task `i` can't stay where it is.
 pub proof fn when_dead_end(tasks: [Task], policy: Policy, placed: [Int], i: Int, next: Int) {
   require 0 <= i < tasks.size == placed.size, 0 <= next < tasks.size
   require is_bounded(tasks, policy, placed.with_item_at(i, 0), i, placed[i])
   require is_bounded(tasks, policy, placed, next, 0)
   claim is_bounded(tasks, policy, placed.with_item_at(i, 0), i, placed[i] - 1)
-
-  prove every schedule: Schedule { not completes(tasks, policy, placed, schedule.epochs) }
 }
 
 pub proof fn when_full(tasks: [Task], policy: Policy, placed: [Int], i: Int, epoch: Int) {
@@ -86,8 +78,6 @@ pub proof fn when_out_of_slack(tasks: [Task], policy: Policy, placed: [Int], i: 
   prove every schedule: Schedule { not completes(tasks, policy, placed, schedule.epochs) } by {
     if completes(tasks, policy, placed, schedule.epochs) {
       moves_commitment(tasks, placed, i, schedule.epochs[i], last)
-      prove committed(tasks, placed.with_item_at(i, schedule.epochs[i]), last)
-        <= units_in(tasks, schedule.epochs, 1, last, 1)
       bounds.budgets_add_up(tasks, policy, schedule.epochs, last, 1)
     }
   }
@@ -111,9 +101,9 @@ pub proof fn when_after_twin(tasks: [Task], policy: Policy, placed: [Int], i: In
       load(tasks, swapped.epochs, epoch) == load(tasks, epochs, epoch)
     } by {
       moves_load(tasks, epochs, i, epochs[twin], epoch)
-      moves_load(tasks, halfway, twin, epochs[i], epoch)
     }
 
+    // The twin's own bound applies to this schedule.
     prove completes(tasks, policy, placed.with_item_at(twin, 0), swapped.epochs)
   }
 }

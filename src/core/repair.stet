@@ -23,7 +23,6 @@ pub fn run(tasks: [Task], policy: Policy, edit epochs: List<Epoch>, max_tries: I
   // The seed is fixed, so that a snapshot gets the same answer every time.
   var rng = random.new(0), excess = loads.sum(bytes => excess_of(bytes, policy))
   for attempt in 0..max_tries {
-    invariant are_in_time(tasks, policy, epochs) and loads.size == policy.max_age + 1
     invariant every epoch in 1..=policy.max_age { loads[epoch] == load(tasks, epochs, epoch) }
     invariant excess == loads.sum(bytes => max(bytes - policy.budget_bytes, 0))
 

@@ -1,6 +1,5 @@
 // What a report says about its objects, for the planner's claims. These read only the snapshot and
 // the policy, and not the tasks that the planner makes of them.
-import ./clashes
 import ./packing { leaves_no_room }
 import ./schedule { Schedule, load }
 import ./snapshot { Object, Policy, Snapshot }
@@ -100,17 +99,6 @@ pub spec fn bytes_in(objects: [Object], epochs: [Int], epoch: Int) -> Int {
   require epochs.size == objects.size
 
   range_list(0, objects.size).sum(i => if epochs[i] == epoch { bytes_of(objects[i]) } else { 0 })
-}
-
-// What settling the clashes means for the snapshot's objects.
-pub proof fn settled_objects(heap: Snapshot, policy: Policy, tasks: [Task], settled: [Task]) {
-  require work.stand_for(tasks, heap, policy), clashes.are_settled(settled, tasks)
-  claim every i, object in heap.objects {
-    settled[i].size == bytes_of(object)
-      and (settled[i].deadline == due_epoch(object, policy)
-        or (settled[i].deadline == 1 and (clashes_at(heap, i) or clashes_at(heap, i + 1))))
-      and if clashes_at(heap, i) { settled[i - 1].deadline == 1 or settled[i].deadline == 1 }
-  }
 }
 
 pub proof fn left_over_by_packing(

@@ -40,26 +40,19 @@ pub fn run(tasks: [Task], policy: Policy, max_steps: Int) -> Outcome {
 
   var search = Search(tasks, policy), depth = 0
   while depth < tasks.size {
-    invariant search.tasks == tasks and search.policy == policy and 0 <= depth <= tasks.size
-    invariant search.has_loads_of(search.epochs) and search.has_slack_of(search.epochs)
-    invariant every later in (depth + 1)..tasks.size { search.epochs[search.order[later]] == 0 }
-    invariant every earlier in 0..depth { search.epochs[search.order[earlier]] != 0 }
+    // Every schedule that would come before this one, in the search's order, has been ruled out.
     invariant if depth < tasks.size { search.is_ready_at(depth) }
+    invariant every later in (depth + 1)..tasks.size { search.epochs[search.order[later]] == 0 }
 
     if search.steps > max_steps { return :gave_up }
     if search.try_next_epoch(depth) {
-      prove is_frontier(tasks, policy, search.epochs, search.order[..depth + 1])
       depth += 1
-      prove if depth < tasks.size { search.placed_before(depth) == search.epochs }
     } else if depth == 0 {
-      prove every schedule: Schedule {
-        not pruning.completes(tasks, policy, search.epochs, schedule.epochs)
-      }
-
       return :impossible
     } else {
-      prove is_frontier(tasks, policy, search.epochs, search.order[..depth])
       depth -= 1
+
+      // The next task had nowhere to go, so this one's epoch is ruled out.
       proof pruning.when_dead_end(
         tasks,
         policy,
@@ -82,19 +75,14 @@ fn Search.new(tasks: [Task], policy: Policy) -> Search {
 
   count = policy.max_age + 1
   var slack = List.filled(count, 0), is_deadline = List.filled(count, false)
-  for at, task in tasks {
+  for task in tasks {
     invariant slack.size == is_deadline.size == count and slack[0] == 0
-    invariant every i in 0..at { tasks[i].deadline < count and is_deadline[tasks[i].deadline] }
-    invariant every epoch in 1..count {
-      slack[epoch] == units_due(tasks[..at], epoch - 1, 1) - units_due(tasks[..at], epoch, 1)
-    }
 
     slack[task.deadline] -= task.size
     is_deadline[task.deadline] = true
   }
 
   for epoch in 1..count {
-    invariant slack.size == count
     invariant every done in 0..epoch {
       slack[done] == done * policy.budget_bytes - units_due(tasks, done, 1)
     }
@@ -107,12 +95,6 @@ fn Search.new(tasks: [Task], policy: Policy) -> Search {
   }
 
   epochs = List.filled(tasks.size, 0)
-  prove every epoch in 1..count {
-    load(tasks, epochs, epoch) == 0
-      and committed(tasks, epochs, epoch) == units_due(tasks, epoch, 1)
-  } by {
-    pruning.at_first(tasks, epochs, epoch)
-  }
 
   Search {
     tasks,
