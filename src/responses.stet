@@ -32,6 +32,18 @@ data ReportResponse {
 data ObjectResponse { start: Text, end: Text, bytes: Int, tag: Int, age: Int }
 
 pub fn describe(id: Str, uploaded: Upload, outcome: Outcome?) -> PlanResponse {
+  // A report is shown just when one was saved, with its epoch, and is no more certain than it was.
+  claim if outcome?.summary is some(:infeasible(saved)) {
+    result.status is :infeasible
+      and result.plan is none
+      and result.report is some(shown)
+      and shown.reason == saved.reason.name
+      and shown.epoch == saved.epoch
+      and shown.is_certain == saved.is_certain
+  } else {
+    result.status is not :infeasible and result.report is none
+  }
+
   waiting = PlanResponse {
     id,
     status: :planning,
