@@ -21,6 +21,9 @@
 5. I'm never told for certain that my snapshot is infeasible when a plan exists.
 6. Only my team can see or change its snapshots and plans.
 7. Once my snapshot is accepted it gets an answer, even across a crash, and that answer never changes.
+8. What's planned is just the objects that I uploaded, and what I download is just that plan's retags,
+   each once.
+9. A report's objects are in my snapshot, and would break the budget at the epoch that it names.
 
 ## Other rules
 - A team's members are equals. Any of them can add any account by its name, without asking its
@@ -30,6 +33,8 @@
 - A new tag is the next one after the old, going round from 15 to 1, that can't match the object on
   either side, even across a gap.
 - An object may be retagged well before it's due, if that evens out the epochs.
+- A `no_room` report names epoch 1 if a left-over object was picked to go first because it shares a
+  neighbor's tag, even if its age would let it wait.
 - The same snapshot and policy always get the same answer. If the team already has a plan for that
   file and policy, an upload returns that plan, so it needs no idempotency key.
 - Asking for the retags or the report of a plan that has none, or none yet, gets 409. An epoch with no
