@@ -83,6 +83,26 @@ test "planning waits out a full disk" {
   })
 }
 
+// Uploads have to leave some of the disk for the store, so this is how a disk fills up in practice.
+// The next `count` files are refused, and the store still works.
+fn refuse_files(count: Int) {
+  for _ in 0..count { Disk.free_space.answer_next(:ok(500_000)) }
+}
+
+test "planning waits out a disk that's too full for a report, but not for the store" {
+  with_team((ann, team) => {
+    plan = upload_slowly(ann, team)
+    kill()
+    set_disk_fault(:ok)
+    refuse_files(30)
+    start([])
+    wait(1h)
+    expect ann.get(plan).text_at("status") == "planning"
+    wait(5h)
+    expect finished(ann, plan).text_at("status") == "infeasible"
+  })
+}
+
 test "planning starts again after a crash" {
   with_team((ann, team) => {
     plan = upload_slowly(ann, team)
