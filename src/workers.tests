@@ -118,10 +118,14 @@ test "planning starts again after a crash" {
 // nowhere to go. The store itself still works.
 fn upload_and_break(client: TestClient, team: Str) -> Text {
   plan = upload_slowly(client, team)
-  io.rename("data/blobs", "data/moved")
-  scenarios.write_file("data/blobs", "not a folder")
+  break_uploads()
   set_disk_fault(:ok)
   plan
+}
+
+fn break_uploads() {
+  io.rename("data/blobs", "data/moved")
+  scenarios.write_file("data/blobs", "not a folder")
 }
 
 fn mend_uploads() {
@@ -170,6 +174,33 @@ test "a plan gets its answer if just the last try works" {
     }
 
     mend_uploads()
+    expect finished(ann, plan).text_at("status") == "infeasible"
+    expect ann.get("{plan}/report.csv").contains("0x1060,0x10c0,96,7,1")
+  })
+}
+
+test "a lack of room never costs a plan its answer, however long it lasts and whatever follows it" {
+  set_time_limit(2m)
+  (refusals, then_breaks) = (each(1, max_tries - 1, max_tries, 3 * max_tries), each(false, true))
+  with_team((ann, team) => {
+    plan = upload_slowly(ann, team)
+    kill()
+    set_disk_fault(:ok)
+    since = checkpoint()
+    refuse_files(refusals)
+    start([])
+    for _ in 0..(10 * refusals) {
+      if since.log_lines().count(line => line.contains("disk space")) == refusals { break }
+      wait(1m)
+    }
+
+    // The plan still has its tries for a fault of another kind.
+    if then_breaks and ann.get(plan).text_at("status") != "infeasible" {
+      break_uploads()
+      wait(15m)
+      mend_uploads()
+    }
+
     expect finished(ann, plan).text_at("status") == "infeasible"
     expect ann.get("{plan}/report.csv").contains("0x1060,0x10c0,96,7,1")
   })
