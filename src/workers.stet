@@ -25,6 +25,9 @@ const max_jobs = 32
 // The waits between tries double from a second, so this many take about half an hour.
 const max_tries = 12
 
+// A full server isn't a failed try, so the plan waits for as long as that lasts.
+const wait_for_room = 5m
+
 data PlanJob { team_id: Text, plan_id: Text }
 PlanJob is Json { is_saved = true }
 
@@ -79,6 +82,11 @@ pub fn add_background_work(edit router: http.Router<Text>) {
 
 fn wait_for_worker(job: jobs.Job<PlanJob>) {
   work_queue.call(Planners, job.value.key(), key: job.value.plan_id) catch e {
+    if e.status == 507 {
+      Log.line("plan {job.value.plan_id} is waiting for room: {e}")
+      fail jobs.again_in(wait_for_room)
+    }
+
     if job.earlier_tries + 1 < max_tries { fail e }
     Log.line("gave up on plan {job.value.plan_id}: {e}")
   }

@@ -181,18 +181,15 @@ test "a plan gets its answer if just the last try works" {
 
 test "a lack of room never costs a plan its answer, however long it lasts and whatever follows it" {
   set_time_limit(2m)
-  (refusals, then_breaks) = (each(1, max_tries - 1, max_tries, 3 * max_tries), each(false, true))
+  (refusals, then_breaks) = (each(1, 6, 12, 18, 36), each(false, true))
   with_team((ann, team) => {
     plan = upload_slowly(ann, team)
     kill()
     set_disk_fault(:ok)
-    since = checkpoint()
+    last_refusal = Disk.free_space.calls.size + refusals
     refuse_files(refusals)
     start([])
-    for _ in 0..(10 * refusals) {
-      if since.log_lines().count(line => line.contains("disk space")) == refusals { break }
-      wait(1m)
-    }
+    while Disk.free_space.calls.size < last_refusal { wait(20s) }
 
     // The plan still has its tries for a fault of another kind.
     if then_breaks and ann.get(plan).text_at("status") != "infeasible" {
