@@ -218,6 +218,11 @@ pub State is saved_state.Stored {
       within_limit,
       message: "The team has too many plans, or too many objects in them.",
     )
+
+    // Every other writer waits for a change, and the store gives one up if it takes too long.
+    is_small = before.teams.size() - teams.size() <= 1
+      and before.uploads.size() - uploads.size() <= max_plans_per_team
+    tx.guard_rule("a change deletes one team's worth at most", is_small)
   }
 }
 

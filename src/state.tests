@@ -125,3 +125,20 @@ test "a waiting plan's objects never change, and are private to their team" {
   expect not is_allowed("ann", state => put_objects(edit state, "unknown", 0))
   expect not is_allowed("ann", state => state.objects.remove(("red", "first", 0)))
 }
+
+test "a change deletes one team's worth at most" {
+  (team_ids, plan_count, is_small) = each(
+    (["red"][..], 5_000, true),
+    (["red"][..], 5_001, false),
+    (["red", "blue"][..], 0, false),
+  )
+
+  var before = State {}, tx = saved_state.fake_tx("ann", Moment.epoch())
+  for id in team_ids { put_team(edit before, id, ["ann"]) }
+  for i in 0..plan_count { put_upload(edit before, "{i}") }
+
+  var after = copy before
+  for id in team_ids { after.remove_team(id) }
+  saved_state.run_rules(before, after, edit tx)
+  expect (tx.broken_rule is none) == is_small
+}
