@@ -16,7 +16,13 @@ pub fn add_routes(edit router: http.Router<Text>) {
     group.write("DELETE /me", leave)
   })
 
-  members.on_removed(edit router, database, teams.leave_all)
+  // A deleted account leaves its teams one change at a time, since each team may be large.
+  database.background(edit router, operator => {
+    members.clean_up_removed(operator, database, (state, tx, member_id) => {
+      tx.act_for(operator, member_id)
+      teams.leave_next(edit state, tx)
+    })
+  })
 }
 
 // server/members limits these two itself. Give any other route that lets anyone write a rate limit

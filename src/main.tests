@@ -41,6 +41,30 @@ test "a deleted account's own teams go with all their rows, and a shared team ke
   })
 }
 
+test "two accounts that are deleted at once leave nothing behind, even across a crash" {
+  set_time_limit(2m)
+  with_server(() => {
+    people = [sign_up("ann"), sign_up("bo")]
+    shared = create_team(people[0], "shared")
+    _ = add_member(people[0], shared, "bo")
+    _ = upload(people[0], shared)
+    for person in people {
+      _ = finished(person, upload(person, create_team(person, "own")))
+    }
+
+    simulate(() => {
+      _ = tasks.map_index(2, i => people[i].delete("/me"))
+      wait(1s)
+    })
+
+    for person in people { expect person.delete("/me").status() is 204 | 401 }
+    wait(5m)
+    for table in ["teams", "uploads", "objects", "outcomes", "retags"] {
+      expect stored_rows(table).is_empty()
+    }
+  })
+}
+
 test "a member sees the team from when they're added until they're removed" {
   with_server(() => {
     (ann, bo) = (sign_up("ann"), sign_up("bo"))

@@ -127,11 +127,8 @@ test "a waiting plan's objects never change, and are private to their team" {
 }
 
 test "a change deletes one team's worth at most" {
-  (team_ids, plan_count, is_small) = each(
-    (["red"][..], 5_000, true),
-    (["red"][..], 5_001, false),
-    (["red", "blue"][..], 0, false),
-  )
+  (team_ids, plan_count, is_small) =
+    each((["red"][..], 5_000, true), (["red"][..], 5_001, false), (["red", "blue"][..], 0, false))
 
   var before = State {}, tx = saved_state.fake_tx("ann", Moment.epoch())
   for id in team_ids { put_team(edit before, id, ["ann"]) }

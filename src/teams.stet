@@ -6,7 +6,7 @@ import server/private_rows { Private }
 import server/saved_state { Tx }
 import server/verbs { Verbs }
 import ./access
-import ./state { database, max_teams_per_member, PlanKey, State, Team, TeamName }
+import ./state { database, max_teams_per_member, State, Team, TeamName }
 
 pub fn add_routes(edit router: http.Router<Text>) {
   router.write("POST /teams", create)
@@ -57,7 +57,7 @@ data MembersResponse is Json { members: List<MemberResponse> }
 fn list_members(caller: SignedIn<Text>, request: Request, team_id: Str) -> MembersResponse {
   team = database.read(request, state => access.viewer_for(state, caller, team_id).team(state))
 
-  // A deleted account stays in its teams for a moment, until `leave_all` has run.
+  // A deleted account stays in its teams for a moment, until `leave_next` has reached them.
   accounts = database.members()
   members =
     team.member_ids.filter_map(id => MemberResponse { id, name: (try accounts.get(id)).name })
@@ -109,23 +109,17 @@ fn require_room_for_team(state: State, member_id: Str) {
   }
 }
 
-// Takes a deleted account out of its teams, and deletes those that it leaves empty. The library
-// calls this as that member.
-pub fn leave_all(edit state: State, edit tx: Tx, _member_id: Str) {
-  viewers = state.team_ids_of(tx.user_id).map(id => access.writer_for(state, tx, id))
-  for viewer in viewers {
-    invariant every key: PlanKey {
-      identical(state.outcomes.row(key), (old state).outcomes.row(key))
-        or state.retags.count_in(:under(key)) == 0
-    }
-
-    team_id = viewer.team_id()
-    var team = viewer.team(state)
-    team.member_ids.retain(id => id != tx.user_id)
-    if team.member_ids.is_empty() {
-      state.remove_team(team_id)
-    } else {
-      state.teams.put(team_id, Private(team_id, team))
-    }
+// Takes a deleted account out of one of its teams, and deletes the team if that leaves it empty.
+// Returns false if it had none left.
+pub fn leave_next(edit state: State, tx: Tx) -> Bool {
+  team_id = state.team_ids_of(tx.user_id).first() else return false
+  var team = access.writer_for(state, tx, team_id).team(state)
+  team.member_ids.retain(id => id != tx.user_id)
+  if team.member_ids.is_empty() {
+    state.remove_team(team_id)
+  } else {
+    state.teams.put(team_id, Private(team_id, team))
   }
+
+  true
 }
