@@ -172,3 +172,15 @@ test "a plan is found when the lightest way to settle a clash leads to none" {
 test "a report is certain once every way of packing has been tried" {
   expect report_on([(4, 1, 0), (4, 2, 0), (4, 3, 0), (7, 4, 0)], 10, 2) == (:no_room, 2, [8])
 }
+
+// Hurrying each 16, and the 1000 beside each 990, takes 1,016,000 bytes in epoch 1. That leaves a
+// million for epoch 2.
+test "a plan is found when some clashes have to be settled one way, and some the other" {
+  var rows = List<(Int, Tag, Int)>()
+  for _ in 0..1_000 {
+    rows.extend([(990, 1, 0), (1000, 1, 8), (16, 2, 0), (1000, 2, 8)])
+  }
+
+  policy = Policy { budget_bytes: each(1_270_000, 1_030_000), max_age: 10 }
+  expect answer(packed_heap(rows), policy) is :planned(_)
+}
