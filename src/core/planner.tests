@@ -184,3 +184,40 @@ test "a plan is found when some clashes have to be settled one way, and some the
   policy = Policy { budget_bytes: each(1_270_000, 1_030_000), max_age: 10 }
   expect answer(packed_heap(rows), policy) is :planned(_)
 }
+
+// Returns a heap that's all runs of one tag, in which objects that can wait take turns with larger
+// ones that are due by `last_due`, and the least budget of some plans that it's known to have. Each
+// of those hurries a run's urgent objects if they're under some multiple of the others' size, and
+// otherwise the others. The urgent ones that are left go when they're due.
+fn heap_of_runs(edit rng: random.Rng, run_count: Int, last_due: Int) -> (Snapshot, Int) {
+  var rows = List<(Int, Tag, Int)>(), loads = List.filled(40, List.filled(last_due + 1, 0))
+  for number in 0..run_count {
+    run = List.filled_by(2 + rng.below(3), i => {
+      size = 16 * (1 + rng.below(16))
+      if i % 2 == 0 { (size, 100) } else { (size + 256, 2 + rng.below(last_due - 1)) }
+    })
+
+    for (size, due) in run { rows.push((size, Tag(1 + number % 15), 100 - due)) }
+
+    (waiting, urgent) = (run.filter(row => row.1 == 100), run.filter(row => row.1 < 100))
+    (waiting_bytes, urgent_bytes) = (waiting.sum(row => row.0), urgent.sum(row => row.0))
+    for quarters in 0..loads.size {
+      if 4 * urgent_bytes < quarters * waiting_bytes {
+        loads[quarters][1] += urgent_bytes
+      } else {
+        loads[quarters][1] += waiting_bytes
+        for (size, due) in urgent { loads[quarters][due] += size }
+      }
+    }
+  }
+
+  peaks = loads.map(by_epoch => by_epoch.max() else panic("there's an epoch"))
+  (packed_heap(rows), peaks.min() else panic("there's a plan"))
+}
+
+test "a heap that's full of clashes is planned on 3% more than a known plan takes" {
+  var rng = random.new(each(0..10))
+  (heap, known_bytes) = heap_of_runs(edit rng, each(30, 300, 3_000), each(2, 3, 4))
+  policy = Policy { budget_bytes: known_bytes + known_bytes * 3 / 100, max_age: 100 }
+  expect answer(heap, policy, max_steps: 100_000) is :planned(_)
+}
