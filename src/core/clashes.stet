@@ -95,6 +95,18 @@ pub fn settle_as(tasks: [Task], epochs: [Epoch]) -> List<Task> {
   List.filled_by(tasks.size, i => settled_task(tasks[i], epochs[i] == 1 and has_clash(tasks, i)))
 }
 
+// Returns the tasks with their clashes settled by hurrying those that are proposed. If neither of a
+// pair is, the second goes.
+pub fn settle_like(tasks: [Task], is_proposed: [Bool]) -> List<Task> {
+  require is_proposed.size == tasks.size
+  claim are_settled(result, tasks)
+
+  List.filled_by(tasks.size, i => {
+    is_needed = i > 0 and tasks[i].clashes and not is_proposed[i - 1]
+    settled_task(tasks[i], is_needed or (is_proposed[i] and has_clash(tasks, i)))
+  })
+}
+
 fn settled_task(task: Task, is_hurried: Bool) -> Task {
   Task { size: task.size, deadline: if is_hurried { 1 } else { task.deadline } }
 }

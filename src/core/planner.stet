@@ -1,4 +1,5 @@
 // From a snapshot to a plan, or to a report of why there's none.
+import ./balance
 import ./bounds
 import ./clashes
 import ./packing { Packing }
@@ -72,7 +73,7 @@ pub fn answer(heap: Snapshot, policy: Policy, max_steps: Int = search.usual_max_
     }
   }
 
-  var packed = packing.pack(settled, policy)
+  packed = packing.pack(settled, policy)
   if packed.left_over.is_empty() {
     return :planned(spread_plan(heap, policy, settled, packed.epochs))
   }
@@ -80,9 +81,15 @@ pub fn answer(heap: Snapshot, policy: Policy, max_steps: Int = search.usual_max_
   left_over = no_room(heap, policy, tasks, settled, packed)
   if bounds.are_too_coarse(tasks, policy) { return :infeasible(left_over) }
 
-  packing.spread(settled, policy, edit packed.epochs)
-  if repair.run(settled, policy, edit packed.epochs, repair_tries(tasks, max_steps)) {
-    return :planned(spread_plan(heap, policy, settled, packed.epochs))
+  if repaired(settled, policy, packed, max_steps) is some(epochs) {
+    return :planned(spread_plan(heap, policy, settled, epochs))
+  }
+
+  if tasks.any(task => task.clashes) {
+    settled = balance.settle(tasks, policy)
+    if repaired(settled, policy, packing.pack(settled, policy), max_steps) is some(epochs) {
+      return :planned(spread_plan(heap, policy, settled, epochs))
+    }
   }
 
   match take search.run(tasks, policy, max_steps) {
@@ -94,6 +101,20 @@ pub fn answer(heap: Snapshot, policy: Policy, max_steps: Int = search.usual_max_
     :impossible => :infeasible(left_over)
     :gave_up => :infeasible(Report { ..left_over, is_certain: false })
   }
+}
+
+// Returns epochs that are all within the budget, if a repair of the packing finds some.
+fn repaired(settled: [Task], policy: Policy, packed: Packing, max_steps: Int) -> List<Epoch>? {
+  proved require are_in_time(settled, policy, packed.epochs)
+  claim if result is some(epochs) {
+    are_in_time(settled, policy, epochs) and are_in_budget(settled, policy, epochs)
+  }
+
+  if bounds.first_overload(settled, policy) is not none { return none }
+  var epochs = copy packed.epochs
+  packing.spread(settled, policy, edit epochs)
+  is_mended = repair.run(settled, policy, edit epochs, repair_tries(settled, max_steps))
+  if is_mended { epochs } else { none }
 }
 
 // A try costs several steps of the search, and a few tasks don't have many swaps to try.
