@@ -1,4 +1,7 @@
+import ./core/heaps { packed_heap }
 import ./core/planner { Reason }
+import ./core/snapshot { Policy, Snapshot }
+import ./summary
 
 test "a report's explanation says whether a plan may exist" {
   (reason, is_certain, expected) = each(
@@ -30,4 +33,17 @@ test "a report's explanation says whether a plan may exist" {
 
   shown = describe_report(saved, budget_bytes: 10)
   expect shown.explanation == expected and shown.is_certain == is_certain
+}
+
+fn report_on(heap: Snapshot, policy: Policy) -> ReportResponse? {
+  :infeasible(saved) = summary.plan_heap(heap, policy).summary else return none
+  describe_report(saved, policy.budget_bytes)
+}
+
+test "an object that's only urgent for its clash isn't said to be due" {
+  heap = packed_heap([(3, 1, 0), (4, 1, 0), (8, 2, 7), (8, 3, 7)])
+  shown = report_on(heap, Policy { budget_bytes: 10, max_age: 9 }) else panic("it was planned")
+  expect shown.epoch == 1 and shown.largest_objects.map(object => object.age) == [0]
+  expect shown.explanation
+    == "1 object (3 bytes) found no room once the rest were packed. The most urgent was to go in epoch 1, since it's due then or shares a neighbor's tag. No other packing has room for everything."
 }
