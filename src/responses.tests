@@ -1,6 +1,7 @@
+import random
 import ./core/heaps { packed_heap }
 import ./core/planner { Reason }
-import ./core/snapshot { Policy, Snapshot }
+import ./core/snapshot { Policy, Snapshot, Tag }
 import ./summary
 
 test "a report's explanation says whether a plan may exist" {
@@ -46,4 +47,26 @@ test "an object that's only urgent for its clash isn't said to be due" {
   expect shown.epoch == 1 and shown.largest_objects.map(object => object.age) == [0]
   expect shown.explanation
     == "1 object (3 bytes) found no room once the rest were packed. The most urgent was to go in epoch 1, since it's due then or shares a neighbor's tag. No other packing has room for everything."
+}
+
+test "what an explanation says is due, is due then by its age" {
+  var rng = random.new(2), first_dues = 0, overloads = 0, others = 0
+  policy = Policy { budget_bytes: 10, max_age: 4 }
+  for _ in 0..3_000 {
+    rows = List.filled_by(5, _ => (2 + rng.below(8), Tag(1 + rng.below(3)), rng.below(4)))
+    shown = report_on(packed_heap(rows), policy) else continue
+    dues = shown.largest_objects.map(object => policy.max_age - object.age)
+    if shown.explanation.contains("neighbor's tag") {
+      others += 1
+    } else if shown.explanation.contains("The most urgent is due by epoch {shown.epoch}.") {
+      expect dues.min() == shown.epoch
+      first_dues += 1
+    } else {
+      expect shown.explanation.contains("must be retagged by epoch {shown.epoch},")
+      expect dues.all(due => due <= shown.epoch)
+      overloads += 1
+    }
+  }
+
+  expect first_dues > 50 and overloads > 50 and others > 50
 }
