@@ -88,6 +88,12 @@ fn describe_object(object: Object) -> ObjectResponse {
 fn explain(report: ReportSummary, budget_bytes: Int) -> Text {
   objects = "{report.object_count.with_noun("object", "objects")} ({report.total_bytes} bytes)"
   first_due = "The most urgent is due by epoch {report.epoch}."
+  first_left_over = if report.epoch == 1 {
+    "The most urgent was to go in epoch 1, since it's due then or shares a neighbor's tag."
+  } else {
+    first_due
+  }
+
   overload = "must be retagged by epoch {report.epoch}, but the budget allows {report.epoch * budget_bytes} bytes by then."
   verdict = if report.is_certain {
     "No other packing has room for everything."
@@ -99,6 +105,6 @@ fn explain(report: ReportSummary, budget_bytes: Int) -> Text {
     :too_large => "{objects} can't fit in any epoch's {budget_bytes} bytes. {first_due}"
     :too_much_due => "{objects} {overload}"
     :clashes => "Counting those that share a neighbor's tag, {objects} {overload}"
-    :no_room => "{objects} found no room once the rest were packed. {first_due} {verdict}"
+    :no_room => "{objects} found no room once the rest were packed. {first_left_over} {verdict}"
   }
 }
