@@ -1,5 +1,6 @@
 // These tests run the real server on a simulated network, disk and clock.
 import codec
+import json
 import tasks
 import server/access_test { Customer }
 import server/request_search
@@ -91,6 +92,39 @@ test "when a team's two members leave at once, one of them has to stay" {
     statuses =
       simulate(only: [], () => tasks.map_index(2, i => people[i].delete(seats[i]).status()))
     expect statuses.sorted() == [204, 409]
+  })
+}
+
+test "a member can be in 100 teams, and has room again after leaving one" {
+  with_server(() => {
+    (ann, bo) = (sign_up("ann"), sign_up("bo"))
+    for _ in 0..99 { _ = create_team(ann, "own") }
+    teams = ["first", "second"].map(name => create_team(bo, name))
+    seat = add_member(bo, teams[0], "ann")
+
+    expect ann.post("/teams", `{"name":"more"}`).text_at("error") == "too_many_teams"
+    expect bo.post("{teams[1]}/members", `{"name":"ann"}`).status() == 409
+    expect add_member(bo, teams[0], "ann") == seat
+
+    expect ann.delete(seat).status() == 204
+    _ = add_member(bo, teams[1], "ann")
+    expect ann.get("/teams").int_at("teams.size") == 100
+  })
+}
+
+test "a team can have 1,000 members" {
+  set_time_limit(5m)
+  with_server(() => {
+    ann = sign_up("ann")
+    team = create_team(ann, "runtime")
+    for number in 2..=1_001 {
+      wait(6s)  // An address gets 600 sign-ups an hour.
+      _ = sign_up("member{number}")
+      added = ann.post("{team}/members", json.object().put("name", "member{number}").finish())
+      expect added.status() == if number <= 1_000 { 200 } else { 409 }
+    }
+
+    expect ann.get("{team}/members").int_at("members.size") == 1_000
   })
 }
 
