@@ -72,6 +72,21 @@ fn upload_slowly(client: TestClient, team: Str) -> Text {
   plan
 }
 
+test "deleting a plan or its team while it's being planned leaves no row or file" {
+  with_team((ann, team) => {
+    plan = upload_and_break(ann, team)
+    expect stored_rows("objects").size == 1
+    mend_uploads()
+    expect ann.delete(each(plan, team)).status() == 204
+    wait(15m)
+    for table in ["uploads", "objects", "outcomes", "retags"] {
+      expect stored_rows(table).is_empty()
+    }
+
+    expect scenarios.count_files_containing("0x1060,0x10c0") == 0
+  })
+}
+
 test "planning waits out a full disk" {
   with_team((ann, team) => {
     plan = upload_slowly(ann, team)
