@@ -3,14 +3,22 @@
 ## Open questions
 - **When is an object due?** `age` is taken as the epochs since it was last retagged, and a plan's
   epochs count from 1. So an object is due by epoch `max_age - age`. The other reading allows one
-  epoch more, and a plan for this one is valid under both.
+  epoch more. A plan for this one is valid under both, but a snapshot that's reported infeasible may
+  have a plan under the other.
 - **Is an object that's already overdue infeasible?** No plan can undo the past, and a report is
-  about the budget. So an object whose age is `max_age` or more is due in epoch 1.
+  about the budget. So an object whose age is `max_age` or more is due in epoch 1, and the plan counts
+  it in `overdue_count`. The alternative is a report, and no plan.
 - **Are objects with a gap between them adjacent?** Here they aren't: one has to end where the other
   starts.
-- **What if the planner can't tell?** Fitting objects into epochs is bin packing, so on a very tight
-  budget the search may end with neither a plan nor a proof that there's none. The spec has only two
-  outcomes, so that snapshot is reported infeasible, with `is_certain: false`.
+- **What if the planner can't tell?** Fitting objects into epochs is bin packing, so the search may
+  end with neither a plan nor a proof that there's none. The spec has only two outcomes, so that
+  snapshot is reported infeasible, with `is_certain: false`. The alternative is a status of its own.
+- **Is everyone who can reach the service trusted?** It's built as if they are. Anyone can sign up,
+  and the quotas and the workers' turns are by team. So one account with 100 teams can store 100 GiB of
+  snapshots and 30 GB of plans in memory, and make others wait behind a job for each of its teams. The
+  alternative is sign-up by invitation, or quotas by account.
+- **Should joining a team need consent?** It doesn't now. So a stranger can put me in 100 teams, and I
+  can't create or join another until I leave one. The alternative is an invitation that I accept.
 
 ## Rules that must always hold
 1. After every epoch of my plan, no two adjacent allocations share a tag.
@@ -28,13 +36,15 @@
 ## Other rules
 - A team's members are equals. Any of them can add any account by its name, without asking its
   holder, and can remove anyone, including themselves, but not the last member.
-- Deleting an account takes it out of its teams, and deletes any team that it leaves empty.
+- Deleting an account takes it out of its teams, one after another in the background, and deletes any
+  team that it leaves empty.
 - A member can be in 100 teams, and a team can have 1,000 members. Past that, the reply is 409.
 - A new tag is the next one after the old, going round from 15 to 1, that can't match the object on
   either side, even across a gap.
 - An object may be retagged well before it's due, if that evens out the epochs.
 - A `no_room` report names epoch 1 if a left-over object was picked to go first because it shares a
   neighbor's tag, even if its age would let it wait.
+- A plan that's waiting for room on the server is tried again every five minutes.
 - The same snapshot and policy always get the same answer. If the team already has a plan for that
   file and policy, an upload returns that plan, so it needs no idempotency key.
 - Asking for the retags or the report of a plan that has none, or none yet, gets 409. An epoch with no
