@@ -1,24 +1,11 @@
 # Notes
 
 ## Open questions
-- **When is an object due?** `age` is taken as the epochs since it was last retagged, and a plan's
-  epochs count from 1. So an object is due by epoch `max_age - age`. The other reading allows one
-  epoch more. A plan for this one is valid under both, but a snapshot that's reported infeasible may
-  have a plan under the other.
-- **Is an object that's already overdue infeasible?** No plan can undo the past, and a report is
-  about the budget. So an object whose age is `max_age` or more is due in epoch 1, and the plan counts
-  it in `overdue_count`. The alternative is a report, and no plan.
-- **Are objects with a gap between them adjacent?** Here they aren't: one has to end where the other
-  starts.
-- **What if the planner can't tell?** Fitting objects into epochs is bin packing, so the search may
-  end with neither a plan nor a proof that there's none. The spec has only two outcomes, so that
-  snapshot is reported infeasible, with `is_certain: false`. The alternative is a status of its own.
-- **Is everyone who can reach the service trusted?** It's built as if they are. Anyone can sign up,
-  and the quotas and the workers' turns are by team. So one account with 100 teams can store 100 GiB of
-  snapshots and 30 GB of plans in memory, and make others wait behind a job for each of its teams. The
-  alternative is sign-up by invitation, or quotas by account.
-- **Should joining a team need consent?** It doesn't now. So a stranger can put me in 100 teams, and I
-  can't create or join another until I leave one. The alternative is an invitation that I accept.
+- **Should an old uncertain report still be matched?** One that was saved before reports had advice
+  may be for a budget that would now get a plan. Saved answers don't change, and an upload returns the
+  team's earlier plan for the same file and policy. So asking for that very budget returns the old
+  report, even if a new one advises it, until the old one is deleted. The same goes for a plan that has
+  `failed`. The alternative is to leave those out of the matching.
 
 ## Rules that must always hold
 1. After every epoch of my plan, no two adjacent allocations share a tag.
@@ -32,8 +19,24 @@
 8. What's planned is just the objects that I uploaded, and what I download is just that plan's retags,
    each once.
 9. A report's objects are in my snapshot, and would break the budget at the epoch that it names.
+10. Advice is true: what I'm told would work gets a plan, and no budget below a floor has one.
+11. A plan keeps the same rules, and is as private and as safe across a crash, however I asked for it.
+    One for the `least` budget has its peak as the budget.
 
 ## Other rules
+- `age` is the epochs since an object was last retagged, and a plan's epochs count from 1. An object is
+  due by epoch `max_age - age`. An overdue one goes in epoch 1, and counts in `overdue_count`.
+- Two objects are adjacent if one ends where the other starts.
+- A search that gives up reports the snapshot as infeasible, with `is_certain: false`.
+- Everyone who can reach the service is trusted, and joining a team needs no consent.
+- The advised budget depends only on the snapshot and `max_age`. It and every larger one get a plan, so
+  a report never advises a budget that's mine or less. It's the `peak_bytes` of the `least` plan.
+- A floor is never above the advised budget, and a certain report's is above my own budget.
+- With eight objects or fewer, the advice is exact. On an ordinary heap, the advised budget is within
+  1% of the floor.
+- A million objects get their answer, with its advice, within a minute.
+- A replan is an upload of the old plan's snapshot, so it has a copy of its own, which counts toward the
+  team's 1 GiB. An empty value in its query counts as left out.
 - A team's members are equals. Any of them can add any account by its name, without asking its
   holder, and can remove anyone, including themselves, but not the last member.
 - Deleting an account takes it out of its teams, one after another in the background, and deletes any
@@ -46,10 +49,11 @@
   neighbor's tag, even if its age would let it wait.
 - A plan that's waiting for room on the server is tried again every five minutes.
 - The same snapshot and policy always get the same answer. If the team already has a plan for that
-  file and policy, an upload returns that plan, so it needs no idempotency key.
+  file and policy, an upload or a replan returns that plan, so it needs no idempotency key. `least`
+  matches only `least`.
 - Asking for the retags or the report of a plan that has none, or none yet, gets 409. An epoch with no
   retags gives an empty list.
 - A snapshot can have 128 MiB, 100 columns and a million objects of up to 2^40 bytes. `budget_bytes` is
-  from 1 to 2^48, and `max_age` from 1 to 10,000.
+  `least` or from 1 to 2^48, and `max_age` from 1 to 10,000.
 - A team can keep 5,000 plans with ten million objects in all (then 409), and 1 GiB of snapshots (then
   403). It has two of them planned at a time.
