@@ -4,7 +4,7 @@
 // An epoch's pace is the bytes that are due by then, divided among the epochs up to it. No budget
 // below the highest pace has a plan, so this lowers the highest.
 import ./clashes
-import ./snapshot { Policy, max_object_bytes }
+import ./snapshot { Epoch, Policy, max_object_bytes }
 import ./work { Task }
 
 // The last level aims for a gain of 1/256.
@@ -20,9 +20,7 @@ pub fn settle(tasks: [Task], policy: Policy) -> List<Task> {
 
 // Returns whether to hurry each task.
 fn propose(tasks: [Task], policy: Policy) -> List<Bool> {
-  var settled = clashes.settle(tasks, focus: 1), due = List.filled(policy.max_age, 0)
-  for task in settled { due[task.deadline - 1] += task.size }
-
+  var settled = clashes.settle(tasks, focus: 1), due = bytes_due(settled, policy.max_age)
   for level in 1..=last_level {
     for width in [max(tasks.size >> (level + 3), 2), max(tasks.size >> (level + 1), 3)] {
       highest = excesses(due, 0.0).max() else panic("there's an epoch")
@@ -72,8 +70,16 @@ fn improve(
   }
 }
 
+// The bytes that are due in each epoch, from epoch 1 on.
+pub fn bytes_due(tasks: [Task], max_age: Epoch) -> List<Int> {
+  var due = List.filled(max_age, 0)
+  for task in tasks { due[task.deadline - 1] += task.size }
+
+  due
+}
+
 // How far each epoch's pace is above `target`, or else 0.
-fn excesses(due: [Int], target: F64) -> List<F64> {
+pub fn excesses(due: [Int], target: F64) -> List<F64> {
   var total = 0, found = List<F64>()
   for at, bytes in due {
     total += bytes
@@ -83,11 +89,11 @@ fn excesses(due: [Int], target: F64) -> List<F64> {
   found
 }
 
-fn penalty(by_epoch: [F64]) -> F64 { by_epoch.sum(excess => excess * excess) }
+pub fn penalty(by_epoch: [F64]) -> F64 { by_epoch.sum(excess => excess * excess) }
 
 // Returns the tasks with each size replaced by what hurrying it would add to the penalty, on a
 // scale that fits in a size. Hurrying a task raises the pace of every epoch before its deadline.
-fn priced(tasks: [Task], by_epoch: [F64]) -> List<Task> {
+pub fn priced(tasks: [Task], by_epoch: [F64]) -> List<Task> {
   var price = 0.0, prices = List<F64>()
   for at, excess in by_epoch {
     prices.push(price)
