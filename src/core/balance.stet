@@ -23,7 +23,7 @@ fn propose(tasks: [Task], policy: Policy) -> List<Bool> {
   var settled = clashes.settle(tasks, focus: 1), due = bytes_due(settled, policy.max_age)
   for level in 1..=last_level {
     for width in [max(tasks.size >> (level + 3), 2), max(tasks.size >> (level + 1), 3)] {
-      highest = excesses(due, 0.0).max() else panic("there's an epoch")
+      highest = highest_pace(due)
       target = highest - highest / F64(1 << level)
       for first in 0..tasks.size by width / 2 {
         end = min(first + width, tasks.size)
@@ -77,6 +77,8 @@ pub fn bytes_due(tasks: [Task], max_age: Epoch) -> List<Int> {
 
   due
 }
+
+pub fn highest_pace(due: [Int]) -> F64 { excesses(due, 0.0).max() else panic("there's an epoch") }
 
 // How far each epoch's pace is above `target`, or else 0.
 pub fn excesses(due: [Int], target: F64) -> List<F64> {

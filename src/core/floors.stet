@@ -29,7 +29,11 @@ pub fn find(tasks: [Task], max_age: Epoch) -> Int {
   // `due` is a blend of ways to settle the clashes, and each round weighs the epochs where that's
   // above the floor. Then either the floor rises, or the lightest way shows how to lower the blend.
   var due = balance.bytes_due(clashes.settle(tasks, focus: 1), max_age)
-  var floor = max(size_floor(tasks, max_age), weighted_floor(tasks, flat_weights(1, max_age)))
+  var floor = size_floor(tasks, max_age)
+  for last in [1, tightest_epoch(balance.bytes_due(tasks, max_age))] {
+    floor = max(floor, weighted_floor(tasks, flat_weights(last, max_age)))
+  }
+
   for _ in 0..max_rounds {
     invariant is_floor(tasks, max_age, floor) and due.size == max_age
 

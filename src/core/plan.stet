@@ -1,7 +1,7 @@
 // A plan, and the rules that every plan keeps. Other modules only propose an epoch for each object.
 // This one picks the tags, and refuses a proposal that would break a rule.
 import ./schedule
-import ./snapshot { Epoch, Object, Policy, Snapshot, Tag }
+import ./snapshot { Budget, Epoch, Object, Policy, Snapshot, Tag }
 import ./work { Task }
 
 // The object gets the tag `tag` in the epoch `epoch`.
@@ -104,7 +104,17 @@ pub spec fn has_no_plan(heap: Snapshot, policy: Policy) -> Bool {
 
 // The most bytes that any one epoch retags.
 pub fn Plan.peak_bytes(self) -> Int {
+  claim every epoch in 1..=@policy.max_age { bytes_in(@retags, epoch) <= result }
+  claim any epoch in 1..=@policy.max_age { bytes_in(@retags, epoch) == result }
+
   bytes_by_epoch(@retags, @policy.max_age).max() else panic("a plan has an epoch")
+}
+
+// The same retags, under any other budget that they fit in.
+pub fn Plan.with_budget(take self, budget_bytes: Budget) -> Plan {
+  require @peak_bytes() <= budget_bytes
+
+  Plan { policy: Policy { ..@policy, budget_bytes }, retags: @retags }
 }
 
 // The first item is for epoch 1.

@@ -104,7 +104,7 @@ pub fn answer(heap: Snapshot, policy: Policy, max_steps: Int = search.usual_max_
 }
 
 // Returns epochs that are all within the budget, if a repair of the packing finds some.
-fn repaired(settled: [Task], policy: Policy, packed: Packing, max_steps: Int) -> List<Epoch>? {
+pub fn repaired(settled: [Task], policy: Policy, packed: Packing, max_steps: Int) -> List<Epoch>? {
   proved require are_in_time(settled, policy, packed.epochs)
   claim if result is some(epochs) {
     are_in_time(settled, policy, epochs) and are_in_budget(settled, policy, epochs)
@@ -122,7 +122,12 @@ fn repair_tries(tasks: [Task], max_steps: Int) -> Int {
   min(max_steps / 4, 1_000 * tasks.size * tasks.size)
 }
 
-fn spread_plan(heap: Snapshot, policy: Policy, settled: [Task], take epochs: List<Epoch>) -> Plan {
+pub fn spread_plan(
+  heap: Snapshot,
+  policy: Policy,
+  settled: [Task],
+  take epochs: List<Epoch>,
+) -> Plan {
   proved require are_settled_for(settled, heap, policy)
   proved require are_in_time(settled, policy, epochs) and are_in_budget(settled, policy, epochs)
   claim result.policy == policy and result.is_for(heap)
@@ -140,7 +145,7 @@ fn spread_plan(heap: Snapshot, policy: Policy, settled: [Task], take epochs: Lis
   Plan(heap, policy, epochs) else panic("the schedulers keep the rules")
 }
 
-spec fn are_settled_for(settled: [Task], heap: Snapshot, policy: Policy) -> Bool {
+pub spec fn are_settled_for(settled: [Task], heap: Snapshot, policy: Policy) -> Bool {
   any tasks: List<Task> {
     work.stand_for(tasks, heap, policy) and clashes.are_settled(settled, tasks)
   }

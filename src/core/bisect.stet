@@ -1,0 +1,19 @@
+// Returns the least number from `low` up to `high` that passes the test, or else `high`, which
+// isn't tried. If the test isn't monotonic or the tries run out, a smaller one may pass too.
+pub fn least_passing(low: Int, high: Int, max_tries: Int, passes: fn(Int) -> Bool) -> Int {
+  claim result == high or (low <= result < high and passes(result))
+
+  var from = low, least = high
+  for tries in 0..max_tries {
+    if from >= least { break }
+    middle = next_try(from, least, tries)
+    if passes(middle) { least = middle } else { from = middle + 1 }
+  }
+
+  least
+}
+
+// `low` goes first, since it comes from a bound that's often met.
+pub fn next_try(low: Int, high: Int, earlier_tries: Int) -> Int {
+  if earlier_tries == 0 { low } else { low + (high - low) / 2 }
+}

@@ -1,0 +1,79 @@
+import random
+import ./heaps { SmallObject, has_plan, keeps_rules, packed_heap, small_heap }
+import ./snapshot { Object, Tag }
+
+// Returns the floor and the least budget.
+fn range_for(heap: Snapshot, max_age: Epoch) -> (Int, Int) {
+  found = find(heap, max_age)
+  (found.floor_bytes, (found.plan else panic("it has no plan")).peak_bytes())
+}
+
+test "an empty heap needs no bytes" { expect range_for(packed_heap([]), 5) == (0, 0) }
+
+type FewEpochs = Int where 1 <= it <= 4
+
+test "a small heap's least budget has a plan, and one byte less has none" (
+  first: SmallObject,
+  rest: List<SmallObject>,
+  max_age: FewEpochs,
+) {
+  heap = small_heap([first] + rest.first_items(4))
+  found = find(heap, max_age)
+  plan = found.plan else panic("it has no plan")
+  bytes = found.floor_bytes
+  expect plan.peak_bytes() == bytes
+  expect keeps_rules(heap.objects, Policy { budget_bytes: bytes, max_age }, plan.retags)
+  expect bytes == 1 or not has_plan(heap.objects, Policy { budget_bytes: bytes - 1, max_age })
+}
+
+test "eight objects are exact, even with huge sizes and thousands of epochs" {
+  var rng = random.new(each(0..30))
+  rows = List.filled_by(8, i => {
+    age = if i < 3 { rng.below(9_000) } else { 10_000 - rng.below(4) }
+    ((1 << 39) + rng.below(1 << 39), Tag(1 + rng.below(5)), age)
+  })
+
+  (floor, bytes) = range_for(packed_heap(rows), 10_000)
+  expect floor == bytes
+}
+
+test "a floor rules out the room that equal objects can't use" {
+  heap = packed_heap(List.filled_by(50_000, i => (48, Tag(1 + i % 15), 0)))
+  expect range_for(heap, 300) == (167 * 48, 167 * 48)
+}
+
+test "there's no plan if the largest budget has none" {
+  heap = packed_heap(List.filled_by(257, i => (1 << 40, Tag(1 + i % 2), 0)))
+  expect find(heap, 1) == Least { floor_bytes: 257 << 40, plan: none }
+  expect range_for(heap, 2) == (129 << 40, 129 << 40)
+}
+
+// Where some objects are old and the rest are young, two epochs may be tight at once.
+test "an ordinary heap's least budget is within 1% of its floor" {
+  set_time_limit(2m)
+  (max_age, old_percent, old_age) =
+    each((1, 0, 0), (23, 0, 0), (10_000, 0, 0), (100, 5, 98), (100, 27, 94), (100, 55, 88))
+
+  var rng = random.new(4)
+  heap = packed_heap(List.filled_by(20_000, _ => {
+    age = if rng.below(100) < old_percent { old_age } else { rng.below(max_age / 10 + 1) }
+    (16 * (1 + rng.below(64)), Tag(1 + rng.below(15)), age)
+  }))
+
+  (floor, bytes) = range_for(heap, max_age)
+  expect floor <= bytes <= floor + floor / 100
+}
+
+test "any heap's least budget is within README.md's limit" {
+  set_time_limit(2m)
+  var rng = random.new(each(0..20))
+  (max_age, has_clashes) = (2 + rng.below(12), rng.below(2) == 0)
+  rows = List.filled_by(9 + rng.below(20), i => {
+    tag = if has_clashes { 1 + rng.below(4) } else { 1 + i % 15 }
+    (1 + rng.below(1 << (1 + rng.below(12))), Tag(tag), rng.below(max_age))
+  })
+
+  (floor, bytes) = range_for(packed_heap(rows), max_age)
+  largest = rows.map(row => row.0).max() else panic("there are rows")
+  expect floor <= bytes <= floor + largest + if has_clashes { floor / 2 } else { 0 }
+}
