@@ -1,6 +1,7 @@
 // A plan as clients see it. An address is text, since many JSON readers would round it.
 import json { Json }
-import ./core/snapshot { Object, address_text }
+import ./core/advice { Advice }
+import ./core/snapshot { Object, address_text, max_budget_bytes }
 import ./state { Outcome, Upload }
 import ./summary { PlanSummary, ReportSummary }
 
@@ -27,12 +28,14 @@ data ReportResponse {
   object_count: Int,
   total_bytes: Int,
   largest_objects: List<ObjectResponse>,
+  would_work: Advice?,
 }
 
 data ObjectResponse { start: Text, end: Text, bytes: Int, tag: Int, age: Int }
 
 pub fn describe(id: Str, uploaded: Upload, outcome: Outcome?) -> PlanResponse {
-  // A report is shown just when one was saved, with its epoch, and is no more certain than it was.
+  // A report is shown just when one was saved, with its epoch and its advice, and is no more
+  // certain than it was.
   claim if outcome?.summary is some(:infeasible(saved)) {
     result.status is :infeasible
       and result.plan is none
@@ -40,6 +43,7 @@ pub fn describe(id: Str, uploaded: Upload, outcome: Outcome?) -> PlanResponse {
       and shown.reason == saved.reason.name
       and shown.epoch == saved.epoch
       and shown.is_certain == saved.is_certain
+      and shown.would_work == saved.would_work
   } else {
     result.status is not :infeasible and result.report is none
   }
@@ -72,6 +76,7 @@ fn describe_report(report: ReportSummary, budget_bytes: Int) -> ReportResponse {
     object_count: report.object_count,
     total_bytes: report.total_bytes,
     largest_objects: report.largest.map(describe_object),
+    would_work: report.would_work,
   }
 }
 
@@ -86,6 +91,20 @@ fn describe_object(object: Object) -> ObjectResponse {
 }
 
 fn explain(report: ReportSummary, budget_bytes: Int) -> Text {
+  obstacle = explain_obstacle(report, budget_bytes)
+  if report.would_work is some(advice) { "{obstacle} {explain_advice(advice)}" } else { obstacle }
+}
+
+fn explain_advice(advice: Advice) -> Text {
+  match advice.budget_bytes {
+    some(bytes) if bytes == advice.floor_bytes =>
+      "A budget of {bytes} bytes would work, and no smaller one can."
+    some(bytes) => "A budget of {bytes} bytes would work, and none below {advice.floor_bytes} can."
+    none => "No budget up to {max_budget_bytes} bytes was found to work, and none below {advice.floor_bytes} can."
+  }
+}
+
+fn explain_obstacle(report: ReportSummary, budget_bytes: Int) -> Text {
   objects = "{report.object_count.with_noun("object", "objects")} ({report.total_bytes} bytes)"
   first_due = "The most urgent is due by epoch {report.epoch}."
   first_left_over = if report.epoch == 1 {

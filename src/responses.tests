@@ -36,6 +36,33 @@ test "a report's explanation says whether a plan may exist" {
   expect shown.explanation == expected and shown.is_certain == is_certain
 }
 
+test "an explanation ends with the advice, if the report was saved with any" {
+  (would_work, ending) = each(
+    (none, ""),
+    (
+      some(Advice { budget_bytes: 16, floor_bytes: 15 }),
+      " A budget of 16 bytes would work, and none below 15 can.",
+    ),
+    (
+      some(Advice { budget_bytes: none, floor_bytes: 15 }),
+      " No budget up to 281474976710656 bytes was found to work, and none below 15 can.",
+    ),
+  )
+
+  saved = ReportSummary {
+    reason: :too_much_due,
+    epoch: 2,
+    is_certain: true,
+    object_count: 2,
+    total_bytes: 30,
+    largest: [],
+    would_work,
+  }
+
+  expect describe_report(saved, budget_bytes: 10).explanation
+    == "2 objects (30 bytes) must be retagged by epoch 2, but the budget allows 20 bytes by then.{ending}"
+}
+
 fn report_on(heap: Snapshot, policy: Policy) -> ReportResponse? {
   :infeasible(saved) = summary.plan_heap(heap, policy).summary else return none
   describe_report(saved, policy.budget_bytes)
@@ -46,7 +73,7 @@ test "an object that's only urgent for its clash isn't said to be due" {
   shown = report_on(heap, Policy { budget_bytes: 10, max_age: 9 }) else panic("it was planned")
   expect shown.epoch == 1 and shown.largest_objects.map(object => object.age) == [0]
   expect shown.explanation
-    == "1 object (3 bytes) found no room once the rest were packed. The most urgent was to go in epoch 1, since it's due then or shares a neighbor's tag. No other packing has room for everything."
+    == "1 object (3 bytes) found no room once the rest were packed. The most urgent was to go in epoch 1, since it's due then or shares a neighbor's tag. No other packing has room for everything. A budget of 11 bytes would work, and no smaller one can."
 }
 
 test "what an explanation says is due, is due then by its age" {

@@ -1,5 +1,6 @@
 // Plans a snapshot, and puts the answer in the form that's saved.
 import csv
+import ./core/advice { Advice }
 import ./core/plan { Plan }
 import ./core/planner { Reason, Report }
 import ./core/snapshot { Object, Policy, Snapshot, address_text }
@@ -10,6 +11,7 @@ pub type Summary = planned(PlanSummary) | infeasible(ReportSummary) | failed
 
 pub data PlanSummary { object_count: Int, total_bytes: Int, peak_bytes: Int, overdue_count: Int }
 
+// A report that was saved before there was advice has no `would_work`.
 pub data ReportSummary {
   reason: Reason,
   epoch: Int,
@@ -17,6 +19,7 @@ pub data ReportSummary {
   object_count: Int,
   total_bytes: Int,
   largest: List<Object>,
+  would_work: Advice? = none,
 }
 
 const max_largest = 20
@@ -30,18 +33,18 @@ pub data Summarized {
 
 pub fn plan_heap(heap: Snapshot, policy: Policy) -> Summarized {
   // What's saved is the planner's answer.
-  claim match planner.answer(heap, policy) {
+  claim match advice.answer(heap, policy) {
     :planned(plan) => result.is_of_plan(plan)
-    :infeasible(report) => result.is_of_report(report)
+    :infeasible(report, would_work) => result.is_of_report(report, would_work)
   }
 
-  match planner.answer(heap, policy) {
+  match advice.answer(heap, policy) {
     :planned(plan) => Summarized {
       summary: :planned(of_plan(plan)),
       retags: retag_rows.batches_of(plan),
     }
-    :infeasible(report) => Summarized {
-      summary: :infeasible(of_report(report)),
+    :infeasible(report, would_work) => Summarized {
+      summary: :infeasible(of_report(report, would_work)),
       report_csv: as_csv(report.objects),
     }
   }
@@ -55,11 +58,12 @@ pub spec fn Summarized.is_of_plan(self, plan: Plan) -> Bool {
 }
 
 // A report has no retags.
-pub spec fn Summarized.is_of_report(self, report: Report) -> Bool {
+pub spec fn Summarized.is_of_report(self, report: Report, would_work: Advice) -> Bool {
   @summary is :infeasible(saved)
     and saved.reason == report.reason
     and saved.epoch == report.epoch
     and saved.is_certain == report.is_certain
+    and saved.would_work == would_work
     and saved.object_count == report.objects.size
     and saved.total_bytes == report.objects.sum(object => object.size())
     and saved.largest.size == min(report.objects.size, 20)
@@ -77,7 +81,7 @@ fn of_plan(plan: Plan) -> PlanSummary {
   }
 }
 
-fn of_report(report: Report) -> ReportSummary {
+fn of_report(report: Report, would_work: Advice) -> ReportSummary {
   ReportSummary {
     reason: report.reason,
     epoch: report.epoch,
@@ -85,6 +89,7 @@ fn of_report(report: Report) -> ReportSummary {
     object_count: report.objects.size,
     total_bytes: report.objects.sum(object => object.size()),
     largest: copy report.objects.sorted_by(object => -object.size()).first_items(max_largest),
+    would_work,
   }
 }
 

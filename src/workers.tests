@@ -25,7 +25,8 @@ test "an infeasible snapshot gets a report that names the epoch and the objects,
     expect plan.json_at("report.largest_objects")
       == `[{"start":"0x1060","end":"0x10c0","bytes":96,"tag":7,"age":1}]`
     expect plan.text_at("report.explanation")
-      == "1 object (96 bytes) can't fit in any epoch's 95 bytes. The most urgent is due by epoch 2."
+      == "1 object (96 bytes) can't fit in any epoch's 95 bytes. The most urgent is due by epoch 2. A budget of 96 bytes would work, and no smaller one can."
+    expect plan.json_at("report.would_work") == `{"budget_bytes":96,"floor_bytes":96}`
   })
 }
 
