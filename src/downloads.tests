@@ -105,7 +105,7 @@ test "an infeasible snapshot has its report's objects to download, and no retags
   with_team((ann, team) => {
     plan = upload(ann, team, budget_bytes: 100, max_age: 2)
     expect finished(ann, plan).text_at("report.explanation")
-      == "4 objects (240 bytes) must be retagged by epoch 2, but the budget allows 200 bytes by then. A budget of 128 bytes would work, and no smaller one can."
+      == "4 objects (240 bytes) must be retagged by epoch 2, but the budget allows 200 bytes by then. A budget of 128 bytes would work, and no smaller one can. Keeping your budget, a max_age of 3 would work."
 
     expect rows_of(ann.get("{plan}/report.csv")) == [
       "0x1000 0x1040 64 3 0",

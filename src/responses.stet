@@ -96,12 +96,15 @@ fn explain(report: ReportSummary, budget_bytes: Int) -> Text {
 }
 
 fn explain_advice(advice: Advice) -> Text {
-  match advice.budget_bytes {
+  other_budget = match advice.budget_bytes {
     some(bytes) if bytes == advice.floor_bytes =>
       "A budget of {bytes} bytes would work, and no smaller one can."
     some(bytes) => "A budget of {bytes} bytes would work, and none below {advice.floor_bytes} can."
     none => "No budget up to {max_budget_bytes} bytes was found to work, and none below {advice.floor_bytes} can."
   }
+
+  max_age = advice.max_age else return other_budget
+  "{other_budget} Keeping your budget, a max_age of {max_age} would work."
 }
 
 fn explain_obstacle(report: ReportSummary, budget_bytes: Int) -> Text {

@@ -44,8 +44,8 @@ test "an explanation ends with the advice, if the report was saved with any" {
       " A budget of 16 bytes would work, and none below 15 can.",
     ),
     (
-      some(Advice { budget_bytes: none, floor_bytes: 15 }),
-      " No budget up to 281474976710656 bytes was found to work, and none below 15 can.",
+      some(Advice { budget_bytes: none, floor_bytes: 15, max_age: 4 }),
+      " No budget up to 281474976710656 bytes was found to work, and none below 15 can. Keeping your budget, a max_age of 4 would work.",
     ),
   )
 
@@ -73,7 +73,7 @@ test "an object that's only urgent for its clash isn't said to be due" {
   shown = report_on(heap, Policy { budget_bytes: 10, max_age: 9 }) else panic("it was planned")
   expect shown.epoch == 1 and shown.largest_objects.map(object => object.age) == [0]
   expect shown.explanation
-    == "1 object (3 bytes) found no room once the rest were packed. The most urgent was to go in epoch 1, since it's due then or shares a neighbor's tag. No other packing has room for everything. A budget of 11 bytes would work, and no smaller one can."
+    == "1 object (3 bytes) found no room once the rest were packed. The most urgent was to go in epoch 1, since it's due then or shares a neighbor's tag. No other packing has room for everything. A budget of 11 bytes would work, and no smaller one can. Keeping your budget, a max_age of 10 would work."
 }
 
 test "what an explanation says is due, is due then by its age" {

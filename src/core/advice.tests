@@ -1,6 +1,6 @@
 import random
 import ./heaps { SmallObject, has_plan, keeps_rules, packed_heap, small_heap }
-import ./snapshot { Epoch, Tag }
+import ./snapshot { Object, Tag }
 
 fn is_planned(heap: Snapshot, budget_bytes: Budget, max_age: Epoch) -> Bool {
   answer(heap, Policy { budget_bytes, max_age }) is :planned(_)
@@ -64,4 +64,61 @@ test "a budget that the planner gives up on gets a plan, if it's no less than th
   }
 
   expect rescued > 0
+}
+
+fn heap_of(rows: [(u64, u64, Tag, Int)]) -> Snapshot {
+  Snapshot(rows.map(((start, end, tag, age)) => Object { start, end, tag, age }))
+}
+
+test "a max_age is advised only if the budget holds each object" {
+  heap = heap_of([(0, 60, 1, 0), (100, 160, 1, 0), (200, 260, 1, 0)])
+  expect advice_for(heap, 50, 2) == Advice { budget_bytes: 120, floor_bytes: 120 }
+  expect advice_for(heap, 100, 2) == Advice { budget_bytes: 120, floor_bytes: 120, max_age: 3 }
+}
+
+test "no max_age helps with clashes and tags of 0" {
+  heap = heap_of([(0, 40, 5, 0), (40, 90, 5, 0), (200, 230, 0, 0)])
+  expect answer(heap, Policy { budget_bytes: 60, max_age: 4 })
+    is :infeasible(Report { reason: :clashes, epoch: 1, .. }, _)
+
+  expect advice_for(heap, 60, 4) == Advice { budget_bytes: 70, floor_bytes: 70 }
+}
+
+test "the advised max_age gets past the objects' ages, up to 10,000" {
+  (age, max_age) = each((9, some(Epoch(12))), (9_997, some(Epoch(10_000))), (9_998, none))
+  heap = heap_of([(0, 40, 1, age), (100, 140, 1, age), (200, 240, 1, age)])
+  expect answer(heap, Policy { budget_bytes: 40, max_age: 4 })
+    is :infeasible(Report { reason: :too_much_due, epoch: 1, .. }, _)
+
+  expect advice_for(heap, 40, 4) == Advice { budget_bytes: 120, floor_bytes: 120, max_age }
+  expect advice_for(heap, 39, 10_000).max_age is none
+}
+
+// Ages are 4 at most, so by a max_age of 8 each of four objects could have its own epoch.
+test "a small heap's advised max_age is the least that has a plan" (
+  rows: List<SmallObject>,
+  budget_bytes: SmallBudget,
+  max_age: FewEpochs,
+) {
+  heap = small_heap(rows.first_items(4))
+  :infeasible(_, advice) = answer(heap, Policy { budget_bytes, max_age }) else return
+  higher = List.filled_by(8 - max_age, i => Epoch(max_age + 1 + i))
+  expect advice.max_age
+    == higher.first_where(age => has_plan(heap.objects, Policy { budget_bytes, max_age: age }))
+
+  if advice.max_age is some(age) { expect is_planned(heap, budget_bytes, age) }
+}
+
+test "a large heap's advised max_age gets a plan, and the one before it doesn't" {
+  var rng = random.new(6)
+  old_percent = each(0, 55)
+  heap = packed_heap(List.filled_by(20_000, _ => {
+    age = if rng.below(100) < old_percent { 88 } else { 0 }
+    (16 * (1 + rng.below(64)), Tag(1 + rng.below(15)), age)
+  }))
+
+  budget_bytes = advice_for(heap, 1, 100).budget_bytes else panic("no budget was found")
+  max_age = advice_for(heap, budget_bytes, 5).max_age else panic("no max_age was found")
+  expect max_age <= 100 and is_planned(heap, budget_bytes, max_age)
+  expect not is_planned(heap, budget_bytes, max_age - 1)
 }

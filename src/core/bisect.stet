@@ -1,3 +1,5 @@
+pub const no_limit = Int.max_value()
+
 // Returns the least number from `low` up to `high` that passes the test, or else `high`, which
 // isn't tried. If the test isn't monotonic or the tries run out, a smaller one may pass too.
 pub fn least_passing(low: Int, high: Int, max_tries: Int, passes: fn(Int) -> Bool) -> Int {

@@ -1,7 +1,7 @@
 // The least budget that can be found to have a plan. It depends on nothing but the snapshot and
 // `max_age`, so every report on those gives the same advice.
 import ./balance
-import ./bisect
+import ./bisect { no_limit }
 import ./bounds
 import ./clashes
 import ./floors
@@ -16,13 +16,15 @@ import ./work { Task }
 // The plan's budget is its peak. There's no plan if even the largest budget gets a report.
 pub data Least { floor_bytes: Int, plan: Plan? }
 
+pub fn Least.is_within(self, budget_bytes: Budget) -> Bool {
+  @plan is some(plan) and plan.policy.budget_bytes <= budget_bytes
+}
+
 // With this many objects or fewer, no search gives up.
 pub const max_exact_objects = 8
 
 // The steps for each budget that's tried, where the planner has only one budget to spend them on.
 pub const steps_per_try = search.usual_max_steps / 16
-
-const no_limit = Int.max_value()
 
 pub fn find(heap: Snapshot, max_age: Epoch) -> Least {
   widest = Policy { budget_bytes: max_budget_bytes, max_age }

@@ -1,0 +1,44 @@
+// The least `max_age` that can be found to get a plan with a given budget.
+import ./bisect
+import ./bounds
+import ./clashes
+import ./least
+import ./packing
+import ./planner
+import ./snapshot { Epoch, Policy, Snapshot, max_epochs }
+import ./work
+
+// Looks above the policy's own `max_age`. What it proposes should get a plan, but is yet to be
+// checked.
+pub fn propose(heap: Snapshot, policy: Policy) -> Epoch? {
+  claim if result is some(max_age) { max_age > policy.max_age }
+
+  (low, too_high) = (policy.max_age + 1, max_epochs + 1)
+  if heap.objects.size <= least.max_exact_objects {
+    return Epoch.of(bisect.least_passing(low, too_high, bisect.no_limit, max_age => {
+      least.find(heap, max_age).is_within(policy.budget_bytes)
+    }))
+  }
+
+  packed = bisect.least_passing(low, too_high, bisect.no_limit, max_age => {
+    packs_at_once(heap, Policy { ..policy, max_age })
+  })
+
+  // The planner's slower ways may do with less, though on a large heap each try takes seconds.
+  max_tries = 500_000 / heap.objects.size
+  Epoch.of(bisect.least_passing(low, packed, max_tries, max_age => {
+    planner.answer(heap, Policy { ..policy, max_age }, least.steps_per_try) is :planned(_)
+  }))
+}
+
+// Whether the planner's first packing has room for everything.
+fn packs_at_once(heap: Snapshot, policy: Policy) -> Bool {
+  tasks = work.tasks_for(heap, policy)
+  var settled = clashes.settle(tasks, focus: 1)
+  if bounds.first_overload(settled, policy) is some(epoch) {
+    settled = clashes.settle(tasks, focus: epoch)
+  }
+
+  bounds.first_overload(settled, policy) is none
+    and packing.pack(settled, policy).left_over.is_empty()
+}
