@@ -49,7 +49,7 @@ pub fn find(heap: Snapshot, max_age: Epoch) -> Least {
     known.narrow(tasks, settled, max_tries: no_limit, max_steps: no_limit)
   } else {
     known.raise_floor(tasks)
-    known.narrow(tasks, settled, max_tries: 2_000_000 / tasks.size, max_steps: steps_per_try)
+    known.narrow(tasks, settled, max_tries: 800_000 / tasks.size, max_steps: steps_per_try)
   }
 
   plan =
@@ -74,9 +74,11 @@ data Known { floor_bytes: Int, policy: Policy, epochs: List<Epoch> }
 
 // Bisects between the floor and the best budget so far.
 fn Known.narrow(edit self, tasks: [Task], settled: [Task], max_tries: Int, max_steps: Int) {
+  // On a large heap, the last thousandth isn't worth the time.
+  slack = if tasks.size > 100_000 { @floor_bytes / 1_000 } else { 0 }
   var low = max(@floor_bytes, 1)
   for tries in 0..max_tries {
-    if low >= @policy.budget_bytes { break }
+    if low >= @policy.budget_bytes or (tries > 0 and low + slack >= @policy.budget_bytes) { break }
     policy = Policy { ..@policy, budget_bytes: bisect.next_try(low, @policy.budget_bytes, tries) }
     match take attempt(tasks, settled, policy, max_steps) {
       :found(epochs) => {
