@@ -4,7 +4,7 @@ import error
 import server/http
 import server/private_rows { Private, Reader }
 import server/saved_state { Tx }
-import ./core/snapshot { Object, Policy }
+import ./core/snapshot { Goal, Object }
 import ./retag_rows { RetagBatch }
 import ./state { Outcome, PlanKey, State, Team, Upload, objects_per_batch }
 
@@ -59,12 +59,12 @@ pub fn Viewer.retag_batch(self, state: State, plan_id: Str, number: Int) -> Reta
 }
 
 // For the workers, which act for no member. Returns none unless the plan is waiting.
-pub fn waiting_work(state: State, key: PlanKey) -> (List<Object>, Policy)? {
+pub fn waiting_work(state: State, key: PlanKey) -> (List<Object>, Goal)? {
   claim (result is not none) == state.is_waiting(key)
-  claim if result is some((objects, policy)) {
+  claim if result is some((objects, goal)) {
     every asked: List<Object> {
-      every asked_policy: Policy {
-        if state.asks_for(key, asked, asked_policy) { objects == asked and policy == asked_policy }
+      every asked_goal: Goal {
+        if state.asks_for(key, asked, asked_goal) { objects == asked and goal == asked_goal }
       }
     }
   }
@@ -75,8 +75,8 @@ pub fn waiting_work(state: State, key: PlanKey) -> (List<Object>, Policy)? {
   var objects = List<Object>()
   for number in 0..uploaded.object_count.ceil_div(objects_per_batch) {
     invariant every asked: List<Object> {
-      every asked_policy: Policy {
-        if state.asks_for(key, asked, asked_policy) {
+      every asked_goal: Goal {
+        if state.asks_for(key, asked, asked_goal) {
           objects == asked[..min(number * objects_per_batch, asked.size)]
         }
       }
@@ -86,7 +86,7 @@ pub fn waiting_work(state: State, key: PlanKey) -> (List<Object>, Policy)? {
     objects.extend(opened(stored, reader).objects)
   }
 
-  (objects, uploaded.policy)
+  (objects, uploaded.goal)
 }
 
 fn opened<T: Copy>(stored: Private<T>, reader: Reader) -> T {

@@ -6,7 +6,7 @@ import server/private_rows { Private }
 import server/rules
 import server/verbs { Verbs }
 import ./access { Viewer }
-import ./core/snapshot { Budget, Epoch, Policy, Snapshot }
+import ./core/snapshot { Budget, Epoch, Goal, Snapshot, max_budget_bytes }
 import ./responses { PlanResponse }
 import ./state { database, question, State, Upload }
 import ./workers
@@ -26,7 +26,24 @@ fn describe(state: State, viewer: Viewer, id: Str) -> PlanResponse {
   responses.describe(id, viewer.upload(state, id), viewer.outcome(state, id))
 }
 
-data PolicyQuery is http.Query { budget_bytes: Budget, max_age: Epoch }
+// A number of bytes, or else "least".
+data AskedBudget { bytes: Budget? }
+
+AskedBudget is Shown {
+  fn text(self) -> Text {
+    if @bytes is some(bytes) { "{bytes}" } else { "least" }
+  }
+}
+
+AskedBudget is FromText {
+  misfit = "must be least, or 1 to {max_budget_bytes}"
+  fn read(text: Str) -> AskedBudget? {
+    if text == "least" { return AskedBudget { bytes: none } }
+    AskedBudget { bytes: try Budget.of(try text.to_int()) }
+  }
+}
+
+data GoalQuery is http.Query { budget_bytes: AskedBudget, max_age: Epoch }
 
 data InvalidResponse is Json { error: Text = "invalid_snapshot", message: Text }
 
@@ -34,13 +51,13 @@ fn create(
   caller: SignedIn<Text>,
   request: Request,
   team_id: Str,
-  query: PolicyQuery,
+  query: GoalQuery,
   body: http.Body,
 ) -> Response {
-  // What's stored is the snapshot that was read from the body, with the policy that was asked for.
-  claim before workers.request_plan(_, _, _, _, heap, policy) {
-    policy.budget_bytes == query.budget_bytes
-      and policy.max_age == query.max_age
+  // What's stored is the snapshot that was read from the body, with the goal that was asked for.
+  claim before workers.request_plan(_, _, _, _, heap, goal) {
+    goal.budget_bytes == query.budget_bytes.bytes
+      and goal.max_age == query.max_age
       and any snapshot.parse(contents, _) returned parsed {
         contents == body.bytes and parsed.objects == heap.objects
       }
@@ -54,7 +71,7 @@ fn create(
     :invalid(message) => return http.json(400, json.encode(InvalidResponse { message }))
   }
 
-  policy = Policy { budget_bytes: query.budget_bytes, max_age: query.max_age }
+  goal = Goal { budget_bytes: query.budget_bytes.bytes, max_age: query.max_age }
   accepted = attachments.create_many(
     rules.caller(caller),
     team_id,
@@ -65,13 +82,13 @@ fn create(
       viewer = access.writer_for(state, tx, team_id)
 
       // The same question gets the same plan, which also makes it safe to retry an upload.
-      if state.uploads.find(it => it.questions, question(team_id, files[0], policy))
+      if state.uploads.find(it => it.questions, question(team_id, files[0], goal))
           is some(((_, earlier), _)) {
         return describe(state, viewer, earlier)
       }
 
       id = tx.new_id()
-      workers.request_plan(edit state, edit tx, viewer.key(id), files[0], heap, policy)
+      workers.request_plan(edit state, edit tx, viewer.key(id), files[0], heap, goal)
       describe(state, viewer, id)
     },
   )

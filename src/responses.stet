@@ -7,12 +7,14 @@ import ./summary { PlanSummary, ReportSummary }
 
 type Status = planning | planned | infeasible | failed
 
-// `plan` goes with the status planned, and `report` with infeasible.
+// `plan` goes with the status planned, and `report` with infeasible. There's either
+// `budget_bytes` or `wants_least`.
 pub data PlanResponse {
   id: Text,
   status: Status,
   uploaded_at: Moment,
-  budget_bytes: Int,
+  budget_bytes: Int?,
+  wants_least: Bool?,
   max_age: Int,
   plan: PlanSummary? = none,
   report: ReportResponse? = none,
@@ -52,8 +54,9 @@ pub fn describe(id: Str, uploaded: Upload, outcome: Outcome?) -> PlanResponse {
     id,
     status: :planning,
     uploaded_at: uploaded.at,
-    budget_bytes: uploaded.policy.budget_bytes,
-    max_age: uploaded.policy.max_age,
+    budget_bytes: uploaded.goal.budget_bytes,
+    wants_least: if uploaded.goal.budget_bytes is none { true } else { none },
+    max_age: uploaded.goal.max_age,
   }
 
   match (outcome else return waiting).summary {
@@ -61,7 +64,7 @@ pub fn describe(id: Str, uploaded: Upload, outcome: Outcome?) -> PlanResponse {
     :infeasible(report) => PlanResponse {
       ..waiting,
       status: :infeasible,
-      report: describe_report(report, waiting.budget_bytes),
+      report: describe_report(report, uploaded.goal.widest_policy().budget_bytes),
     }
     :failed => PlanResponse { ..waiting, status: :failed }
   }

@@ -1,7 +1,7 @@
 import random
 import ./core/heaps { packed_heap }
 import ./core/planner { Reason }
-import ./core/snapshot { Policy, Snapshot, Tag }
+import ./core/snapshot { Goal, Policy, Snapshot, Tag }
 import ./summary
 
 test "a report's explanation says whether a plan may exist" {
@@ -64,7 +64,8 @@ test "an explanation ends with the advice, if the report was saved with any" {
 }
 
 fn report_on(heap: Snapshot, policy: Policy) -> ReportResponse? {
-  :infeasible(saved) = summary.plan_heap(heap, policy).summary else return none
+  goal = Goal { budget_bytes: policy.budget_bytes, max_age: policy.max_age }
+  :infeasible(saved) = summary.plan_heap(heap, goal).summary else return none
   describe_report(saved, policy.budget_bytes)
 }
 

@@ -3,7 +3,7 @@ import server/attachments { File }
 import server/private_rows { Private }
 import server/saved_state { Tx }
 import server/store
-import ./core/snapshot { Object, Policy }
+import ./core/snapshot { Goal, Object }
 import ./retag_rows { RetagBatch, Row }
 import ./summary { Summary }
 
@@ -36,13 +36,15 @@ pub type PlanKey = (Text, Text)
 pub type BatchKey = (Text, Text, Int)
 
 // What a team asked to have planned.
-pub data Upload { at: Moment, policy: Policy, snapshot: File, object_count: Size }
+pub data Upload { at: Moment, goal: Goal, snapshot: File, object_count: Size }
+pub Upload is store.Row { goal as "policy" }
 
-// A team's id, a snapshot's hash, and a policy's budget and age. These decide a plan's answer.
+// A team's id, a snapshot's hash, and a goal's budget (0 for the least) and age. These decide a
+// plan's answer.
 pub type Question = (Text, Text, Int, Int)
 
-pub fn question(team_id: Str, snapshot: File, policy: Policy) -> Question {
-  (team_id, snapshot.sha256, policy.budget_bytes, policy.max_age)
+pub fn question(team_id: Str, snapshot: File, goal: Goal) -> Question {
+  (team_id, snapshot.sha256, goal.budget_bytes else 0, goal.max_age)
 }
 
 pub data UploadIndexes { questions: store.Index<Question>, objects_by_team: store.Index<Text> }
@@ -50,7 +52,7 @@ pub data UploadIndexes { questions: store.Index<Question>, objects_by_team: stor
 pub UploadIndexes is store.Indexes<PlanKey, Private<Upload>> {
   fn add_keys(edit self, key: PlanKey, stored: Private<Upload>) {
     uploaded = stored.read_for_index(@questions)
-    @questions.add_unique(question(key.0, uploaded.snapshot, uploaded.policy))
+    @questions.add_unique(question(key.0, uploaded.snapshot, uploaded.goal))
     @objects_by_team.add_amount(key.0, uploaded.object_count)
   }
 }
@@ -86,11 +88,11 @@ pub fn State.team_ids_of(self, member_id: Str) -> List<Text> {
 
 pub fn State.is_waiting(self, key: PlanKey) -> Bool { @uploads.has(key) and not @outcomes.has(key) }
 
-// The upload `key` asks for just these objects to be planned, under this policy.
-pub spec fn State.asks_for(self, key: PlanKey, objects: [Object], policy: Policy) -> Bool {
+// The upload `key` asks for just these objects to be planned, with this goal.
+pub spec fn State.asks_for(self, key: PlanKey, objects: [Object], goal: Goal) -> Bool {
   (any uploaded: Upload {
     @uploads.row(key) == Private(key.0, uploaded)
-      and uploaded.policy == policy
+      and uploaded.goal == goal
       and uploaded.object_count == objects.size
   })
     and every number in 0..objects.size.ceil_div(objects_per_batch) {

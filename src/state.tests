@@ -7,8 +7,8 @@ fn put_team(edit state: State, id: Str, member_ids: List<Text>) {
 }
 
 fn an_upload(contents: Str, budget_bytes: Int = 64, object_count: Size = 0) -> Upload {
-  policy = Policy { budget_bytes, max_age: 2 }
-  Upload { at: Moment.epoch(), policy, snapshot: fake_file(contents), object_count }
+  goal = Goal { budget_bytes, max_age: 2 }
+  Upload { at: Moment.epoch(), goal, snapshot: fake_file(contents), object_count }
 }
 
 fn put_upload(edit state: State, id: Str, budget_bytes: Int = 64, object_count: Size = 0) {

@@ -3,13 +3,20 @@ import csv
 import ./core/advice { Advice }
 import ./core/plan { Plan }
 import ./core/planner { Reason, Report }
-import ./core/snapshot { Object, Policy, Snapshot, address_text }
+import ./core/snapshot { Goal, Object, Snapshot, address_text }
 import ./retag_rows { RetagBatch }
 
 // `:failed` means that the server couldn't finish, and says nothing about the snapshot.
 pub type Summary = planned(PlanSummary) | infeasible(ReportSummary) | failed
 
-pub data PlanSummary { object_count: Int, total_bytes: Int, peak_bytes: Int, overdue_count: Int }
+// Only a plan for the least budget has `floor_bytes`.
+pub data PlanSummary {
+  object_count: Int,
+  total_bytes: Int,
+  peak_bytes: Int,
+  overdue_count: Int,
+  floor_bytes: Int? = none,
+}
 
 // A report that was saved before there was advice has no `would_work`.
 pub data ReportSummary {
@@ -31,16 +38,16 @@ pub data Summarized {
   report_csv: List<u8>? = none,
 }
 
-pub fn plan_heap(heap: Snapshot, policy: Policy) -> Summarized {
+pub fn plan_heap(heap: Snapshot, goal: Goal) -> Summarized {
   // What's saved is the planner's answer.
-  claim match advice.answer(heap, policy) {
-    :planned(plan) => result.is_of_plan(plan)
+  claim match advice.answer(heap, goal) {
+    :planned(plan, floor_bytes) => result.is_of_plan(plan, floor_bytes)
     :infeasible(report, would_work) => result.is_of_report(report, would_work)
   }
 
-  match advice.answer(heap, policy) {
-    :planned(plan) => Summarized {
-      summary: :planned(of_plan(plan)),
+  match advice.answer(heap, goal) {
+    :planned(plan, floor_bytes) => Summarized {
+      summary: :planned(of_plan(plan, floor_bytes)),
       retags: retag_rows.batches_of(plan),
     }
     :infeasible(report, would_work) => Summarized {
@@ -50,9 +57,11 @@ pub fn plan_heap(heap: Snapshot, policy: Policy) -> Summarized {
   }
 }
 
-pub spec fn Summarized.is_of_plan(self, plan: Plan) -> Bool {
+pub spec fn Summarized.is_of_plan(self, plan: Plan, floor_bytes: Int?) -> Bool {
   @summary is :planned(totals)
     and totals.object_count == plan.retags.size
+    and totals.peak_bytes == plan.peak_bytes()
+    and totals.floor_bytes == floor_bytes
     and retag_rows.are_batches_of(@retags, retag_rows.rows_of(plan))
     and @report_csv is none
 }
@@ -72,12 +81,13 @@ pub spec fn Summarized.is_of_report(self, report: Report, would_work: Advice) ->
     and @report_csv is not none
 }
 
-fn of_plan(plan: Plan) -> PlanSummary {
+fn of_plan(plan: Plan, floor_bytes: Int?) -> PlanSummary {
   PlanSummary {
     object_count: plan.retags.size,
     total_bytes: plan.retags.sum(retag => retag.object.size()),
     peak_bytes: plan.peak_bytes(),
     overdue_count: plan.retags.count(retag => retag.object.age >= plan.policy.max_age),
+    floor_bytes,
   }
 }
 

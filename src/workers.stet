@@ -12,7 +12,7 @@ import server/rules
 import server/saved_state { Tx }
 import server/work_queue
 import ./access
-import ./core/snapshot { Policy, Snapshot }
+import ./core/snapshot { Goal, Snapshot }
 import ./retag_rows { RetagBatch, Row }
 import ./state { database, ObjectBatch, Outcome, PlanKey, State, Upload, objects_per_batch }
 import ./summary { Summarized }
@@ -51,13 +51,13 @@ pub fn request_plan(
   key: PlanKey,
   file: File,
   heap: Snapshot,
-  policy: Policy,
+  goal: Goal,
 ) {
   require not state.uploads.has(key) and not state.outcomes.has(key)
-  claim state.asks_for(key, heap.objects, policy)
+  claim state.asks_for(key, heap.objects, goal)
 
   (team_id, plan_id) = key
-  uploaded = Upload { at: tx.now, policy, snapshot: file, object_count: heap.objects.size }
+  uploaded = Upload { at: tx.now, goal, snapshot: file, object_count: heap.objects.size }
   state.uploads.insert(key, Private(team_id, uploaded))
   for number, chunk in heap.objects.chunks(objects_per_batch) {
     state.objects.insert((team_id, plan_id, number), Private(team_id, ObjectBatch {
@@ -99,11 +99,11 @@ fn end_job(edit state: State, edit _tx: Tx, job: PlanJob, _: ()) {
 
 fn plan_and_save(key: PlanKey) {
   // What's planned is what's stored under this key.
-  claim before summary.plan_heap(heap, policy) {
+  claim before summary.plan_heap(heap, goal) {
     any access.waiting_work(_, asked) returned work {
       asked == key
-        and work is some((objects, stored_policy))
-        and policy == stored_policy
+        and work is some((objects, stored_goal))
+        and goal == stored_goal
         and if snapshot.are_in_order(objects) { heap.objects == objects }
     }
   }
@@ -115,10 +115,10 @@ fn plan_and_save(key: PlanKey) {
     }
   }
 
-  (objects, policy) = access.waiting_work(database.state(), key) else return
+  (objects, goal) = access.waiting_work(database.state(), key) else return
   planned = cores.compute(() => {
     heap = Snapshot(objects) catch _ { panic("the objects were checked when they were uploaded") }
-    summary.plan_heap(heap, policy)
+    summary.plan_heap(heap, goal)
   }) else fail error.unavailable()
 
   // The plan owns its report, so that a team whose quota is now full still gets its answer.

@@ -1,7 +1,7 @@
 import io
 import server/scenarios { TestClient, checkpoint, kill, set_disk_fault, start, stored_rows, wait }
 import ./client { create_team, finished, post_snapshot, upload, with_team }
-import ./core/snapshot { Policy }
+import ./core/snapshot { Goal }
 import ./state { Upload }
 
 with scenarios
@@ -221,13 +221,8 @@ test "a lack of room never costs a plan its answer, however long it lasts and wh
 
 test "a job that ends with no outcome marks its plan as failed, unless that was deleted" {
   var state = State {}, tx = saved_state.fake_tx("", Moment.epoch())
-  policy = Policy { budget_bytes: 1, max_age: 1 }
-  uploaded = Upload {
-    at: Moment.epoch(),
-    policy,
-    snapshot: attachments.fake_file(),
-    object_count: 0,
-  }
+  goal = Goal { budget_bytes: 1, max_age: 1 }
+  uploaded = Upload { at: Moment.epoch(), goal, snapshot: attachments.fake_file(), object_count: 0 }
 
   state.uploads.put(("red", "kept"), Private("red", uploaded))
   for plan_id in ["kept", "deleted"] {

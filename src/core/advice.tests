@@ -3,12 +3,11 @@ import ./heaps { SmallObject, has_plan, keeps_rules, packed_heap, small_heap }
 import ./snapshot { Object, Tag }
 
 fn is_planned(heap: Snapshot, budget_bytes: Budget, max_age: Epoch) -> Bool {
-  answer(heap, Policy { budget_bytes, max_age }) is :planned(_)
+  answer(heap, Goal { budget_bytes, max_age }) is :planned(_, _)
 }
 
 fn advice_for(heap: Snapshot, budget_bytes: Budget, max_age: Epoch) -> Advice {
-  :infeasible(_, advice) =
-    answer(heap, Policy { budget_bytes, max_age }) else panic("it was planned")
+  :infeasible(_, advice) = answer(heap, Goal { budget_bytes, max_age }) else panic("it was planned")
 
   advice
 }
@@ -22,8 +21,8 @@ test "a small heap gets the planner's own answer, and its advised budget is exac
   max_age: FewEpochs,
 ) {
   (heap, policy) = (small_heap(rows.first_items(5)), Policy { budget_bytes, max_age })
-  match answer(heap, policy) {
-    :planned(plan) => expect planner.answer(heap, policy) == :planned(plan)
+  match answer(heap, Goal { budget_bytes, max_age }) {
+    :planned(plan, _) => expect planner.answer(heap, policy) == :planned(plan)
     :infeasible(report, advice) => {
       expect planner.answer(heap, policy) == :infeasible(report)
       expect advice.budget_bytes == advice.floor_bytes and advice.floor_bytes > budget_bytes
@@ -47,6 +46,10 @@ test "50,000 objects get one piece of advice whatever stopped them, and it works
   }
 
   for extra in [0, 1, 15, 10_000] { expect is_planned(heap, advised + extra, 100) }
+
+  expect answer(heap, Goal { budget_bytes: none, max_age: 100 }) is :planned(plan, floor_bytes)
+    and plan.peak_bytes() == advised
+    and floor_bytes == advice.floor_bytes
 }
 
 // With three objects to an epoch, it's partly luck which budgets the planner finds a plan for.
@@ -57,7 +60,8 @@ test "a budget that the planner gives up on gets a plan, if it's no less than th
     advised = advice_for(heap, 1, 20).budget_bytes else panic("no budget was found")
     for budget_bytes in advised..advised + 2 {
       policy = Policy { budget_bytes, max_age: 20 }
-      :planned(plan) = answer(heap, policy) else panic("it wasn't planned")
+      :planned(plan, none) =
+        answer(heap, Goal { budget_bytes, max_age: 20 }) else panic("it wasn't planned")
       expect plan.policy == policy and keeps_rules(heap.objects, policy, plan.retags)
       if planner.answer(heap, policy) is :infeasible(_) { rescued += 1 }
     }
@@ -78,7 +82,7 @@ test "a max_age is advised only if the budget holds each object" {
 
 test "no max_age helps with clashes and tags of 0" {
   heap = heap_of([(0, 40, 5, 0), (40, 90, 5, 0), (200, 230, 0, 0)])
-  expect answer(heap, Policy { budget_bytes: 60, max_age: 4 })
+  expect answer(heap, Goal { budget_bytes: 60, max_age: 4 })
     is :infeasible(Report { reason: :clashes, epoch: 1, .. }, _)
 
   expect advice_for(heap, 60, 4) == Advice { budget_bytes: 70, floor_bytes: 70 }
@@ -87,7 +91,7 @@ test "no max_age helps with clashes and tags of 0" {
 test "the advised max_age gets past the objects' ages, up to 10,000" {
   (age, max_age) = each((9, some(Epoch(12))), (9_997, some(Epoch(10_000))), (9_998, none))
   heap = heap_of([(0, 40, 1, age), (100, 140, 1, age), (200, 240, 1, age)])
-  expect answer(heap, Policy { budget_bytes: 40, max_age: 4 })
+  expect answer(heap, Goal { budget_bytes: 40, max_age: 4 })
     is :infeasible(Report { reason: :too_much_due, epoch: 1, .. }, _)
 
   expect advice_for(heap, 40, 4) == Advice { budget_bytes: 120, floor_bytes: 120, max_age }
@@ -101,7 +105,7 @@ test "a small heap's advised max_age is the least that has a plan" (
   max_age: FewEpochs,
 ) {
   heap = small_heap(rows.first_items(4))
-  :infeasible(_, advice) = answer(heap, Policy { budget_bytes, max_age }) else return
+  :infeasible(_, advice) = answer(heap, Goal { budget_bytes, max_age }) else return
   higher = List.filled_by(8 - max_age, i => Epoch(max_age + 1 + i))
   expect advice.max_age
     == higher.first_where(age => has_plan(heap.objects, Policy { budget_bytes, max_age: age }))

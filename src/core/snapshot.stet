@@ -27,6 +27,14 @@ pub fn Object.clashes_with(self, next: Object) -> Bool { @touches(next) and @tag
 // A plan covers `max_age` epochs, so each object needs one retag in it.
 pub data Policy { budget_bytes: Budget, max_age: Epoch }
 
+// What a team asks for. With no `budget_bytes`, it wants the least that can be found.
+pub data Goal { budget_bytes: Budget?, max_age: Epoch }
+
+// The policy that a report is about. The least budget only gets one if the largest would.
+pub fn Goal.widest_policy(self) -> Policy {
+  Policy { budget_bytes: @budget_bytes else max_budget_bytes, max_age: @max_age }
+}
+
 // The last epoch in which the object may be retagged.
 pub fn Policy.deadline(self, object: Object) -> Epoch {
   if object.tag == 0 { 1 } else { max(@max_age - object.age, 1) }
