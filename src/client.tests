@@ -50,6 +50,13 @@ pub fn upload(
   "{team}/plans/{reply.text_at("id")}"
 }
 
+// Returns the path of the plan that the reply names.
+pub fn replanned(client: TestClient, plan: Str, query: Str) -> Text {
+  reply = client.post("{plan}/replan?{query}", "")
+  expect reply.status() == 202
+  "{plan.cut_last('/').0}/{reply.text_at("id")}"
+}
+
 // Waits until the plan has an outcome, and returns it.
 pub fn finished(client: TestClient, plan: Str) -> Reply {
   expect becomes_true(15m, () => client.get(plan).text_at("status") != "planning")

@@ -1,9 +1,12 @@
-// Uploading a snapshot, and looking after the plan that it asks for.
+// Uploading a snapshot or replanning one, and looking after the plan that it asks for.
+import error
 import json { Json }
-import server/attachments
+import server/attachments { File }
+import server/blobs
 import server/http { Accepted, Reply, Request, Response, SignedIn }
 import server/private_rows { Private }
 import server/rules
+import server/slots
 import server/verbs { Verbs }
 import ./access { Viewer }
 import ./core/snapshot { Budget, Epoch, Goal, Snapshot, max_budget_bytes }
@@ -13,9 +16,14 @@ import ./workers
 
 const max_snapshot_bytes = 128 << 20
 
+// The server makes large bodies wait for memory, but can't tell that a replan will load one.
+const max_replanning_bytes = 4 * max_snapshot_bytes
+
 pub fn add_routes(edit router: http.Router<Text>) {
   large_body = http.Options { max_body: max_snapshot_bytes, cpu: 10s, memory: 1 << 30 }
   router.with(large_body, group => group.write("POST /teams/:team_id/plans", create))
+  large_work = http.Options { cpu: 10s, memory: (1 << 30) + max_snapshot_bytes }
+  router.with(large_work, group => group.write("POST /teams/:team_id/plans/:id/replan", replan))
   router.read("GET /teams/:team_id/plans", list)
   router.read("GET /teams/:team_id/plans/:id", show)
   router.write("DELETE /teams/:team_id/plans/:id", delete)
@@ -54,32 +62,99 @@ fn create(
   query: GoalQuery,
   body: http.Body,
 ) -> Response {
-  // What's stored is the snapshot that was read from the body, with the goal that was asked for.
-  claim before workers.request_plan(_, _, _, _, heap, goal) {
-    goal.budget_bytes == query.budget_bytes.bytes
+  // What's submitted is the body, with the goal that was asked for.
+  claim before submit(_, _, team, contents, goal, _) {
+    team == team_id
+      and contents == body.bytes
+      and goal.budget_bytes == query.budget_bytes.bytes
       and goal.max_age == query.max_age
-      and any snapshot.parse(contents, _) returned parsed {
-        contents == body.bytes and parsed.objects == heap.objects
-      }
   }
 
-  // A stranger's file isn't read or stored. The change below checks again.
+  // A stranger's file isn't read or stored. The change that saves it checks again.
   database.read(request, state => { _ = access.viewer_for(state, caller, team_id) })
 
-  heap = match take request.compute(() => read_snapshot(body.bytes)) {
+  goal = Goal { budget_bytes: query.budget_bytes.bytes, max_age: query.max_age }
+  submit(caller, request, team_id, body.bytes, goal, copied_from: none)
+}
+
+data ChangesQuery is http.Query { budget_bytes: AskedBudget?, max_age: Epoch? }
+
+fn ChangesQuery.applied_to(self, goal: Goal) -> Goal {
+  Goal {
+    budget_bytes: if @budget_bytes is some(asked) { asked.bytes } else { goal.budget_bytes },
+    max_age: @max_age else goal.max_age,
+  }
+}
+
+fn replan(
+  caller: SignedIn<Text>,
+  request: Request,
+  team_id: Str,
+  id: Str,
+  query: ChangesQuery,
+) -> Response {
+  earlier = find_upload(caller, request, team_id, id)
+  size = earlier.snapshot.blob.size
+  slots.run_when_free_by_size("replans", size, max_replanning_bytes, 30s, () => {
+    contents = read_file(earlier.snapshot) catch e {
+      // If the plan has just been deleted, its file is gone too, and this fails with 404.
+      _ = find_upload(caller, request, team_id, id)
+      fail e
+    }
+
+    submit(caller, request, team_id, contents, query.applied_to(earlier.goal), copied_from: id)
+  }) else fail error.unavailable()
+}
+
+fn find_upload(caller: SignedIn<Text>, request: Request, team_id: Str, id: Str) -> Upload {
+  database.read(request, state => access.viewer_for(state, caller, team_id).upload(state, id))
+}
+
+fn read_file(file: File) -> List<u8> {
+  var contents = List<u8>()
+  contents.reserve(file.blob.size)
+  blobs.read(
+    database.upload_folder(),
+    file.blob,
+    0,
+    file.blob.size,
+    chunk => contents.extend(chunk),
+  )
+  contents
+}
+
+// Stores a snapshot, and asks for its plan. A replan's snapshot is `copied_from` an earlier plan.
+fn submit(
+  caller: SignedIn<Text>,
+  request: Request,
+  team_id: Str,
+  contents: [u8],
+  goal: Goal,
+  copied_from: Str?,
+) -> Response {
+  // What's stored is the snapshot that was read from the file, with the goal that was asked for.
+  claim before workers.request_plan(_, _, _, _, heap, stored_goal) {
+    stored_goal == goal and any snapshot.parse(parsed_bytes, _) returned parsed {
+      parsed_bytes == contents and parsed.objects == heap.objects
+    }
+  }
+
+  heap = match take request.compute(() => read_snapshot(contents)) {
     :valid(heap) => heap
     :invalid(message) => return http.json(400, json.encode(InvalidResponse { message }))
   }
 
-  goal = Goal { budget_bytes: query.budget_bytes.bytes, max_age: query.max_age }
   accepted = attachments.create_many(
     rules.caller(caller),
     team_id,
     database.upload_folder(),
-    [body.bytes],
+    [contents],
     database,
     (state, tx, files) => {
       viewer = access.writer_for(state, tx, team_id)
+
+      // A snapshot that has been deleted meanwhile mustn't come back.
+      if copied_from is some(id) { _ = viewer.upload(state, id) }
 
       // The same question gets the same plan, which also makes it safe to retry an upload.
       if state.uploads.find(it => it.questions, question(team_id, files[0], goal))

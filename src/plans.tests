@@ -1,6 +1,10 @@
 import tasks
-import server/scenarios { TestClient, count_files_containing, power_loss, start, wait }
-import ./client { create_team, finished, post_snapshot, sample_snapshot, upload, with_team }
+import server/scenarios {
+  TestClient, anonymous, count_files_containing, kill, power_loss, set_disk_fault, start, wait,
+}
+import ./client {
+  create_team, finished, post_snapshot, replanned, sample_snapshot, sign_up, upload, with_team,
+}
 
 with scenarios
 
@@ -115,5 +119,128 @@ test "if no budget is found, the least gets the report that the largest would" {
     expect shown.json_at("report.would_work") == `{"floor_bytes":282574488338432,"max_age":2}`
     expect shown.json_at("report")
       == finished(ann, upload(ann, team, snapshot, 1 << 48, 1)).json_at("report")
+  })
+}
+
+test "a replan with the advised budget gets a plan, and leaves the report as it was" {
+  with_team((ann, team) => {
+    first = upload(ann, team, budget_bytes: 90)
+    reported = finished(ann, first)
+    expect reported.text_at("report.reason") == "too_large" and reported.int_at("report.epoch") == 2
+    expect reported.json_at("report.would_work") == `{"budget_bytes":96,"floor_bytes":96}`
+
+    second = replanned(ann, first, "budget_bytes=96")
+    shown = finished(ann, second)
+    expect second != first
+      and shown.int_at("max_age") == 3
+      and shown.int_at("plan.peak_bytes") == 96
+    expect ann.get(first).body == reported.body
+    expect upload(ann, team, budget_bytes: 96) == second
+    expect replanned(ann, second, "budget_bytes=90&max_age=") == first
+  })
+}
+
+const three_objects = "start,end,tag,age\n0,60,1,0\n100,160,1,0\n200,260,1,0\n"
+
+test "a replan with the advised max_age keeps the budget" {
+  with_team((ann, team) => {
+    first = upload(ann, team, three_objects, 100, 2)
+    expect finished(ann, first).text_at("report.reason") == "no_room"
+    expect ann.get(first).json_at("report.would_work")
+      == `{"budget_bytes":120,"floor_bytes":120,"max_age":3}`
+
+    shown = finished(ann, replanned(ann, first, "max_age=3"))
+    expect shown.int_at("budget_bytes") == 100 and shown.int_at("plan.peak_bytes") == 60
+  })
+}
+
+test "a replan keeps or drops the least budget, and is refused for the values that an upload is" {
+  with_team((ann, team) => {
+    first = upload_least(ann, team, five_objects, 2)
+    expect replanned(ann, first, "") == first
+    fixed = replanned(ann, first, "budget_bytes=60")
+    expect fixed != first and not ann.get(fixed).contains("wants_least")
+    expect replanned(ann, fixed, "budget_bytes=least") == first
+
+    shown = finished(ann, replanned(ann, first, "max_age=5"))
+    expect shown.json_at("wants_least") == "true"
+    expect shown.int_at("plan.peak_bytes") == 30 and shown.int_at("plan.floor_bytes") == 30
+
+    for query in ["budget_bytes=lowest", "budget_bytes=0", "max_age=0", "max_age=10001"] {
+      expect ann.post("{first}/replan?{query}", "").status() == 400
+    }
+
+    expect ann.get("{team}/plans").int_at("plans.size") == 3
+  })
+}
+
+test "a replan outlasts the old plan and a crash, and is only for the team" {
+  with_team((ann, team) => {
+    first = upload(ann, team, three_objects, 50, 2)
+    second = replanned(ann, first, "budget_bytes=120")
+    expect ann.delete(first).status() == 204
+    each(kill(), power_loss())
+    start([])
+    expect finished(ann, second).text_at("status") == "planned"
+    wait(5m)
+    expect ann.get("{second}/snapshot.csv").body == three_objects
+
+    bo = sign_up("bo")
+    missing = ann.post("{first}/replan", "")
+    misplaced = second.replace(team, create_team(bo, "other"))
+    for refused in [missing, bo.post("{second}/replan", ""), bo.post("{misplaced}/replan", "")] {
+      expect refused.status() == 404 and refused.body == missing.body
+    }
+
+    expect anonymous().post("{second}/replan", "").status() == 401
+    expect ann.delete(replanned(ann, second, "max_age=9")).status() == 204
+    wait(5m)
+    expect ann.get("{second}/snapshot.csv").body == three_objects
+    expect count_files_containing("200,260,1,0") == 1
+  })
+}
+
+test "replans that race with a deletion get one whole plan, or else 404" {
+  set_time_limit(2m)
+  with_team((ann, team) => {
+    first = upload(ann, team, three_objects, 50, 2)
+    replies = simulate(only: [], () => tasks.map_index(3, i => {
+      if i == 1 { ann.delete(first) } else { ann.post("{first}/replan?budget_bytes=120", "") }
+    }))
+
+    expect replies[1].status() == 204
+    var ids = Set<Text>()
+    for reply in [replies[0], replies[2]] {
+      if reply.status() == 202 {
+        ids.add(reply.text_at("id"))
+      } else {
+        expect reply.status() == 404
+      }
+    }
+
+    wait(5m)
+    expect ids.size <= 1 and ann.get("{team}/plans").int_at("plans.size") == ids.size
+    expect count_files_containing("200,260,1,0") == ids.size
+    for id in ids {
+      expect ann.get("{team}/plans/{id}").text_at("status") == "planned"
+      expect ann.get("{team}/plans/{id}/snapshot.csv").body == three_objects
+    }
+  })
+}
+
+test "a replan gets 404 if the old plan is deleted at any moment before it's saved" {
+  set_time_limit(2m)
+  delay = each(0ms, 500ms, 1500ms, 2500ms, 5s)
+  with_team((ann, team) => {
+    first = upload(ann, team, three_objects, 120, 2)
+    _ = finished(ann, first)
+    set_disk_fault(:slow(1s))
+    replies = tasks.map_index(2, i => {
+      if i == 0 { return ann.delete(first) }
+      wait(delay)
+      ann.post("{first}/replan", "")
+    })
+
+    expect replies.map(reply => reply.status()) == [204, 404]
   })
 }

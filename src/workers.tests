@@ -1,6 +1,6 @@
 import io
 import server/scenarios { TestClient, checkpoint, kill, set_disk_fault, start, stored_rows, wait }
-import ./client { create_team, finished, post_snapshot, upload, with_team }
+import ./client { create_team, finished, post_snapshot, replanned, upload, with_team }
 import ./core/snapshot { Goal }
 import ./state { Upload }
 
@@ -46,6 +46,31 @@ test "whatever fails, an accepted snapshot is planned, and a retry doesn't add i
     }
 
     expect ann.get("{team}/plans").int_at("plans.size") == 2
+  })
+}
+
+test "whatever fails, an accepted replan is planned, even if the old plan is deleted" {
+  set_time_limit(5m)
+  with_team((ann, team) => {
+    first = upload(ann, team, budget_bytes: 90)
+    reply = simulate(() => {
+      sent = ann.post("{first}/replan?budget_bytes=least", "")
+      if sent.end is :status(202) { _ = ann.delete(first) }
+      wait(1s)
+      sent
+    })
+
+    second = if reply.end is :status(202) {
+      "{team}/plans/{reply.text_at("id")}"
+    } else {
+      replanned(ann, first, "budget_bytes=least")
+    }
+
+    expect finished(ann, second).int_at("plan.peak_bytes") == 96
+    expect ann.delete(first).status() is 204 | 404
+    wait(5m)
+    expect ann.get("{second}/snapshot.csv").body == client.sample_snapshot
+    expect ann.get("{team}/plans").int_at("plans.size") == 1
   })
 }
 
@@ -174,6 +199,9 @@ test "after twelve tries in half an hour a plan has failed, until it's deleted a
     expect not shown.contains(`"plan"`) and not shown.contains(`"report"`)
     expect ann.get("{plan}/retags.csv").text_at("error") == "no_plan"
     expect ann.get("{plan}/report.csv").text_at("error") == "no_report"
+
+    expect replanned(ann, plan, "") == plan
+    expect finished(ann, replanned(ann, plan, "budget_bytes=96")).text_at("status") == "planned"
 
     expect ann.delete(plan).status() == 204
     expect finished(ann, upload(ann, team, budget_bytes: 1)).text_at("status") == "infeasible"
