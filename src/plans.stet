@@ -93,6 +93,21 @@ fn replan(
   id: Str,
   query: ChangesQuery,
 ) -> Response {
+  // What's submitted is the file of one of the caller's team's plans, and it goes to that team. The
+  // goal has the values that were given, and that plan's for the rest.
+  claim before submit(_, _, team, contents, goal, copied_from) {
+    team == team_id
+      and copied_from == id
+      and any find_upload(_, _, asked_team, asked_id) returned found {
+        asked_team == team_id
+          and asked_id == id
+          and read_file(found.snapshot) returned contents
+          and goal.max_age == (query.max_age else found.goal.max_age)
+          and goal.budget_bytes
+            == if query.budget_bytes is some(asked) { asked.bytes } else { found.goal.budget_bytes }
+      }
+  }
+
   earlier = find_upload(caller, request, team_id, id)
   size = earlier.snapshot.blob.size
   slots.run_when_free_by_size("replans", size, max_replanning_bytes, 30s, () => {
@@ -107,6 +122,13 @@ fn replan(
 }
 
 fn find_upload(caller: SignedIn<Text>, request: Request, team_id: Str, id: Str) -> Upload {
+  claim if succeeds {
+    any access.viewer_for(state, _, _) returned _ {
+      state.is_member(caller.id, team_id)
+        and state.uploads.row((team_id, id)) == Private(team_id, result)
+    }
+  }
+
   database.read(request, state => access.viewer_for(state, caller, team_id).upload(state, id))
 }
 

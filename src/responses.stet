@@ -1,7 +1,7 @@
 // A plan as clients see it. An address is text, since many JSON readers would round it.
 import json { Json }
 import ./core/advice { Advice }
-import ./core/snapshot { Object, address_text, max_budget_bytes }
+import ./core/snapshot { Budget, Object, address_text, max_budget_bytes }
 import ./state { Outcome, Upload }
 import ./summary { PlanSummary, ReportSummary }
 
@@ -13,7 +13,7 @@ pub data PlanResponse {
   id: Text,
   status: Status,
   uploaded_at: Moment,
-  budget_bytes: Int?,
+  budget_bytes: Budget?,
   wants_least: Bool?,
   max_age: Int,
   plan: PlanSummary? = none,
@@ -49,6 +49,11 @@ pub fn describe(id: Str, uploaded: Upload, outcome: Outcome?) -> PlanResponse {
   } else {
     result.status is not :infeasible and result.report is none
   }
+
+  // So are a plan's totals, and what was asked for.
+  claim if outcome?.summary is some(:planned(saved)) { result.plan == saved }
+  claim result.budget_bytes == uploaded.goal.budget_bytes
+    and result.max_age == uploaded.goal.max_age
 
   waiting = PlanResponse {
     id,

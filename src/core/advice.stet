@@ -1,9 +1,9 @@
 // What a team is told: a plan, or else a report with what would work.
 import ./ages
 import ./least { Least }
-import ./plan { Plan }
+import ./plan { Plan, has_floor, has_no_plan, no_plan_gives_floor }
 import ./planner { Report }
-import ./snapshot { Budget, Epoch, Goal, Policy, Snapshot }
+import ./snapshot { Budget, Epoch, Goal, Policy, Snapshot, max_budget_bytes }
 
 // With the same `max_age`, `budget_bytes` would get a plan, and nothing below `floor_bytes` could.
 // With the same budget, `max_age` would get one.
@@ -13,6 +13,43 @@ pub data Advice { budget_bytes: Budget?, floor_bytes: Int, max_age: Epoch? = non
 pub type Answer = planned(Plan, Int?) | infeasible(Report, Advice)
 
 pub fn answer(heap: Snapshot, goal: Goal) -> Answer {
+  // A plan keeps to what was asked for. The least budget is the plan's own peak.
+  claim if result is :planned(plan, floor_bytes) {
+    plan.is_for(heap)
+      and plan.policy.max_age == goal.max_age
+      and if goal.budget_bytes is some(budget_bytes) {
+        plan.policy.budget_bytes == budget_bytes and floor_bytes is none
+      } else {
+        plan.policy.budget_bytes == max(plan.peak_bytes(), 1)
+          and floor_bytes is some(bytes)
+          and has_floor(heap, goal.max_age, bytes)
+          and bytes <= plan.policy.budget_bytes
+      }
+  }
+
+  claim (result is :planned(_, _)) == gets_plan(heap, goal.widest_policy())
+
+  // Advice changes none of the planner's plans, and none of the reports that remain.
+  claim if goal.budget_bytes is not none
+      and planner.answer(heap, goal.widest_policy()) is :planned(plan) {
+    result is :planned(given, _) and given == plan
+  }
+
+  claim if result is :infeasible(report, advice) {
+    planner.answer(heap, goal.widest_policy()) == :infeasible(report)
+      and report.is_true_of(heap, goal.widest_policy())
+      and (if report.is_certain { has_no_plan(heap, goal.widest_policy()) })
+      and advice.is_sound(heap, goal.widest_policy(), report.is_certain)
+  }
+
+  // The lemmas below compare two answers by these.
+  claim if result is :infeasible(_, advice) {
+    advice.budget_bytes == least.find(heap, goal.max_age).plan?.policy.budget_bytes
+      and if advice.max_age is some(max_age) {
+        gets_plan(heap, Policy { ..goal.widest_policy(), max_age })
+      }
+  }
+
   policy = goal.widest_policy()
   if goal.budget_bytes is none { return least_answer(heap, policy) }
   report = match take planner.answer(heap, policy) {
@@ -37,6 +74,7 @@ fn least_answer(heap: Snapshot, widest: Policy) -> Answer {
 }
 
 fn advised(heap: Snapshot, policy: Policy, take report: Report, take found: Least) -> Answer {
+  proof no_plan_gives_floor(heap, policy)
   ruled_out = if report.is_certain { policy.budget_bytes } else { 0 }
   :infeasible(report, Advice {
     budget_bytes: found.plan?.policy.budget_bytes,
@@ -54,4 +92,54 @@ fn working_age(heap: Snapshot, policy: Policy) -> Epoch? {
 pub fn gets_plan(heap: Snapshot, policy: Policy) -> Bool {
   planner.answer(heap, policy) is :planned(_)
     or least.find(heap, policy.max_age).is_within(policy.budget_bytes)
+}
+
+// What's true of the advice for a report under `policy`.
+pub spec fn Advice.is_sound(self, heap: Snapshot, policy: Policy, is_certain: Bool) -> Bool {
+  has_floor(heap, policy.max_age, @floor_bytes)
+    and (if is_certain { @floor_bytes > policy.budget_bytes })
+    and (if @max_age is some(max_age) { max_age > policy.max_age })
+    and if @budget_bytes is some(bytes) {
+      bytes > policy.budget_bytes
+        and @floor_bytes <= bytes
+        and if heap.objects.size <= 8 { @floor_bytes == bytes }
+    }
+}
+
+// Asking for the advised budget gets a plan, and so does asking for any larger one.
+pub proof fn advised_budget_works(heap: Snapshot, asked: Goal, larger: Budget) {
+  claim if answer(heap, asked) returns first
+      and answer(heap, Goal { ..asked, budget_bytes: larger }) returns second {
+    if first is :infeasible(_, advice) and advice.budget_bytes is some(bytes) and larger >= bytes {
+      second is :planned(_, _)
+    }
+  }
+}
+
+pub proof fn advised_age_works(heap: Snapshot, asked: Goal, max_age: Epoch) {
+  claim if answer(heap, asked) returns first
+      and answer(heap, Goal { ..asked, max_age }) returns second {
+    if first is :infeasible(_, advice) and advice.max_age == max_age { second is :planned(_, _) }
+  }
+}
+
+// The least budget is the very one that any report on the snapshot advises.
+pub proof fn least_is_advised(heap: Snapshot, asked: Goal) {
+  claim if answer(heap, asked) returns first
+      and answer(heap, Goal { ..asked, budget_bytes: none }) returns second {
+    if first is :infeasible(_, advice) {
+      match second {
+        :planned(plan, _) => advice.budget_bytes is some(bytes) and bytes == plan.peak_bytes()
+        :infeasible(_, _) => advice.budget_bytes is none
+      }
+    }
+  }
+}
+
+// If no budget is found, the least gets the report that the largest does.
+pub proof fn least_reports_as_largest(heap: Snapshot, max_age: Epoch) {
+  claim if answer(heap, Goal { budget_bytes: none, max_age }) returns first
+      and answer(heap, Goal { budget_bytes: max_budget_bytes, max_age }) returns second {
+    if first is :infeasible(_, _) { second == first }
+  }
 }

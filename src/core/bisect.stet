@@ -4,9 +4,13 @@ pub const no_limit = Int.max_value()
 // isn't tried. If the test isn't monotonic or the tries run out, a smaller one may pass too.
 pub fn least_passing(low: Int, high: Int, max_tries: Int, passes: fn(Int) -> Bool) -> Int {
   claim result == high or (low <= result < high and passes(result))
+  claim if max_tries >= high - low { result <= low or not passes(result - 1) }
 
   var from = low, least = high
   for tries in 0..max_tries {
+    invariant from == low or (low < from <= least and not passes(from - 1))
+    invariant least - from <= high - low - tries
+
     if from >= least { break }
     middle = next_try(from, least, tries)
     if passes(middle) { least = middle } else { from = middle + 1 }

@@ -11,6 +11,7 @@ pub fn run(tasks: [Task], policy: Policy, max_steps: Int) -> Outcome {
   proved require every task in tasks { task.deadline <= policy.max_age }
   claim if result is :impossible { none_fits(tasks, policy) }
   claim if result is :found(epochs) { fits(tasks, policy, epochs) }
+  claim if result is :gave_up { max_steps < Int.max_value() }
 
   sooner = tasks.map(task => Task { ..task, deadline: min(task.deadline, tasks.size) })
   prove every epochs: List<Int> {

@@ -4,11 +4,12 @@ import ./balance
 import ./bisect { no_limit }
 import ./bounds
 import ./clashes
-import ./floors
+import ./floors { is_floor }
 import ./horizon
 import ./packing
-import ./plan { Plan }
+import ./plan { Plan, has_floor, no_plan_gives_floor }
 import ./planner
+import ./schedule { Schedule, fits, none_fits }
 import ./search { Outcome }
 import ./snapshot { Budget, Epoch, Policy, Snapshot, max_budget_bytes }
 import ./work { Task }
@@ -27,16 +28,29 @@ pub const max_exact_objects = 8
 pub const steps_per_try = search.usual_max_steps / 16
 
 pub fn find(heap: Snapshot, max_age: Epoch) -> Least {
+  claim has_floor(heap, max_age, result.floor_bytes)
+  claim if result.plan is some(plan) {
+    plan.is_for(heap)
+      and plan.policy.max_age == max_age
+      and plan.policy.budget_bytes == max(plan.peak_bytes(), 1)
+      and if heap.objects.size <= 8 { plan.policy.budget_bytes == max(result.floor_bytes, 1) }
+  }
+
+  claim (result.plan is none)
+    == (planner.answer(heap, Policy { budget_bytes: max_budget_bytes, max_age }) is :infeasible(_))
+
   widest = Policy { budget_bytes: max_budget_bytes, max_age }
   tasks = work.tasks_for(heap, widest)
   floor_bytes = floors.find(tasks, max_age)
+  proof bounds_plans(heap, tasks, max_age, floor_bytes)
   var known = match take planner.answer(heap, widest) {
-    :planned(plan) => Known {
-      floor_bytes,
-      policy: Policy { budget_bytes: max(plan.peak_bytes(), 1), max_age },
-      epochs: plan.retags.map(retag => retag.epoch),
+    :planned(plan) => {
+      tight = tightened(plan)
+      proof schedule.plan_fits(tight, heap, tasks)
+      Known { floor_bytes, policy: tight.policy, epochs: tight.retags.map(retag => retag.epoch) }
     }
     :infeasible(report) => {
+      proof no_plan_gives_floor(heap, widest)
       ruled_out = if report.is_certain { max_budget_bytes } else { 0 }
       return Least { floor_bytes: max(floor_bytes, ruled_out + 1), plan: none }
     }
@@ -52,14 +66,23 @@ pub fn find(heap: Snapshot, max_age: Epoch) -> Least {
     known.narrow(tasks, settled, max_tries: 800_000 / tasks.size, max_steps: steps_per_try)
   }
 
-  plan =
-    planner.spread_plan(heap, known.policy, clashes.settle_as(tasks, known.epochs), known.epochs)
+  as_found = clashes.settle_as(tasks, known.epochs)
+  proof clashes.settled_fit(tasks, as_found, known.policy, known.epochs)
+  proof bounds_plans(heap, tasks, max_age, known.floor_bytes)
+  plan = tightened(planner.spread_plan(heap, known.policy, as_found, known.epochs))
+  Least { floor_bytes: known.floor_bytes, plan }
+}
+
+// Makes the plan's peak its budget. A budget can't be 0, as an empty plan's peak is.
+fn tightened(take plan: Plan) -> Plan {
   budget_bytes = max(plan.peak_bytes(), 1)
-  Least { floor_bytes: known.floor_bytes, plan: plan.with_budget(budget_bytes) }
+  plan.with_budget(budget_bytes)
 }
 
 // Settles the clashes so that the highest pace is low.
 fn evenest(tasks: [Task], policy: Policy, floor_bytes: Int) -> List<Task> {
+  claim clashes.are_settled(result, tasks)
+
   lightest = clashes.settle(tasks, focus: 1)
   pace = balance.highest_pace(balance.bytes_due(lightest, policy.max_age))
   if pace <= F64(floor_bytes) { return lightest }
@@ -72,12 +95,26 @@ fn evenest(tasks: [Task], policy: Policy, floor_bytes: Int) -> List<Task> {
 // The least budget is from `floor_bytes` up to that of `policy`, which `epochs` fit.
 data Known { floor_bytes: Int, policy: Policy, epochs: List<Epoch> }
 
+spec fn Known.is_true_of(self, tasks: [Task]) -> Bool {
+  is_floor(tasks, @policy.max_age, @floor_bytes) and fits(tasks, @policy, @epochs)
+}
+
 // Bisects between the floor and the best budget so far.
 fn Known.narrow(edit self, tasks: [Task], settled: [Task], max_tries: Int, max_steps: Int) {
+  proved require @is_true_of(tasks) and clashes.are_settled(settled, tasks)
+  claim @is_true_of(tasks) and @policy.max_age == old @policy.max_age
+  claim if tasks.size <= 8 and max_tries == no_limit and max_steps == no_limit {
+    @policy.budget_bytes <= max(@floor_bytes, 1)
+  }
+
   // On a large heap, the last thousandth isn't worth the time.
   slack = if tasks.size > 100_000 { @floor_bytes / 1_000 } else { 0 }
   var low = max(@floor_bytes, 1)
   for tries in 0..max_tries {
+    invariant @is_true_of(tasks) and @policy.max_age == old @policy.max_age
+    invariant low >= 1 and @policy.budget_bytes - low <= max_budget_bytes - tries
+    invariant if max_steps == no_limit { low == max(@floor_bytes, 1) }
+
     if low >= @policy.budget_bytes or (tries > 0 and low + slack >= @policy.budget_bytes) { break }
     policy = Policy { ..@policy, budget_bytes: bisect.next_try(low, @policy.budget_bytes, tries) }
     match take attempt(tasks, settled, policy, max_steps) {
@@ -96,6 +133,12 @@ fn Known.narrow(edit self, tasks: [Task], settled: [Task], max_tries: Int, max_s
 
 // With no steps to spend, this only packs.
 fn attempt(tasks: [Task], settled: [Task], policy: Policy, max_steps: Int) -> Outcome {
+  proved require clashes.are_settled(settled, tasks)
+  proved require every task in tasks { task.deadline <= policy.max_age }
+  claim if result is :found(epochs) { fits(tasks, policy, epochs) }
+  claim if result is :impossible { is_floor(tasks, policy.max_age, policy.budget_bytes + 1) }
+  claim if result is :gave_up { max_steps < no_limit }
+
   packed = packing.pack(settled, policy)
   if packed.left_over.is_empty() { return :found(packed.epochs) }
   if max_steps == 0 { return :gave_up }
@@ -105,12 +148,27 @@ fn attempt(tasks: [Task], settled: [Task], policy: Policy, max_steps: Int) -> Ou
 
 // Rules out the budgets that would only do if tasks could be split.
 fn Known.raise_floor(edit self, tasks: [Task]) {
+  proved require @is_true_of(tasks)
+  claim @is_true_of(tasks) and @policy == old @policy
+
   @floor_bytes = bisect.least_passing(
-    @floor_bytes,
+    max(@floor_bytes, 1),
     @policy.budget_bytes,
     no_limit,
     budget_bytes => {
       not bounds.are_too_coarse(tasks, Policy { ..@policy, budget_bytes })
     },
   )
+}
+
+proof fn bounds_plans(heap: Snapshot, tasks: [Task], max_age: Epoch, bytes: Int) {
+  require work.stand_for(tasks, heap, Policy { budget_bytes: max_budget_bytes, max_age })
+  require is_floor(tasks, max_age, bytes)
+  claim has_floor(heap, max_age, bytes)
+
+  prove every plan: Plan {
+    if plan.policy.max_age == max_age and plan.is_for(heap) { not none_fits(tasks, plan.policy) }
+  } by {
+    schedule.plan_fits(plan, heap, tasks)
+  }
 }

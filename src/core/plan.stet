@@ -102,6 +102,26 @@ pub spec fn has_no_plan(heap: Snapshot, policy: Policy) -> Bool {
   every plan: Plan { not (plan.policy == policy and plan.is_for(heap)) }
 }
 
+// No budget below `bytes` has a plan.
+pub spec fn has_floor(heap: Snapshot, max_age: Epoch, bytes: Int) -> Bool {
+  every plan: Plan {
+    if plan.policy.max_age == max_age and plan.is_for(heap) { plan.policy.budget_bytes >= bytes }
+  }
+}
+
+// A plan for a smaller budget would be one for this budget too.
+pub proof fn no_plan_gives_floor(heap: Snapshot, policy: Policy) {
+  claim if has_no_plan(heap, policy) { has_floor(heap, policy.max_age, policy.budget_bytes + 1) }
+
+  prove every plan: Plan {
+    if plan.policy.max_age == policy.max_age
+        and plan.policy.budget_bytes <= policy.budget_bytes
+        and plan.is_for(heap) {
+      Plan { policy, retags: plan.retags }.is_for(heap) and not has_no_plan(heap, policy)
+    }
+  }
+}
+
 // The most bytes that any one epoch retags.
 pub fn Plan.peak_bytes(self) -> Int {
   claim every epoch in 1..=@policy.max_age { bytes_in(@retags, epoch) <= result }
@@ -113,6 +133,7 @@ pub fn Plan.peak_bytes(self) -> Int {
 // The same retags, under any other budget that they fit in.
 pub fn Plan.with_budget(take self, budget_bytes: Budget) -> Plan {
   require @peak_bytes() <= budget_bytes
+  claim result.retags == old @retags and result.policy == Policy { ..old @policy, budget_bytes }
 
   Plan { policy: Policy { ..@policy, budget_bytes }, retags: @retags }
 }

@@ -37,6 +37,7 @@ type Search {
 pub fn run(tasks: [Task], policy: Policy, max_steps: Int) -> Outcome {
   claim if result is :impossible { none_fits(tasks, policy) }
   claim if result is :found(epochs) { fits(tasks, policy, epochs) }
+  claim if result is :gave_up { max_steps < Int.max_value() }
 
   var search = Search(tasks, policy), depth = 0
   while depth < tasks.size {
