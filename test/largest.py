@@ -35,6 +35,10 @@ def upload(team, snapshot, budget):
     return f"{team}/plans/{json.loads(reply)['id']}"
 
 
+def replan(plan, query):
+    return plan.rsplit("/", 1)[0] + "/" + json.loads(call(f"{plan}/replan?{query}", b""))["id"]
+
+
 def finished(plan):
     deadline = time.monotonic() + 300
     while (shown := json.loads(call(plan)))["status"] == "planning":
@@ -119,6 +123,15 @@ try:
     report = finished(tight)["report"]
     assert (report["reason"], report["epoch"], report["total_bytes"]) == ("too_much_due", MAX_AGE, total)
     assert call(tight + "/report.csv").count(b"\n") == OBJECTS + 1
+
+    # The advice works without another upload, and the least budget is the advised one.
+    advice = report["would_work"]
+    assert total / MAX_AGE <= advice["floor_bytes"] <= advice["budget_bytes"] <= advice["floor_bytes"] * 1.01
+    advised, least = replan(tight, f"budget_bytes={advice['budget_bytes']}"), replan(tight, "budget_bytes=least")
+    assert finished(advised)["status"] == "planned"
+    assert finished(least)["plan"]["peak_bytes"] == advice["budget_bytes"]
+    assert check_plan(heap, advice["budget_bytes"], sheet(least + "/retags.csv")) == advice["budget_bytes"]
+    assert call(least + "/snapshot.csv") == snapshot
 
     server.terminate()
     assert server.wait(30) == 0, "the server didn't stop cleanly"
