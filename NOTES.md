@@ -6,6 +6,9 @@
   team's earlier plan for the same file and policy. So asking for that very budget returns the old
   report, even if a new one advises it, until the old one is deleted. The same goes for a plan that has
   `failed`. The alternative is to leave those out of the matching.
+- **Is a heap ordinary if an epoch holds only a few of its objects?** Here it isn't, since they're not
+  small beside the budget. That takes a `max_age` in the thousands and hardly any clashes. Fitting them
+  is then hard bin packing, and the advised budget has been up to 5% over the floor.
 
 ## Rules that must always hold
 1. After every epoch of my plan, no two adjacent allocations share a tag.
@@ -36,7 +39,9 @@
   1% of the floor.
 - A million objects get their answer, with its advice, within a minute.
 - A replan is an upload of the old plan's snapshot, so it has a copy of its own, which counts toward the
-  team's 1 GiB. An empty value in its query counts as left out.
+  team's 1 GiB. An empty value in its query counts as left out. It gets 404 if the old plan is deleted
+  before the new one is saved.
+- Replans load 512 MiB of snapshots at a time. The rest wait, and get 503 after 30 s.
 - A team's members are equals. Any of them can add any account by its name, without asking its
   holder, and can remove anyone, including themselves, but not the last member.
 - Deleting an account takes it out of its teams, one after another in the background, and deletes any
