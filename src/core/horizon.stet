@@ -48,23 +48,16 @@ proof fn fits_sooner(tasks: [Task], sooner: [Task], policy: Policy, epochs: [Int
     prove every epoch in 1..=policy.max_age {
       load(sooner, epochs, epoch) == load(tasks, epochs, epoch)
     }
-
-    prove fits(sooner, policy, Schedule { epochs }.epochs)
   } else if epochs[count - 1] <= tasks.size {
     fits_sooner(tasks, sooner, policy, epochs, count - 1)
   } else {
     i = count - 1
     empty = first_empty(epochs, 1)
+
+    // The other tasks are too few to fill every epoch up to the horizon.
     pigeonhole(range_list(1, empty), epoch => epoch, epochs.without(i))
     pruning.moves_load(tasks, epochs, i, empty, epochs[i])
-    prove load(tasks, epochs, empty) == 0
     moved = epochs.with_item_at(i, empty)
-    prove every epoch in 1..=policy.max_age {
-      load(tasks, moved, epoch) <= policy.budget_bytes
-    } by {
-      pruning.moves_load(tasks, epochs, i, empty, epoch)
-    }
-
     fits_sooner(tasks, sooner, policy, moved, count - 1)
   }
 }

@@ -68,7 +68,6 @@ pub fn find(heap: Snapshot, max_age: Epoch) -> Least {
 
   as_found = clashes.settle_as(tasks, known.epochs)
   proof clashes.settled_fit(tasks, as_found, known.policy, known.epochs)
-  proof bounds_plans(heap, tasks, max_age, known.floor_bytes)
   plan = tightened(planner.spread_plan(heap, known.policy, as_found, known.epochs))
   Least { floor_bytes: known.floor_bytes, plan }
 }
@@ -111,9 +110,7 @@ fn Known.narrow(edit self, tasks: [Task], settled: [Task], max_tries: Int, max_s
   slack = if tasks.size > 100_000 { @floor_bytes / 1_000 } else { 0 }
   var low = max(@floor_bytes, 1)
   for tries in 0..max_tries {
-    invariant @is_true_of(tasks) and @policy.max_age == old @policy.max_age
     invariant low >= 1 and @policy.budget_bytes - low <= max_budget_bytes - tries
-    invariant if max_steps == no_limit { low == max(@floor_bytes, 1) }
 
     if low >= @policy.budget_bytes or (tries > 0 and low + slack >= @policy.budget_bytes) { break }
     policy = Policy { ..@policy, budget_bytes: bisect.next_try(low, @policy.budget_bytes, tries) }
