@@ -244,3 +244,17 @@ test "a replan gets 404 if the old plan is deleted at any moment before it's sav
     expect replies.map(reply => reply.status()) == [204, 404]
   })
 }
+
+test "a replan has its own plan's snapshot, among others of the same size from other teams" {
+  with_team((ann, team) => {
+    bo = sign_up("bo")
+    (people, teams) = ([ann, bo], [team, create_team(bo, "other")])
+    snapshots = List.filled_by(6, i => "start,end,tag,age\n0,{10 + i},1,0\n")
+    plans = tasks.map_index(6, i => upload(people[i % 2], teams[i % 2], snapshots[i]))
+    for i, plan in plans {
+      second = replanned(people[i % 2], plan, "budget_bytes=least")
+      expect finished(people[i % 2], second).int_at("plan.peak_bytes") == 10 + i
+      expect people[i % 2].get("{second}/snapshot.csv").body == snapshots[i]
+    }
+  })
+}
