@@ -1,54 +1,62 @@
 # Notes
 
 ## Open questions
-- **Should an old uncertain report still be matched?** One that was saved before reports had advice
-  may be for a budget that would now get a plan. Saved answers don't change, and an upload returns the
-  team's earlier plan for the same file and policy. So asking for that very budget returns the old
-  report, even if a new one advises it, until the old one is deleted. The same goes for a plan that has
-  `failed`. The alternative is to leave those out of the matching.
-- **Is a heap ordinary if an epoch holds only a few of its objects?** Here it isn't, since they're not
-  small beside the budget. That takes a `max_age` in the thousands and hardly any clashes. Fitting them
-  is then hard bin packing, and the advised budget has been up to 5% over the floor.
+- **What should a snapshot get if its pinned objects break a rule by themselves?** One with tag 0 breaks
+  rule 3, and two adjacent ones that share a tag break rule 1, unless they're retagged, which breaks
+  rule 12. So there's no plan. Here the upload gets 400, naming them, since a report's objects have to
+  break the budget (rule 9), and no budget or `max_age` would help. The alternatives are a new kind of
+  report, or to let pinned objects off rules 1 and 3.
+- **Should a plan that was waiting during the upgrade to pinned objects be replanned?** Its file was
+  read when a `pinned` column was ignored, and can't be read again. So it and its replans treat nothing
+  as pinned, and a new upload of that file does. The alternative is 409 for those replans too, whether
+  or not the file has the column.
 
 ## Rules that must always hold
-1. After every epoch of my plan, no two adjacent allocations share a tag.
+1. After every epoch of my plan, no two adjacent allocations share a tag, pinned or not.
 2. No epoch retags more bytes than my budget.
 3. Every tag that I'm given is from 1 to 15 and differs from the object's old one, and no object has
    tag 0 after any epoch.
-4. Every object is retagged by the epoch when it's due, or else I get a report and no plan.
+4. Every object that isn't pinned is retagged by the epoch when it's due, or else I get a report and
+   no plan.
 5. I'm never told for certain that my snapshot is infeasible when a plan exists.
 6. Only my team can see or change its snapshots and plans.
 7. Once my snapshot is accepted it gets an answer, even across a crash, and that answer never changes.
 8. What's planned is just the objects that I uploaded, and what I download is just that plan's retags,
    each once.
 9. A report's objects are in my snapshot, and would break the budget at the epoch that it names.
-10. Advice is true: what I'm told would work gets a plan, and no budget below a floor has one.
+10. Advice is true, with or without pinned objects: what I'm told would work gets a plan, and no budget
+    below a floor has one.
 11. A plan keeps the same rules, and is as private and as safe across a crash, however I asked for it.
     One for the `least` budget has its peak as the budget.
+12. No plan that I'm given retags a pinned object.
 
 ## Other rules
 - `age` is the epochs since an object was last retagged, and a plan's epochs count from 1. An object is
   due by epoch `max_age - age`. An overdue one goes in epoch 1, and counts in `overdue_count`.
 - Two objects are adjacent if one ends where the other starts.
+- A pinned object is never due, takes none of the budget and is never named in a report. It counts
+  toward every limit on objects, including their size.
+- An object that shares an adjacent pinned object's tag goes in epoch 1. A report counts that as a
+  clash, and not as being due.
 - A search that gives up reports the snapshot as infeasible, with `is_certain: false`.
 - Everyone who can reach the service is trusted, and joining a team needs no consent.
 - The advised budget depends only on the snapshot and `max_age`. It and every larger one get a plan, so
   a report never advises a budget that's mine or less. It's the `peak_bytes` of the `least` plan.
 - A floor is never above the advised budget, and a certain report's is above my own budget.
-- With eight objects or fewer, the advice is exact. On an ordinary heap, the advised budget is within
-  1% of the floor.
+- With eight unpinned objects or fewer, the advice is exact. On an ordinary heap, the advised budget is
+  within 1% of the floor. A heap whose epochs hold only a few objects isn't ordinary.
 - A million objects get their answer, with its advice, within a minute.
-- A replan is an upload of the old plan's snapshot, so it has a copy of its own, which counts toward the
-  team's 1 GiB. An empty value in its query counts as left out. It gets 404 if the old plan is deleted
-  before the new one is saved.
-- Replans load 512 MiB of snapshots at a time. The rest wait, and get 503 after 30 s.
+- A replan shares the old plan's file, which counts once toward the team's 1 GiB, until the last plan
+  that has it is deleted. Its objects count again toward the ten million. An empty value in its query
+  counts as left out. It gets 404 if the old plan is deleted before the new one is saved.
+- A plan that finished before plans kept their objects answers a replan with 409, asking for an upload.
 - A team's members are equals. Any of them can add any account by its name, without asking its
   holder, and can remove anyone, including themselves, but not the last member.
 - Deleting an account takes it out of its teams, one after another in the background, and deletes any
   team that it leaves empty.
 - A member can be in 100 teams, and a team can have 1,000 members. Past that, the reply is 409.
 - A new tag is the next one after the old, going round from 15 to 1, that can't match the object on
-  either side, even across a gap.
+  either side, even across a gap, and whether or not that's pinned.
 - An object may be retagged well before it's due, if that evens out the epochs.
 - A `no_room` report names epoch 1 if a left-over object was picked to go first because it shares a
   neighbor's tag, even if its age would let it wait.
@@ -56,6 +64,8 @@
 - The same snapshot and policy always get the same answer. If the team already has a plan for that
   file and policy, an upload or a replan returns that plan, so it needs no idempotency key. `least`
   matches only `least`.
+- Nothing is matched to a `failed` plan, to an uncertain report that has no advice, or to a plan that
+  ignored its file's pinned objects. The request gets a new plan, and the old one stays.
 - Asking for the retags or the report of a plan that has none, or none yet, gets 409. An epoch with no
   retags gives an empty list.
 - A snapshot can have 128 MiB, 100 columns and a million objects of up to 2^40 bytes. `budget_bytes` is
