@@ -11,7 +11,7 @@ import server/verbs { Verbs }
 import ./access { Viewer }
 import ./core/snapshot { Budget, Epoch, Goal, Snapshot, max_budget_bytes }
 import ./responses { PlanResponse }
-import ./state { database, question, State, Upload }
+import ./state { database, question, Question, State, Upload }
 import ./workers
 
 const max_snapshot_bytes = 128 << 20
@@ -180,9 +180,7 @@ fn submit(
       // A snapshot that has been deleted meanwhile mustn't come back.
       if copied_from is some(id) { _ = viewer.upload(state, id) }
 
-      // The same question gets the same plan, which also makes it safe to retry an upload.
-      if state.uploads.find(it => it.questions, question(team_id, files[0], goal))
-          is some(((_, earlier), _)) {
+      if matching_plan(state, viewer, question(team_id, files[0], goal)) is some(earlier) {
         return describe(state, viewer, earlier)
       }
 
@@ -193,6 +191,16 @@ fn submit(
   )
 
   Accepted(accepted).respond()
+}
+
+// The same question gets the same plan, which also makes it safe to retry an upload.
+fn matching_plan(state: State, viewer: Viewer, asked: Question) -> Text? {
+  for (_, id) in state.uploads.all_with_key(it => it.questions, asked).keys() {
+    outcome = viewer.outcome(state, id) else return id
+    if not outcome.summary.is_worth_retrying() { return id }
+  }
+
+  none
 }
 
 type Reading = valid(Frozen<Snapshot>) | invalid(Text)

@@ -1,10 +1,15 @@
 import tasks
+import server/attachments { fake_file }
+import server/saved_state
 import server/scenarios {
   TestClient, anonymous, count_files_containing, kill, power_loss, set_disk_fault, start, wait,
 }
 import ./client {
   create_team, finished, post_snapshot, replanned, sample_snapshot, sign_up, upload, with_team,
 }
+import ./core/advice { Advice }
+import ./state { Outcome, Team }
+import ./summary { ReportSummary, Summary }
 
 with scenarios
 
@@ -257,4 +262,50 @@ test "a replan has its own plan's snapshot, among others of the same size from o
       expect people[i % 2].get("{second}/snapshot.csv").body == snapshots[i]
     }
   })
+}
+
+fn report(is_certain: Bool, would_work: Advice?) -> Summary {
+  :infeasible(ReportSummary {
+    reason: :no_room,
+    epoch: 1,
+    is_certain,
+    object_count: 1,
+    total_bytes: 8,
+    largest: [],
+    would_work,
+  })
+}
+
+// Ann is alone in the team "red".
+fn red_team() -> (State, Viewer) {
+  var state = State {}
+  state.teams.put("red", Private("red", Team { name: "red", member_ids: ["ann"] }))
+  viewer = access.writer_for(state, saved_state.fake_tx("ann", Moment.epoch()), "red")
+  (state, viewer)
+}
+
+const goal = Goal { budget_bytes: 8, max_age: 1 }
+
+test "an uncertain report with no advice and a failed plan are passed over, and no other answer" {
+  advice = Advice { budget_bytes: 9, floor_bytes: 8 }
+  (summary, is_matched) = each(
+    (Summary.failed, false),
+    (report(is_certain: false, would_work: none), false),
+    (report(is_certain: false, would_work: advice), true),
+    (report(is_certain: true, would_work: none), true),
+    (report(is_certain: true, would_work: advice), true),
+  )
+
+  (empty, viewer) = red_team()
+  var state = empty
+  uploaded = Upload { at: Moment.epoch(), goal, snapshot: fake_file(), object_count: 1 }
+  asked = question("red", uploaded.snapshot, goal)
+  state.uploads.put(("red", "m"), Private("red", uploaded))
+  state.outcomes.put(("red", "m"), Private("red", Outcome { summary }))
+  expect matching_plan(state, viewer, asked) == if is_matched { some("m") } else { none }
+  if is_matched { return }
+
+  new_id = each("a", "z")
+  state.uploads.put(("red", new_id), Private("red", uploaded))
+  expect matching_plan(state, viewer, asked) == new_id
 }

@@ -52,7 +52,7 @@ pub data UploadIndexes { questions: store.Index<Question>, objects_by_team: stor
 pub UploadIndexes is store.Indexes<PlanKey, Private<Upload>> {
   fn add_keys(edit self, key: PlanKey, stored: Private<Upload>) {
     uploaded = stored.read_for_index(@questions)
-    @questions.add_unique(question(key.0, uploaded.snapshot, uploaded.goal))
+    @questions.add(question(key.0, uploaded.snapshot, uploaded.goal))
     @objects_by_team.add_amount(key.0, uploaded.object_count)
   }
 }

@@ -1,6 +1,9 @@
 import io
+import server/members
 import server/scenarios { TestClient, checkpoint, kill, set_disk_fault, start, stored_rows, wait }
-import ./client { create_team, finished, post_snapshot, replanned, upload, with_team }
+import ./client { create_team, finished, post_snapshot, replanned, sign_up, upload, with_team }
+import ./main
+import ./plans { add_routes }
 import ./core/snapshot { Goal }
 import ./state { Upload }
 
@@ -178,7 +181,7 @@ fn failed_tries(since: scenarios.Checkpoint) -> Int {
   since.log_lines().count(line => line.contains("in plans failed, so it will be retried"))
 }
 
-test "after twelve tries in half an hour a plan has failed, until it's deleted and uploaded again" {
+test "after twelve tries in half an hour a plan has failed for good, and asking again gets a new one" {
   with_team((ann, team) => {
     since = checkpoint()
     plan = upload_and_break(ann, team)
@@ -193,18 +196,65 @@ test "after twelve tries in half an hour a plan has failed, until it's deleted a
     kill()
     start([])
     wait(1h)
-    expect upload(ann, team, budget_bytes: 1) == plan
+    again = if each(true, false) {
+      upload(ann, team, budget_bytes: 1)
+    } else {
+      replanned(ann, plan, "")
+    }
+
+    expect again != plan and finished(ann, again).text_at("status") == "infeasible"
     shown = ann.get(plan)
     expect shown.text_at("status") == "failed"
     expect not shown.contains(`"plan"`) and not shown.contains(`"report"`)
     expect ann.get("{plan}/retags.csv").text_at("error") == "no_plan"
     expect ann.get("{plan}/report.csv").text_at("error") == "no_report"
 
-    expect replanned(ann, plan, "") == plan
+    expect replanned(ann, plan, "") == again
     expect finished(ann, replanned(ann, plan, "budget_bytes=96")).text_at("status") == "planned"
 
     expect ann.delete(plan).status() == 204
-    expect finished(ann, upload(ann, team, budget_bytes: 1)).text_at("status") == "infeasible"
+    expect upload(ann, team, budget_bytes: 1) == again
+  })
+}
+
+// A server whose jobs all end with no outcome, as one does after its last try.
+fn serve_and_give_up() {
+  with saved_state.Store = database.open() {
+    http.serve(
+      "127.0.0.1",
+      scenarios.port,
+      http.Config {},
+      request => members.identify_caller(request, database.members()),
+      http.coded_errors,
+      router => {
+        add_routes(edit router)
+        router.background(() => PlanJobs {}.run(database, :exact, _ => {}, end_job))
+      },
+      store: database.upkeep(),
+    )
+  }
+}
+
+fn either_server() -> u8 {
+  if Env.get("GIVE_UP") != "yes" { return main.main() }
+  serve_and_give_up() catch e { panic("{e}") }
+  0
+}
+
+test "uploads of a failed plan's file and values share one new plan, even at once" {
+  scenarios.run(either_server, () => {
+    ann = sign_up("ann")
+    team = create_team(ann, "runtime")
+    start(["GIVE_UP=yes"])
+    failed = upload(ann, team)
+    expect finished(ann, failed).text_at("status") == "failed"
+
+    start(["GIVE_UP=no"])
+    again = simulate(only: [], () => tasks.map_index(2, _ => upload(ann, team)))
+    expect again[0] == again[1] and again[0] != failed
+    expect finished(ann, again[0]).text_at("status") == "planned"
+    expect upload(ann, team) == again[0]
+    expect ann.get(failed).text_at("status") == "failed"
   })
 }
 
