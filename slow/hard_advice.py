@@ -95,15 +95,14 @@ def check_bursts(pool):
     replan = lambda max_age: send("POST", f"{first}/replan?max_age={max_age}")[0]
     assert list(pool.map(replan, [1] * 20)) == [202] * 20
 
-    # Each replan has its own copy, so the ninth is over the team's 1 GiB, as an upload is.
-    assert sorted(pool.map(replan, range(2, 10))) == [202] * 7 + [403]
-    assert send("POST", f"{plans}?budget_bytes=8&max_age=10", snapshot)[0] == 403
+    # Replans share the file, so only the ninth upload is over the team's 1 GiB.
+    assert list(pool.map(replan, range(2, 22))) == [202] * 20
+    upload = lambda max_age: send("POST", f"{plans}?budget_bytes=9&max_age={max_age}", snapshot)[0]
+    assert [upload(max_age) for max_age in range(1, 9)] == [202] * 7 + [403]
+    assert replan(22) == 202
 
-    # The file is deleted while they read it.
-    replans = [pool.submit(replan, 1) for _ in range(8)]
-    time.sleep(0.02)
     call("DELETE", first)
-    assert [done.result() for done in replans] == [404] * 8
+    assert list(pool.map(replan, [1] * 8)) == [404] * 8
 
 
 with tempfile.TemporaryDirectory() as data:

@@ -48,6 +48,15 @@ pub fn Viewer.upload(self, state: State, plan_id: Str) -> Upload {
   opened(error.found(state.uploads.get(@key(plan_id))), @reader)
 }
 
+// Returns none if the plan was finished by an earlier build, which didn't keep them.
+pub fn Viewer.objects(self, state: State, plan_id: Str) -> List<Object>? {
+  claim if succeeds and result is some(objects) { state.agrees_with(@key(plan_id), objects) }
+
+  (key, count) = (@key(plan_id), @upload(state, plan_id).object_count)
+  if count > 0 and not state.objects.has((key.0, key.1, 0)) { return none }
+  read_objects(state, key, count, @reader)
+}
+
 // Returns none until the plan has been worked out.
 pub fn Viewer.outcome(self, state: State, plan_id: Str) -> Outcome? {
   opened(try state.outcomes.get(@key(plan_id)), @reader)
@@ -72,11 +81,16 @@ pub fn waiting_work(state: State, key: PlanKey) -> (List<Object>, Goal)? {
   if not state.is_waiting(key) { return none }
   reader = private_rows.read_as(key.0)
   uploaded = opened(try state.uploads.get(key), reader)
+  (read_objects(state, key, uploaded.object_count, reader), uploaded.goal)
+}
+
+fn read_objects(state: State, key: PlanKey, count: Size, reader: Reader) -> List<Object> {
   var objects = List<Object>()
-  for number in 0..uploaded.object_count.ceil_div(objects_per_batch) {
+  objects.reserve(count)
+  for number in 0..count.ceil_div(objects_per_batch) {
     invariant every asked: List<Object> {
       every asked_goal: Goal {
-        if state.asks_for(key, asked, asked_goal) {
+        if state.asks_for(key, asked, asked_goal) and asked.size == count {
           objects == asked[..min(number * objects_per_batch, asked.size)]
         }
       }
@@ -86,7 +100,7 @@ pub fn waiting_work(state: State, key: PlanKey) -> (List<Object>, Goal)? {
     objects.extend(opened(stored, reader).objects)
   }
 
-  (objects, uploaded.goal)
+  objects
 }
 
 fn opened<T: Copy>(stored: Private<T>, reader: Reader) -> T {

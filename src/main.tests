@@ -36,7 +36,10 @@ test "a deleted account's own teams go with all their rows, and a shared team ke
 
     expect ann.delete("/me").status() == 204
     wait(1m)
-    for table in ["teams", "uploads", "outcomes", "retags"] { expect stored_rows(table).size == 1 }
+    for table in ["teams", "uploads", "objects", "outcomes", "retags"] {
+      expect stored_rows(table).size == 1
+    }
+
     expect bo.get("{teams[1]}/members").int_at("members.size") == 1
     expect bo.get("{plans[1]}/retags.csv").body == retags
   })

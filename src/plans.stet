@@ -2,27 +2,23 @@
 import error
 import json { Json }
 import server/attachments { File }
-import server/blobs
 import server/http { Accepted, Reply, Request, Response, SignedIn }
 import server/private_rows { Private }
 import server/rules
-import server/slots
+import server/saved_state { Tx }
 import server/verbs { Verbs }
 import ./access { Viewer }
-import ./core/snapshot { Budget, Epoch, Goal, Snapshot, max_budget_bytes }
+import ./core/snapshot { Budget, Epoch, Goal, Object, Snapshot, max_budget_bytes }
 import ./responses { PlanResponse }
 import ./state { database, question, Question, State, Upload }
 import ./workers
 
 const max_snapshot_bytes = 128 << 20
 
-// The server makes large bodies wait for memory, but can't tell that a replan will load one.
-const max_replanning_bytes = 4 * max_snapshot_bytes
-
 pub fn add_routes(edit router: http.Router<Text>) {
   large_body = http.Options { max_body: max_snapshot_bytes, cpu: 10s, memory: 1 << 30 }
   router.with(large_body, group => group.write("POST /teams/:team_id/plans", create))
-  large_work = http.Options { cpu: 10s, memory: (1 << 30) + max_snapshot_bytes }
+  large_work = http.Options { cpu: 10s, memory: 1 << 30 }
   router.with(large_work, group => group.write("POST /teams/:team_id/plans/:id/replan", replan))
   router.read("GET /teams/:team_id/plans", list)
   router.read("GET /teams/:team_id/plans/:id", show)
@@ -62,19 +58,38 @@ fn create(
   query: GoalQuery,
   body: http.Body,
 ) -> Response {
-  // What's submitted is the body, with the goal that was asked for.
-  claim before submit(_, _, team, contents, goal, _) {
-    team == team_id
-      and contents == body.bytes
+  // What's submitted is the snapshot that was read from the body, with the goal that was asked for.
+  claim before submit(_, _, viewer, _, objects, goal) {
+    viewer.team_id() == team_id
       and goal.budget_bytes == query.budget_bytes.bytes
       and goal.max_age == query.max_age
+      and any snapshot.parse(parsed_bytes, _) returned parsed {
+        parsed_bytes == body.bytes and parsed.objects == objects
+      }
   }
 
   // A stranger's file isn't read or stored. The change that saves it checks again.
   database.read(request, state => { _ = access.viewer_for(state, caller, team_id) })
 
+  heap = match take request.compute(() => read_snapshot(body.bytes)) {
+    :valid(heap) => heap
+    :invalid(message) => return http.json(400, json.encode(InvalidResponse { message }))
+  }
+
   goal = Goal { budget_bytes: query.budget_bytes.bytes, max_age: query.max_age }
-  submit(caller, request, team_id, body.bytes, goal, copied_from: none)
+  accepted = attachments.create_many(
+    rules.caller(caller),
+    team_id,
+    database.upload_folder(),
+    [body.bytes],
+    database,
+    (state, tx, files) => {
+      viewer = access.writer_for(state, tx, team_id)
+      submit(edit state, edit tx, viewer, files[0], heap.objects, goal)
+    },
+  )
+
+  Accepted(accepted).respond()
 }
 
 data ChangesQuery is http.Query { budget_bytes: AskedBudget?, max_age: Epoch? }
@@ -86,111 +101,75 @@ fn ChangesQuery.applied_to(self, goal: Goal) -> Goal {
   }
 }
 
-fn replan(
-  caller: SignedIn<Text>,
-  request: Request,
+fn replan(caller: SignedIn<Text>, team_id: Str, id: Str, query: ChangesQuery) -> Response {
+  claim before resubmit(_, _, team, plan_id, changes) {
+    team == team_id and plan_id == id and changes == query
+  }
+
+  accepted = database.change(rules.caller(caller), (state, tx) => {
+    resubmit(edit state, edit tx, team_id, id, query)
+  })
+
+  Accepted(accepted).respond()
+}
+
+fn resubmit(
+  edit state: State,
+  edit tx: Tx,
   team_id: Str,
   id: Str,
   query: ChangesQuery,
-) -> Response {
+) -> PlanResponse {
   // What's submitted is the file of one of the caller's team's plans, and it goes to that team. The
   // goal has the values that were given, and that plan's for the rest.
-  claim before submit(_, _, team, contents, goal, copied_from) {
-    team == team_id
-      and copied_from == id
-      and any find_upload(_, _, asked_team, asked_id) returned found {
-        asked_team == team_id
-          and asked_id == id
-          and read_file(found.snapshot) returned contents
+  claim before submit(_, _, viewer, file, _, goal) {
+    viewer.team_id() == team_id
+      and (old state).is_member((old tx).user_id, team_id)
+      and any found: Upload {
+        (old state).uploads.row((team_id, id)) == Private(team_id, found)
+          and file == found.snapshot
           and goal.max_age == (query.max_age else found.goal.max_age)
           and goal.budget_bytes
             == if query.budget_bytes is some(asked) { asked.bytes } else { found.goal.budget_bytes }
       }
   }
 
-  earlier = find_upload(caller, request, team_id, id)
-  size = earlier.snapshot.blob.size
-  slots.run_when_free_by_size("replans", size, max_replanning_bytes, 30s, () => {
-    contents = read_file(earlier.snapshot) catch e {
-      // If the plan has just been deleted, its file is gone too, and this fails with 404.
-      _ = find_upload(caller, request, team_id, id)
-      fail e
-    }
+  // It has just the objects that were stored for that plan.
+  claim before submit(_, _, _, _, objects, _) { (old state).agrees_with((team_id, id), objects) }
 
-    submit(caller, request, team_id, contents, query.applied_to(earlier.goal), copied_from: id)
-  }) else fail error.unavailable()
-}
-
-fn find_upload(caller: SignedIn<Text>, request: Request, team_id: Str, id: Str) -> Upload {
-  claim if succeeds {
-    any access.viewer_for(state, _, _) returned _ {
-      state.is_member(caller.id, team_id)
-        and state.uploads.row((team_id, id)) == Private(team_id, result)
-    }
-  }
-
-  database.read(request, state => access.viewer_for(state, caller, team_id).upload(state, id))
-}
-
-// `grade notes` says that server/blobs isn't part of this kit. But server/attachments can only send
-// a file to a client, and a finished plan has no other copy of its snapshot.
-fn read_file(file: File) -> List<u8> {
-  var contents = List<u8>()
-  contents.reserve(file.blob.size)
-  blobs.read(
-    database.upload_folder(),
-    file.blob,
-    0,
-    file.blob.size,
-    chunk => contents.extend(chunk),
+  viewer = access.writer_for(state, tx, team_id)
+  earlier = viewer.upload(state, id)
+  objects = viewer.objects(state, id) else fail error.conflict(
+    "this plan is too old to replan, so upload its snapshot again with the values that you want",
+    code: "upload_needed",
   )
-  contents
+
+  submit(edit state, edit tx, viewer, earlier.snapshot, objects, query.applied_to(earlier.goal))
 }
 
-// Stores a snapshot, and asks for its plan. A replan's snapshot is `copied_from` an earlier plan.
+// Asks for a plan of the objects that were read from `file`, unless the team already has one.
 fn submit(
-  caller: SignedIn<Text>,
-  request: Request,
-  team_id: Str,
-  contents: [u8],
+  edit state: State,
+  edit tx: Tx,
+  viewer: Viewer,
+  file: File,
+  objects: [Object],
   goal: Goal,
-  copied_from: Str?,
-) -> Response {
-  // What's stored is the snapshot that was read from the file, with the goal that was asked for.
-  claim before workers.request_plan(_, _, _, _, heap, stored_goal) {
-    stored_goal == goal and any snapshot.parse(parsed_bytes, _) returned parsed {
-      parsed_bytes == contents and parsed.objects == heap.objects
-    }
+) -> PlanResponse {
+  claim before workers.request_plan(_, _, key, stored_file, stored_objects, stored_goal) {
+    key.0 == viewer.team_id()
+      and stored_file == file
+      and stored_objects == objects
+      and stored_goal == goal
   }
 
-  heap = match take request.compute(() => read_snapshot(contents)) {
-    :valid(heap) => heap
-    :invalid(message) => return http.json(400, json.encode(InvalidResponse { message }))
+  if matching_plan(state, viewer, question(viewer.team_id(), file, goal)) is some(earlier) {
+    return describe(state, viewer, earlier)
   }
 
-  accepted = attachments.create_many(
-    rules.caller(caller),
-    team_id,
-    database.upload_folder(),
-    [contents],
-    database,
-    (state, tx, files) => {
-      viewer = access.writer_for(state, tx, team_id)
-
-      // A snapshot that has been deleted meanwhile mustn't come back.
-      if copied_from is some(id) { _ = viewer.upload(state, id) }
-
-      if matching_plan(state, viewer, question(team_id, files[0], goal)) is some(earlier) {
-        return describe(state, viewer, earlier)
-      }
-
-      id = tx.new_id()
-      workers.request_plan(edit state, edit tx, viewer.key(id), files[0], heap, goal)
-      describe(state, viewer, id)
-    },
-  )
-
-  Accepted(accepted).respond()
+  id = tx.new_id()
+  workers.request_plan(edit state, edit tx, viewer.key(id), file, objects, goal)
+  describe(state, viewer, id)
 }
 
 // The same question gets the same plan, which also makes it safe to retry an upload.

@@ -309,3 +309,41 @@ test "an uncertain report with no advice and a failed plan are passed over, and 
   state.uploads.put(("red", new_id), Private("red", uploaded))
   expect matching_plan(state, viewer, asked) == new_id
 }
+
+test "a plan that was finished without its objects asks for an upload, and one with them doesn't" {
+  (empty, _) = red_team()
+  var state = empty, tx = saved_state.fake_tx("ann", Moment.epoch())
+  objects = List.filled_by(2_001, i => Object { start: u64(i), end: u64(i + 1), tag: 1, age: 0 })
+  workers.request_plan(edit state, edit tx, ("red", "old"), fake_file(), objects, goal)
+  state.outcomes.put(("red", "old"), Private("red", Outcome { summary: :failed }))
+
+  changes = ChangesQuery { budget_bytes: none, max_age: 2 }
+  id = resubmit(edit state, edit tx, "red", "old", changes).id
+  expect access.waiting_work(state, ("red", id)) == (copy objects, Goal { ..goal, max_age: 2 })
+
+  _ = state.objects.remove_range(:under(("red", "old")))
+  expect resubmit(edit state, edit tx, "red", "old", changes) fails error.Error {
+    status: 409,
+    code: "upload_needed",
+    ..,
+  }
+}
+
+test "a replan shares its file, which goes with the last plan that has it" {
+  with_team((ann, team) => {
+    first = upload(ann, team, three_objects, 50, 2)
+    plans = [first, replanned(ann, first, "budget_bytes=120")]
+    for plan in plans { _ = finished(ann, plan) }
+    expect count_files_containing("start,end,tag,age") == 1
+
+    gone = each(0, 1)
+    expect ann.delete(plans[gone]).status() == 204
+    start([])
+    wait(5m)
+    expect ann.get("{plans[1 - gone]}/snapshot.csv").body == three_objects
+    expect ann.delete(plans[1 - gone]).status() == 204
+    wait(5m)
+    expect count_files_containing("start,end,tag,age") == 0
+    expect scenarios.stored_rows("objects").is_empty()
+  })
+}

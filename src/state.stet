@@ -57,7 +57,8 @@ pub UploadIndexes is store.Indexes<PlanKey, Private<Upload>> {
   }
 }
 
-// Some of a snapshot's objects, which are kept for the workers until it has an outcome.
+// Some of a snapshot's objects, which are kept for the workers and for replans. Earlier builds
+// removed them once the plan had an outcome.
 pub data ObjectBatch { objects: List<Object> }
 
 pub const objects_per_batch = 2_000
@@ -104,6 +105,15 @@ pub spec fn State.asks_for(self, key: PlanKey, objects: [Object], goal: Goal) ->
             ]
       }
     }
+}
+
+// The upload `key` asks for no other objects than these.
+pub spec fn State.agrees_with(self, key: PlanKey, objects: [Object]) -> Bool {
+  every asked: List<Object> {
+    every goal: Goal {
+      if @asks_for(key, asked, goal) { objects == asked }
+    }
+  }
 }
 
 // The upload `key` has been planned, and these are its rows.
@@ -184,17 +194,17 @@ pub State is saved_state.Stored {
     kept_go_together = tx.keeps_rule("an outcome is kept just as long as its upload", go_together)
     proved require kept_go_together
 
-    while_waiting = objects.all_changes(before.objects, ((team_id, id, _), _, row) => {
+    with_upload = objects.all_changes(before.objects, ((team_id, id, _), _, row) => {
       key = (team_id, id)
       if row is none {
-        not after.is_waiting(key)
+        not uploads.has(key)
       } else {
         after.is_waiting(key) and not before.uploads.has(key)
       }
     })
 
-    kept_while_waiting = tx.keeps_rule("a waiting plan's objects never change", while_waiting)
-    proved require kept_while_waiting
+    kept_with_upload = tx.keeps_rule("a plan's objects never change", with_upload)
+    proved require kept_with_upload
 
     with_outcome = retags.all_changes(before.retags, ((team_id, id, _), _, row) => {
       key = (team_id, id)

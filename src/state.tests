@@ -35,6 +35,7 @@ fn is_allowed(user_id: Str, make_edit: fn(edit State)) -> Bool {
   put_upload(edit before, "first")
   put_objects(edit before, "first", 0)
   put_upload(edit before, "done")
+  put_objects(edit before, "done", 0)
   put_outcome(edit before, "done")
   put_retags(edit before, "done", 0)
   var after = copy before, tx = saved_state.fake_tx(user_id, Moment.epoch())
@@ -113,7 +114,7 @@ test "retags are saved and removed with their outcome, and are private to their 
   })
 }
 
-test "a waiting plan's objects never change, and are private to their team" {
+test "a plan's objects never change, and are private to their team" {
   owner = each("red", "blue")
   with_upload = is_allowed("ann", state => {
     put_upload(edit state, "new")
@@ -124,6 +125,8 @@ test "a waiting plan's objects never change, and are private to their team" {
   expect not is_allowed("ann", state => put_objects(edit state, "first", 1))
   expect not is_allowed("ann", state => put_objects(edit state, "unknown", 0))
   expect not is_allowed("ann", state => state.objects.remove(("red", "first", 0)))
+  expect not is_allowed("ann", state => put_objects(edit state, "done", 1))
+  expect not is_allowed("ann", state => state.objects.remove(("red", "done", 0)))
 }
 
 test "a change deletes one team's worth at most" {

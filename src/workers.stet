@@ -12,7 +12,7 @@ import server/rules
 import server/saved_state { Tx }
 import server/work_queue
 import ./access
-import ./core/snapshot { Goal, Snapshot }
+import ./core/snapshot { Goal, Object, Snapshot }
 import ./retag_rows { RetagBatch, Row }
 import ./state { database, ObjectBatch, Outcome, PlanKey, State, Upload, objects_per_batch }
 import ./summary { Summarized }
@@ -50,16 +50,16 @@ pub fn request_plan(
   edit tx: Tx,
   key: PlanKey,
   file: File,
-  heap: Snapshot,
+  objects: [Object],
   goal: Goal,
 ) {
   require not state.uploads.has(key) and not state.outcomes.has(key)
-  claim state.asks_for(key, heap.objects, goal)
+  claim state.asks_for(key, objects, goal)
 
   (team_id, plan_id) = key
-  uploaded = Upload { at: tx.now, goal, snapshot: file, object_count: heap.objects.size }
+  uploaded = Upload { at: tx.now, goal, snapshot: file, object_count: objects.size }
   state.uploads.insert(key, Private(team_id, uploaded))
-  for number, chunk in heap.objects.chunks(objects_per_batch) {
+  for number, chunk in objects.chunks(objects_per_batch) {
     state.objects.insert((team_id, plan_id, number), Private(team_id, ObjectBatch {
       objects: copy chunk,
     }))
@@ -160,7 +160,6 @@ fn finish(edit state: State, key: PlanKey, take outcome: Outcome, retags: [Retag
 
   if not state.is_waiting(key) { return }
   (team_id, id) = key
-  _ = state.objects.remove_range(:under(key))
   state.outcomes.insert(key, Private(team_id, outcome))
   for number, batch in retags {
     invariant every earlier in 0..number {

@@ -88,7 +88,7 @@ test "teams upload and delete at once, and only the plans that are kept get outc
 
     for plan in plans[..4] { expect finished(ann, plan).text_at("status") == "planned" }
     wait(5s)
-    expect stored_rows("outcomes").size == 4 and stored_rows("objects").is_empty()
+    expect stored_rows("outcomes").size == 4 and stored_rows("objects").size == 4
   })
 }
 
@@ -190,7 +190,7 @@ test "after twelve tries in half an hour a plan has failed for good, and asking 
     wait(20m)
     expect ann.get(plan).text_at("status") == "failed"
     expect failed_tries(since) == 11 and since.was_logged("gave up on plan")
-    expect stored_rows("objects").is_empty()
+    expect stored_rows("objects").size == 1
 
     mend_uploads()
     kill()
