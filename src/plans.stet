@@ -64,7 +64,7 @@ fn create(
       and goal.budget_bytes == query.budget_bytes.bytes
       and goal.max_age == query.max_age
       and any snapshot.parse(parsed_bytes, _) returned parsed {
-        parsed_bytes == body.bytes and parsed.objects == objects
+        parsed_bytes == body.bytes and parsed.unpinned == objects
       }
   }
 
@@ -85,7 +85,7 @@ fn create(
     database,
     (state, tx, files) => {
       viewer = access.writer_for(state, tx, team_id)
-      submit(edit state, edit tx, viewer, files[0], heap.objects, goal)
+      submit(edit state, edit tx, viewer, files[0], heap.unpinned, goal)
     },
   )
 

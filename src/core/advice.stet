@@ -102,7 +102,7 @@ pub spec fn Advice.is_sound(self, heap: Snapshot, policy: Policy, is_certain: Bo
     and if @budget_bytes is some(bytes) {
       bytes > policy.budget_bytes
         and @floor_bytes <= bytes
-        and if heap.objects.size <= 8 { @floor_bytes == bytes }
+        and if heap.unpinned.size <= 8 { @floor_bytes == bytes }
     }
 }
 

@@ -27,7 +27,7 @@ test "a small heap gets the planner's own answer, and its advised budget is exac
       expect planner.answer(heap, policy) == :infeasible(report)
       expect advice.budget_bytes == advice.floor_bytes and advice.floor_bytes > budget_bytes
       expect is_planned(heap, advice.floor_bytes, max_age)
-      expect not has_plan(heap.objects, Policy { budget_bytes: advice.floor_bytes - 1, max_age })
+      expect not has_plan(heap.unpinned, Policy { budget_bytes: advice.floor_bytes - 1, max_age })
     }
   }
 }
@@ -62,7 +62,7 @@ test "a budget that the planner gives up on gets a plan, if it's no less than th
       policy = Policy { budget_bytes, max_age: 20 }
       :planned(plan, none) =
         answer(heap, Goal { budget_bytes, max_age: 20 }) else panic("it wasn't planned")
-      expect plan.policy == policy and keeps_rules(heap.objects, policy, plan.retags)
+      expect plan.policy == policy and keeps_rules(heap.unpinned, policy, plan.retags)
       if planner.answer(heap, policy) is :infeasible(_) { rescued += 1 }
     }
   }
@@ -108,7 +108,7 @@ test "a small heap's advised max_age is the least that has a plan" (
   :infeasible(_, advice) = answer(heap, Goal { budget_bytes, max_age }) else return
   higher = List.filled_by(8 - max_age, i => Epoch(max_age + 1 + i))
   expect advice.max_age
-    == higher.first_where(age => has_plan(heap.objects, Policy { budget_bytes, max_age: age }))
+    == higher.first_where(age => has_plan(heap.unpinned, Policy { budget_bytes, max_age: age }))
 
   if advice.max_age is some(age) { expect is_planned(heap, budget_bytes, age) }
 }

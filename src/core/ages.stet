@@ -14,7 +14,7 @@ pub fn propose(heap: Snapshot, policy: Policy) -> Epoch? {
   claim if result is some(max_age) { max_age > policy.max_age }
 
   (low, too_high) = (policy.max_age + 1, max_epochs + 1)
-  if heap.objects.size <= least.max_exact_objects {
+  if heap.unpinned.size <= least.max_exact_objects {
     return Epoch.of(bisect.least_passing(low, too_high, bisect.no_limit, max_age => {
       least.find(heap, max_age).is_within(policy.budget_bytes)
     }))
@@ -25,7 +25,7 @@ pub fn propose(heap: Snapshot, policy: Policy) -> Epoch? {
   })
 
   // The planner's slower ways may do with less, though on a large heap each try takes seconds.
-  max_tries = 500_000 / heap.objects.size
+  max_tries = 500_000 / heap.unpinned.size
   Epoch.of(bisect.least_passing(low, packed, max_tries, max_age => {
     planner.answer(heap, Policy { ..policy, max_age }, least.steps_per_try) is :planned(_)
   }))

@@ -33,7 +33,7 @@ pub fn find(heap: Snapshot, max_age: Epoch) -> Least {
     plan.is_for(heap)
       and plan.policy.max_age == max_age
       and plan.policy.budget_bytes == max(plan.peak_bytes(), 1)
-      and if heap.objects.size <= 8 { plan.policy.budget_bytes == max(result.floor_bytes, 1) }
+      and if heap.unpinned.size <= 8 { plan.policy.budget_bytes == max(result.floor_bytes, 1) }
   }
 
   claim (result.plan is none)

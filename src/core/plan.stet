@@ -40,7 +40,7 @@ pub spec fn bytes_in(retags: [Retag], epoch: Int) -> Int {
 // Returns the plan that retags each object in the epoch at its position in `epochs`, or none if no
 // choice of tags would keep the rules.
 pub fn Plan.new(heap: Snapshot, policy: Policy, epochs: [Epoch]) -> Plan? {
-  require epochs.size == heap.objects.size
+  require epochs.size == heap.unpinned.size
   claim if result is some(plan) { plan.policy == policy and plan.is_for(heap) }
 
   // Tags never get in the way: any epochs that are in time and within the budget give a plan.
@@ -50,7 +50,7 @@ pub fn Plan.new(heap: Snapshot, policy: Policy, epochs: [Epoch]) -> Plan? {
     }
   }
 
-  retags = with_new_tags(heap.objects, epochs)
+  retags = with_new_tags(heap.unpinned, epochs)
   prove every tasks: List<Task> {
     if work.stand_for(tasks, heap, policy) {
       every epoch in 1..=policy.max_age {
@@ -94,8 +94,8 @@ pub fn Plan.new(heap: Snapshot, policy: Policy, epochs: [Epoch]) -> Plan? {
 
 // No object is left out, and none is made up.
 pub spec fn Plan.is_for(self, heap: Snapshot) -> Bool {
-  @retags.size == heap.objects.size
-    and every i in 0..@retags.size { @retags[i].object == heap.objects[i] }
+  @retags.size == heap.unpinned.size
+    and every i in 0..@retags.size { @retags[i].object == heap.unpinned[i] }
 }
 
 pub spec fn has_no_plan(heap: Snapshot, policy: Policy) -> Bool {

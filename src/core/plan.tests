@@ -19,12 +19,12 @@ test "a proposal is accepted just when the model accepts it" (
   few = rows.first_items(4)
   heap = small_heap(few.map(row => row.0))
   epochs: List<Epoch> = few.map(row => row.1)
-  retags = with_new_tags(heap.objects, epochs)
-  is_valid = epochs.all(epoch => epoch <= 3) and keeps_rules(heap.objects, policy, retags)
+  retags = with_new_tags(heap.unpinned, epochs)
+  is_valid = epochs.all(epoch => epoch <= 3) and keeps_rules(heap.unpinned, policy, retags)
   expect (Plan(heap, policy, epochs) is not none) == is_valid
 }
 
 test "tags go round from 15 to 1, and skip the neighbors' tags" {
   heap = packed_heap([(1, 14, 0), (1, 15, 0), (1, 2, 0)])
-  expect with_new_tags(heap.objects, [1, 2, 3]).map(retag => retag.tag) == [1, 3, 4]
+  expect with_new_tags(heap.unpinned, [1, 2, 3]).map(retag => retag.tag) == [1, 3, 4]
 }

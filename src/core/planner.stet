@@ -177,19 +177,19 @@ fn no_room(
 }
 
 fn due_by(epoch: Epoch, heap: Snapshot, tasks: [Task]) -> List<Object> {
-  proved require tasks.size == heap.objects.size
-  proved require every i in 0..tasks.size { tasks[i].size == heap.objects[i].size() }
+  proved require tasks.size == heap.unpinned.size
+  proved require every i in 0..tasks.size { tasks[i].size == heap.unpinned[i].size() }
   claim result.sum(object => object.size()) == bounds.units_due(tasks, epoch, 1)
   claim reports.are_from(heap, result)
-  claim every i in 0..tasks.size { result.has(heap.objects[i]) == (tasks[i].deadline <= epoch) }
+  claim every i in 0..tasks.size { result.has(heap.unpinned[i]) == (tasks[i].deadline <= epoch) }
 
   proof heap.is_in_order()
   var objects = List<Object>()
   for i, task in tasks {
     invariant objects.sum(object => object.size()) == bounds.units_due(tasks[..i], epoch, 1)
-    invariant every object in objects { i == tasks.size or object.start < heap.objects[i].start }
+    invariant every object in objects { i == tasks.size or object.start < heap.unpinned[i].start }
 
-    if task.deadline <= epoch { objects.push(heap.objects[i]) }
+    if task.deadline <= epoch { objects.push(heap.unpinned[i]) }
   }
 
   objects
@@ -197,13 +197,13 @@ fn due_by(epoch: Epoch, heap: Snapshot, tasks: [Task]) -> List<Object> {
 
 // Reports objects that have nowhere to go, at the epoch when the first of them is due.
 fn misfits(reason: Reason, positions: [Int], heap: Snapshot, tasks: [Task]) -> Report {
-  proved require tasks.size == heap.objects.size and work.are_positions(positions, tasks.size)
+  proved require tasks.size == heap.unpinned.size and work.are_positions(positions, tasks.size)
   claim result.reason == reason and result.is_certain and reports.are_from(heap, result.objects)
-  claim every i in 0..tasks.size { result.objects.has(heap.objects[i]) == positions.has(i) }
+  claim every i in 0..tasks.size { result.objects.has(heap.unpinned[i]) == positions.has(i) }
   claim every i in positions { result.epoch <= tasks[i].deadline }
   claim any i in positions { result.epoch == tasks[i].deadline }
 
   proof heap.is_in_order()
   epoch = positions.map(i => tasks[i].deadline).min() else panic("a report has an object")
-  Report { reason, epoch, objects: positions.map(i => heap.objects[i]) }
+  Report { reason, epoch, objects: positions.map(i => heap.unpinned[i]) }
 }

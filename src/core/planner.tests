@@ -14,7 +14,7 @@ fn report_on(rows: [(Int, Tag, Int)], budget_bytes: Int, max_age: Int) -> (Reaso
 fn epochs_for(rows: [(Int, Tag, Int)], budget_bytes: Int, max_age: Int) -> List<Epoch> {
   (heap, policy) = (packed_heap(rows), Policy { budget_bytes, max_age })
   :planned(plan) = answer(heap, policy) else panic("it wasn't planned")
-  expect keeps_rules(heap.objects, policy, plan.retags)
+  expect keeps_rules(heap.unpinned, policy, plan.retags)
   plan.retags.map(retag => retag.epoch)
 }
 
@@ -71,8 +71,8 @@ test "a small heap gets a valid plan if there is one, and else a certain report"
 ) {
   (heap, policy) = (small_heap(rows.first_items(5)), Policy { budget_bytes, max_age })
   match answer(heap, policy) {
-    :planned(plan) => expect keeps_rules(heap.objects, policy, plan.retags)
-    :infeasible(report) => expect report.is_certain and not has_plan(heap.objects, policy)
+    :planned(plan) => expect keeps_rules(heap.unpinned, policy, plan.retags)
+    :infeasible(report) => expect report.is_certain and not has_plan(heap.unpinned, policy)
   }
 }
 
@@ -105,7 +105,7 @@ test "a heap of some thirty objects that only just has a plan is never ruled out
   policy = Policy { budget_bytes: 20, max_age: 7 }
   heap = heap_with_plan(edit rng, policy)
   match answer(heap, policy, max_steps: 100_000) {
-    :planned(plan) => expect keeps_rules(heap.objects, policy, plan.retags)
+    :planned(plan) => expect keeps_rules(heap.unpinned, policy, plan.retags)
     :infeasible(report) => expect not report.is_certain
   }
 }

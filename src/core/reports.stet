@@ -8,13 +8,13 @@ import ./work { Task }
 // Each is one of the snapshot's objects, and they're in order of address, with none twice.
 pub spec fn are_from(heap: Snapshot, named: [Object]) -> Bool {
   every at in 0..named.size {
-    heap.objects.has(named[at]) and (at == 0 or named[at - 1].start < named[at].start)
+    heap.unpinned.has(named[at]) and (at == 0 or named[at - 1].start < named[at].start)
   }
 }
 
 // They're all the objects that are larger than the budget, and the first is due by `epoch`.
 pub spec fn are_too_large(heap: Snapshot, policy: Policy, named: [Object], epoch: Int) -> Bool {
-  (every object in heap.objects {
+  (every object in heap.unpinned {
     named.has(object) == (bytes_of(object) > policy.budget_bytes)
   })
     and (every object in named { due_epoch(object, policy) >= epoch })
@@ -23,7 +23,7 @@ pub spec fn are_too_large(heap: Snapshot, policy: Policy, named: [Object], epoch
 
 // They're all the objects that are due by `epoch`, and are more than the budgets up to it.
 pub spec fn are_too_much(heap: Snapshot, policy: Policy, named: [Object], epoch: Int) -> Bool {
-  (every object in heap.objects { named.has(object) == (due_epoch(object, policy) <= epoch) })
+  (every object in heap.unpinned { named.has(object) == (due_epoch(object, policy) <= epoch) })
     and break_budgets(named, policy, epoch)
 }
 
@@ -35,9 +35,9 @@ pub spec fn are_too_much_with_clashes(
   named: [Object],
   epoch: Int,
 ) -> Bool {
-  break_budgets(named, policy, epoch) and every i, object in heap.objects {
+  break_budgets(named, policy, epoch) and every i, object in heap.unpinned {
     (if due_epoch(object, policy) <= epoch { named.has(object) })
-      and (if clashes_at(heap, i) { named.has(heap.objects[i - 1]) or named.has(object) })
+      and (if clashes_at(heap, i) { named.has(heap.unpinned[i - 1]) or named.has(object) })
       and if named.has(object) {
         due_epoch(object, policy) <= epoch or clashes_at(heap, i) or clashes_at(heap, i + 1)
       }
@@ -49,9 +49,9 @@ pub spec fn are_too_much_with_clashes(
 // has a clash and that's epoch 1.
 pub spec fn are_left_over(heap: Snapshot, policy: Policy, named: [Object], epoch: Int) -> Bool {
   (any rest: Schedule { packs_the_rest(heap, policy, named, epoch, rest.epochs) })
-    and any i in 0..heap.objects.size {
-      named.has(heap.objects[i])
-        and (due_epoch(heap.objects[i], policy) == epoch
+    and any i in 0..heap.unpinned.size {
+      named.has(heap.unpinned[i])
+        and (due_epoch(heap.unpinned[i], policy) == epoch
           or (epoch == 1 and (clashes_at(heap, i) or clashes_at(heap, i + 1))))
     }
 }
@@ -64,16 +64,16 @@ pub spec fn packs_the_rest(
   last: Int,
   epochs: [Int],
 ) -> Bool {
-  epochs.size == heap.objects.size
+  epochs.size == heap.unpinned.size
     and (every epoch in 1..=policy.max_age {
-      bytes_in(heap.objects, epochs, epoch) <= policy.budget_bytes
+      bytes_in(heap.unpinned, epochs, epoch) <= policy.budget_bytes
     })
-    and (every i, object in heap.objects {
+    and (every i, object in heap.unpinned {
       if named.has(object) { epochs[i] == 0 } else { 1 <= epochs[i] <= due_epoch(object, policy) }
     })
     and every object in named {
       every epoch in 1..=last {
-        bytes_in(heap.objects, epochs, epoch) + bytes_of(object) > policy.budget_bytes
+        bytes_in(heap.unpinned, epochs, epoch) + bytes_of(object) > policy.budget_bytes
       }
     }
 }
@@ -88,9 +88,9 @@ pub spec fn due_epoch(object: Object, policy: Policy) -> Int {
 
 // Whether the object at `i` is adjacent to the one before it, and has the same tag.
 pub spec fn clashes_at(heap: Snapshot, i: Int) -> Bool {
-  1 <= i < heap.objects.size
-    and heap.objects[i - 1].end == heap.objects[i].start
-    and heap.objects[i - 1].tag == heap.objects[i].tag
+  1 <= i < heap.unpinned.size
+    and heap.unpinned[i - 1].end == heap.unpinned[i].start
+    and heap.unpinned[i - 1].tag == heap.unpinned[i].tag
 }
 
 pub spec fn bytes_of(object: Object) -> Int { object.end - object.start }
@@ -109,9 +109,9 @@ pub proof fn left_over_by_packing(
   tasks: [Task],
   placed: [Int],
 ) {
-  require leaves_no_room(tasks, policy, placed), tasks.size == heap.objects.size
+  require leaves_no_room(tasks, policy, placed), tasks.size == heap.unpinned.size
   require are_from(heap, named)
-  require every i, object in heap.objects {
+  require every i, object in heap.unpinned {
     tasks[i].size == bytes_of(object)
       and tasks[i].deadline <= due_epoch(object, policy)
       and named.has(object) == (placed[i] == 0)
@@ -121,7 +121,7 @@ pub proof fn left_over_by_packing(
   claim any rest: Schedule { packs_the_rest(heap, policy, named, last, rest.epochs) }
 
   prove every epoch in 1..=policy.max_age {
-    bytes_in(heap.objects, placed, epoch) == load(tasks, placed, epoch)
+    bytes_in(heap.unpinned, placed, epoch) == load(tasks, placed, epoch)
   }
 
   prove packs_the_rest(heap, policy, named, last, Schedule { epochs: placed }.epochs)

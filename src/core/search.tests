@@ -18,11 +18,11 @@ test "the search finds a plan just when trying everything does" {
     match run(work.tasks_for(heap, policy), policy, usual_max_steps) {
       :found(epochs) => {
         expect Plan(heap, policy, epochs) is some(plan)
-          and keeps_rules(heap.objects, policy, plan.retags)
+          and keeps_rules(heap.unpinned, policy, plan.retags)
         found += 1
       }
       :impossible => {
-        expect not has_plan(heap.objects, policy)
+        expect not has_plan(heap.unpinned, policy)
         impossible += 1
       }
       :gave_up => panic("six objects take few steps")

@@ -41,21 +41,21 @@ pub fn Policy.deadline(self, object: Object) -> Epoch {
 }
 
 // The objects are in order of address, and none overlaps another.
-pub type Snapshot { pub readonly objects: List<Object> }
-  claim every i in 1..@objects.size { @objects[i - 1].end <= @objects[i].start }
+pub type Snapshot { pub readonly unpinned: List<Object> }
+  claim every i in 1..@unpinned.size { @unpinned[i - 1].end <= @unpinned[i].start }
 
-pub proof fn Snapshot.is_in_order(self) { claim are_in_order(@objects) }
+pub proof fn Snapshot.is_in_order(self) { claim are_in_order(@unpinned) }
 
 // Why a file isn't a snapshot, in words for whoever uploaded it.
 pub data Invalid { message: Text }
 
 pub fn Snapshot.new(take objects: List<Object>) -> Snapshot {
   // It has just the objects that it was given, and they're only refused if two of them overlap.
-  claim if succeeds { is_permutation(result.objects, old objects) }
+  claim if succeeds { is_permutation(result.unpinned, old objects) }
   claim succeeds == are_apart(old objects)
 
   // So the workers get back the snapshot that was stored.
-  claim if are_in_order(old objects) { succeeds and result.objects == old objects }
+  claim if are_in_order(old objects) { succeeds and result.unpinned == old objects }
 
   objects.sort_by(object => object.start)
   for i in 1..objects.size {
@@ -65,7 +65,7 @@ pub fn Snapshot.new(take objects: List<Object>) -> Snapshot {
     }
   }
 
-  Snapshot { objects }
+  Snapshot { unpinned: objects }
 }
 
 pub spec fn are_apart(objects: [Object]) -> Bool {
@@ -91,7 +91,7 @@ const max_columns = 100
 pub fn parse(contents: [u8], object_limit: Int = max_objects) -> Snapshot {
   // The snapshot has the objects that were read, each once, and no others.
   claim if succeeds {
-    any read_objects(_, _) returned objects { is_permutation(result.objects, objects) }
+    any read_objects(_, _) returned objects { is_permutation(result.unpinned, objects) }
   }
 
   text = contents.utf8() else fail Invalid { message: "the file isn't UTF-8 text" }

@@ -9,12 +9,12 @@ test "objects are read in decimal or hex, and put in order of address" {
   text = "\u{feff}Age, tag,type,end,start\r\n7, 15,Map,0xFFFFFFFFFFFFFFFF,0Xffffffffffffff00\r\n"
     + "\r\n0,0,\"a,b\",32,16\r\n"
 
-  expect parse(text).objects == [
+  expect parse(text).unpinned == [
     Object { start: 16, end: 32, tag: 0, age: 0 },
     Object { start: 0xffff_ffff_ffff_ff00, end: 0xffff_ffff_ffff_ffff, tag: 15, age: 7 },
   ]
 
-  expect parse(header).objects.is_empty()
+  expect parse(header).unpinned.is_empty()
 }
 
 type Gap = Int where 0 <= it <= 2
@@ -34,7 +34,7 @@ test "objects read back as they were written, in any order" (
     lines.push((row.place, texts.join(",")))
   }
 
-  expect parse(header + lines.sorted().map(line => line.1).join("\n")).objects == objects
+  expect parse(header + lines.sorted().map(line => line.1).join("\n")).unpinned == objects
 }
 
 test "a bad row is named by its line" {

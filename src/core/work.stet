@@ -7,18 +7,18 @@ pub data Task { size: ObjectSize, deadline: Epoch, clashes: Bool = false }
 pub fn tasks_for(heap: Snapshot, policy: Policy) -> List<Task> {
   claim stand_for(result, heap, policy)
 
-  List.filled_by(heap.objects.size, i => {
-    object = heap.objects[i]
-    clashes = i > 0 and heap.objects[i - 1].clashes_with(object)
+  List.filled_by(heap.unpinned.size, i => {
+    object = heap.unpinned[i]
+    clashes = i > 0 and heap.unpinned[i - 1].clashes_with(object)
     Task { size: object.size(), deadline: policy.deadline(object), clashes }
   })
 }
 
 pub spec fn stand_for(tasks: [Task], heap: Snapshot, policy: Policy) -> Bool {
-  tasks.size == heap.objects.size and every i in 0..tasks.size {
-    tasks[i].size == heap.objects[i].size()
-      and tasks[i].deadline == policy.deadline(heap.objects[i])
-      and tasks[i].clashes == (i > 0 and heap.objects[i - 1].clashes_with(heap.objects[i]))
+  tasks.size == heap.unpinned.size and every i in 0..tasks.size {
+    tasks[i].size == heap.unpinned[i].size()
+      and tasks[i].deadline == policy.deadline(heap.unpinned[i])
+      and tasks[i].clashes == (i > 0 and heap.unpinned[i - 1].clashes_with(heap.unpinned[i]))
   }
 }
 
