@@ -8,7 +8,7 @@ import server/rules
 import server/saved_state { Tx }
 import server/verbs { Verbs }
 import ./access { Viewer }
-import ./core/snapshot { Budget, Epoch, Goal, Object, Snapshot, max_budget_bytes }
+import ./core/snapshot { Budget, Epoch, Goal, Object, max_budget_bytes }
 import ./responses { PlanResponse }
 import ./state { database, question, Question, State, Upload }
 import ./workers
@@ -64,15 +64,15 @@ fn create(
       and goal.budget_bytes == query.budget_bytes.bytes
       and goal.max_age == query.max_age
       and any snapshot.parse(parsed_bytes, _) returned parsed {
-        parsed_bytes == body.bytes and parsed.unpinned == objects
+        parsed_bytes == body.bytes and parsed.has_just(objects)
       }
   }
 
   // A stranger's file isn't read or stored. The change that saves it checks again.
   database.read(request, state => { _ = access.viewer_for(state, caller, team_id) })
 
-  heap = match take request.compute(() => read_snapshot(body.bytes)) {
-    :valid(heap) => heap
+  objects = match take request.compute(() => read_snapshot(body.bytes)) {
+    :valid(objects) => objects
     :invalid(message) => return http.json(400, json.encode(InvalidResponse { message }))
   }
 
@@ -85,7 +85,7 @@ fn create(
     database,
     (state, tx, files) => {
       viewer = access.writer_for(state, tx, team_id)
-      submit(edit state, edit tx, viewer, files[0], heap.unpinned, goal)
+      submit(edit state, edit tx, viewer, files[0], objects, goal)
     },
   )
 
@@ -182,11 +182,11 @@ fn matching_plan(state: State, viewer: Viewer, asked: Question) -> Text? {
   none
 }
 
-type Reading = valid(Frozen<Snapshot>) | invalid(Text)
+type Reading = valid(Frozen<List<Object>>) | invalid(Text)
 
 fn read_snapshot(contents: [u8]) -> Reading {
   heap = snapshot.parse(contents) catch snapshot.Invalid(e) { return :invalid(e.message) }
-  :valid(Frozen.of(heap))
+  :valid(Frozen.of(heap.into_objects()))
 }
 
 type PageSize = Int where 1 <= it <= 200

@@ -104,7 +104,7 @@ fn plan_and_save(key: PlanKey) {
       asked == key
         and work is some((objects, stored_goal))
         and goal == stored_goal
-        and if snapshot.are_in_order(objects) { heap.unpinned == objects }
+        and heap.has_just(objects)
     }
   }
 

@@ -14,6 +14,17 @@ pub fn packed_heap(rows: [(Int, Tag, Int)]) -> Snapshot {
   Snapshot(objects)
 }
 
+// Each row is a start, an end, a tag, an age and whether it's pinned.
+pub fn pinned_heap(rows: [(u64, u64, Tag, Int, Bool)]) -> Snapshot {
+  Snapshot(rows.map(((start, end, tag, age, is_pinned)) => Object {
+    start,
+    end,
+    tag,
+    age,
+    is_pinned,
+  }))
+}
+
 // Plays the retags on a copy of the heap, an epoch at a time.
 pub fn keeps_rules(objects: [Object], policy: Policy, retags: [Retag]) -> Bool {
   var heap = copy objects
