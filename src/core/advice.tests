@@ -1,5 +1,5 @@
 import random
-import ./heaps { SmallObject, has_plan, keeps_rules, packed_heap, small_heap }
+import ./heaps { SmallObject, has_plan, keeps_rules, packed_heap, small_heap, small_pinned_heap }
 import ./snapshot { Object, Tag }
 
 fn is_planned(heap: Snapshot, budget_bytes: Budget, max_age: Epoch) -> Bool {
@@ -27,7 +27,7 @@ test "a small heap gets the planner's own answer, and its advised budget is exac
       expect planner.answer(heap, policy) == :infeasible(report)
       expect advice.budget_bytes == advice.floor_bytes and advice.floor_bytes > budget_bytes
       expect is_planned(heap, advice.floor_bytes, max_age)
-      expect not has_plan(heap.unpinned, Policy { budget_bytes: advice.floor_bytes - 1, max_age })
+      expect not has_plan(heap, Policy { budget_bytes: advice.floor_bytes - 1, max_age })
     }
   }
 }
@@ -62,7 +62,7 @@ test "a budget that the planner gives up on gets a plan, if it's no less than th
       policy = Policy { budget_bytes, max_age: 20 }
       :planned(plan, none) =
         answer(heap, Goal { budget_bytes, max_age: 20 }) else panic("it wasn't planned")
-      expect plan.policy == policy and keeps_rules(heap.unpinned, policy, plan.retags)
+      expect plan.policy == policy and keeps_rules(heap, policy, plan.retags)
       if planner.answer(heap, policy) is :infeasible(_) { rescued += 1 }
     }
   }
@@ -108,7 +108,7 @@ test "a small heap's advised max_age is the least that has a plan" (
   :infeasible(_, advice) = answer(heap, Goal { budget_bytes, max_age }) else return
   higher = List.filled_by(8 - max_age, i => Epoch(max_age + 1 + i))
   expect advice.max_age
-    == higher.first_where(age => has_plan(heap.unpinned, Policy { budget_bytes, max_age: age }))
+    == higher.first_where(age => has_plan(heap, Policy { budget_bytes, max_age: age }))
 
   if advice.max_age is some(age) { expect is_planned(heap, budget_bytes, age) }
 }
@@ -125,4 +125,68 @@ test "a large heap's advised max_age gets a plan, and the one before it doesn't"
   max_age = advice_for(heap, budget_bytes, 5).max_age else panic("no max_age was found")
   expect max_age <= 100 and is_planned(heap, budget_bytes, max_age)
   expect not is_planned(heap, budget_bytes, max_age - 1)
+}
+
+test "with pinned objects, a small heap gets a plan if there is one, and else exact advice" {
+  var rng = random.new(8), planned = 0, clashing = 0, aged = 0
+  for _ in 0..2_000 {
+    rows = List.filled_by(6, i => {
+      object = SmallObject {
+        size: 1 + rng.below(9),
+        tag: 1 + rng.below(3),
+        age: rng.below(3),
+        follows_gap: rng.below(4) == 0,
+      }
+
+      (object, i % 3 == 1 or rng.below(5) == 0)
+    })
+
+    heap = small_pinned_heap(rows) else continue
+    policy = Policy { budget_bytes: 5 + rng.below(10), max_age: 2 + rng.below(3) }
+    match answer(heap, Goal { budget_bytes: policy.budget_bytes, max_age: policy.max_age }) {
+      :planned(plan, _) => {
+        expect keeps_rules(heap, policy, plan.retags)
+        planned += 1
+      }
+      :infeasible(report, advice) => {
+        expect report.is_certain and report.objects.all(object => not object.is_pinned)
+        expect advice.budget_bytes == advice.floor_bytes
+          and advice.floor_bytes > policy.budget_bytes
+        expect is_planned(heap, advice.floor_bytes, policy.max_age)
+        expect not has_plan(heap, Policy { ..policy, budget_bytes: advice.floor_bytes - 1 })
+        if report.reason is :clashes { clashing += 1 }
+        if advice.max_age is some(max_age) {
+          expect is_planned(heap, policy.budget_bytes, max_age)
+          expect not has_plan(heap, Policy { ..policy, max_age: max_age - 1 })
+          aged += 1
+        }
+      }
+    }
+  }
+
+  expect planned > 100 and clashing > 100 and aged > 20
+}
+
+test "a large heap's advice works, and is within 1%, when many objects clash with pinned ones" {
+  var rng = random.new(9), objects = List<Object>(), start: u64 = 0
+  for i in 0..30_000 {
+    end = start + u64(16 * (1 + rng.below(64)))
+    objects.push(Object {
+      start,
+      end,
+      tag: 1 + rng.below(15),
+      age: rng.below(100),
+      is_pinned: i % 3 == 0,
+    })
+
+    start = end
+  }
+
+  (heap, max_age) = (Snapshot(objects), each(10, 120))
+  advice = advice_for(heap, 1, max_age)
+  advised = advice.budget_bytes else panic("no budget was found")
+  expect advised <= advice.floor_bytes + advice.floor_bytes / 100
+  expect is_planned(heap, advised, max_age)
+  older = advice_for(heap, advised, 2).max_age else panic("no max_age was found")
+  expect older <= max_age and is_planned(heap, advised, older)
 }

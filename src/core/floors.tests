@@ -27,6 +27,6 @@ test "no budget below a floor has a plan" (rows: List<SmallObject>, max_age: Few
   heap = small_heap(rows.first_items(5))
   floor = floor_of(heap, max_age)
   if floor > 1 {
-    expect not has_plan(heap.unpinned, Policy { budget_bytes: floor - 1, max_age })
+    expect not has_plan(heap, Policy { budget_bytes: floor - 1, max_age })
   }
 }

@@ -26,21 +26,21 @@ pub fn pinned_heap(rows: [(u64, u64, Tag, Int, Bool)]) -> Snapshot {
 }
 
 // Plays the retags on a copy of the heap, an epoch at a time.
-pub fn keeps_rules(objects: [Object], policy: Policy, retags: [Retag]) -> Bool {
-  var heap = copy objects
+pub fn keeps_rules(snapshot: Snapshot, policy: Policy, retags: [Retag]) -> Bool {
+  var heap = snapshot.unpinned + snapshot.pinned
   for epoch in 1..=policy.max_age {
     var spent = 0
     for edit object in heap {
       object.age += 1
       for retag in retags {
         if retag.epoch != epoch or retag.object.start != object.start { continue }
-        if retag.tag == object.tag { return false }
+        if object.is_pinned or retag.tag == object.tag { return false }
         object.tag = retag.tag
         object.age = 0
         spent += Int(object.end - object.start)
       }
 
-      if object.tag == 0 or object.age >= policy.max_age { return false }
+      if object.tag == 0 or (object.age >= policy.max_age and not object.is_pinned) { return false }
     }
 
     if spent > policy.budget_bytes { return false }
@@ -67,16 +67,25 @@ pub fn small_heap(rows: [SmallObject]) -> Snapshot {
   Snapshot(objects)
 }
 
-// Tries every epoch for every object. It makes up a tag for each that no other object has or gets,
-// so it suits up to 12 objects from `small_heap`.
-pub fn has_plan(objects: [Object], policy: Policy) -> Bool {
+// Pins the objects that are marked. Returns none if that's refused.
+pub fn small_pinned_heap(rows: [(SmallObject, Bool)]) -> Snapshot? {
+  var objects = small_heap(rows.map(row => row.0)).into_objects()
+  for i, (_, is_pinned) in rows { objects[i].is_pinned = is_pinned }
+
+  Snapshot(objects) catch _ { return none }
+}
+
+// Tries every epoch for every unpinned object. It makes up a tag for each that no other object has
+// or gets, so it suits up to 12 objects from `small_heap`.
+pub fn has_plan(heap: Snapshot, policy: Policy) -> Bool {
+  objects = heap.unpinned
   for choice in 0..policy.max_age.pow(objects.size) {
     retags = List.filled_by(objects.size, i => {
       epoch = choice / policy.max_age.pow(i) % policy.max_age + 1
       Retag { object: objects[i], epoch, tag: 4 + i }
     })
 
-    if keeps_rules(objects, policy, retags) { return true }
+    if keeps_rules(heap, policy, retags) { return true }
   }
 
   false

@@ -22,8 +22,8 @@ test "a small heap's least budget has a plan, and one byte less has none" (
   plan = found.plan else panic("it has no plan")
   bytes = found.floor_bytes
   expect plan.peak_bytes() == bytes
-  expect keeps_rules(heap.unpinned, Policy { budget_bytes: bytes, max_age }, plan.retags)
-  expect bytes == 1 or not has_plan(heap.unpinned, Policy { budget_bytes: bytes - 1, max_age })
+  expect keeps_rules(heap, Policy { budget_bytes: bytes, max_age }, plan.retags)
+  expect bytes == 1 or not has_plan(heap, Policy { budget_bytes: bytes - 1, max_age })
 }
 
 test "eight objects are exact, even with huge sizes and thousands of epochs" {

@@ -43,19 +43,26 @@ pub fn answer(heap: Snapshot, policy: Policy, max_steps: Int = search.usual_max_
   // Only a search that gave up leaves any doubt.
   claim if result is :infeasible(report) { report.is_certain or report.reason is :no_room }
 
-  tasks = work.tasks_for(heap, policy)
-  proof schedule.rules_out_plans(heap, policy, tasks)
+  by_age = work.tasks_by_age(heap, policy)
+  proof schedule.rules_out_plans(heap, policy, by_age)
 
-  too_large = work.positions_where(tasks, task => task.size > policy.budget_bytes)
+  too_large = work.positions_where(by_age, task => task.size > policy.budget_bytes)
   if not too_large.is_empty() {
-    proof bounds.too_large_rules_out(tasks, policy, too_large[0])
-    return :infeasible(misfits(:too_large, too_large, heap, tasks))
+    proof bounds.too_large_rules_out(by_age, policy, too_large[0])
+    return :infeasible(misfits(:too_large, too_large, heap, by_age))
   }
 
-  if bounds.first_overload(tasks, policy) is some(epoch) {
-    proof bounds.overload_rules_out(tasks, policy, epoch, 1)
-    return :infeasible(Report { reason: :too_much_due, epoch, objects: due_by(epoch, heap, tasks) })
+  if bounds.first_overload(by_age, policy) is some(epoch) {
+    proof bounds.overload_rules_out(by_age, policy, epoch, 1)
+    return :infeasible(Report {
+      reason: :too_much_due,
+      epoch,
+      objects: due_by(epoch, heap, by_age),
+    })
   }
+
+  tasks = work.hurried_by_pins(by_age, heap)
+  proof schedule.rules_out_plans(heap, policy, tasks)
 
   // Keep the first epoch as light as possible, unless that overloads a later one.
   var settled = clashes.settle(tasks, focus: 1)

@@ -1,5 +1,5 @@
 import random
-import ./heaps { SmallObject, has_plan, keeps_rules, packed_heap, small_heap }
+import ./heaps { SmallObject, has_plan, keeps_rules, packed_heap, pinned_heap, small_heap }
 import ./snapshot { Tag }
 
 // Returns the report's reason, its epoch and where its objects start.
@@ -14,7 +14,7 @@ fn report_on(rows: [(Int, Tag, Int)], budget_bytes: Int, max_age: Int) -> (Reaso
 fn epochs_for(rows: [(Int, Tag, Int)], budget_bytes: Int, max_age: Int) -> List<Epoch> {
   (heap, policy) = (packed_heap(rows), Policy { budget_bytes, max_age })
   :planned(plan) = answer(heap, policy) else panic("it wasn't planned")
-  expect keeps_rules(heap.unpinned, policy, plan.retags)
+  expect keeps_rules(heap, policy, plan.retags)
   plan.retags.map(retag => retag.epoch)
 }
 
@@ -71,8 +71,8 @@ test "a small heap gets a valid plan if there is one, and else a certain report"
 ) {
   (heap, policy) = (small_heap(rows.first_items(5)), Policy { budget_bytes, max_age })
   match answer(heap, policy) {
-    :planned(plan) => expect keeps_rules(heap.unpinned, policy, plan.retags)
-    :infeasible(report) => expect report.is_certain and not has_plan(heap.unpinned, policy)
+    :planned(plan) => expect keeps_rules(heap, policy, plan.retags)
+    :infeasible(report) => expect report.is_certain and not has_plan(heap, policy)
   }
 }
 
@@ -105,7 +105,7 @@ test "a heap of some thirty objects that only just has a plan is never ruled out
   policy = Policy { budget_bytes: 20, max_age: 7 }
   heap = heap_with_plan(edit rng, policy)
   match answer(heap, policy, max_steps: 100_000) {
-    :planned(plan) => expect keeps_rules(heap.unpinned, policy, plan.retags)
+    :planned(plan) => expect keeps_rules(heap, policy, plan.retags)
     :infeasible(report) => expect not report.is_certain
   }
 }
@@ -220,4 +220,23 @@ test "a heap that's full of clashes is planned on 3% more than a known plan take
   (heap, known_bytes) = heap_of_runs(edit rng, each(30, 300, 3_000), each(2, 3, 4))
   policy = Policy { budget_bytes: known_bytes + known_bytes * 3 / 100, max_age: 100 }
   expect answer(heap, policy, max_steps: 100_000) is :planned(_)
+}
+
+test "an object that shares a pinned neighbor's tag goes first, however large it is" {
+  heap = pinned_heap([
+    (0, 9, 1, 0, false),
+    (9, 10, 1, 0, true),
+    (10, 18, 1, 0, false),
+    (18, 19, 1, 0, false),
+  ])
+  policy = Policy { budget_bytes: 17, max_age: 9 }
+  :planned(plan) = answer(heap, policy) else panic("it wasn't planned")
+  expect keeps_rules(heap, policy, plan.retags)
+  expect plan.retags.map(retag => retag.epoch == 1) == [true, true, false]
+
+  // It's a clash, and doesn't make the object due.
+  expect answer(heap, Policy { ..policy, budget_bytes: 16 })
+    == :infeasible(Report { reason: :clashes, epoch: 1, objects: copy heap.unpinned[..2] })
+  expect answer(heap, Policy { ..policy, budget_bytes: 8 })
+    == :infeasible(Report { reason: :too_large, epoch: 9, objects: [heap.unpinned[0]] })
 }

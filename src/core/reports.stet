@@ -5,7 +5,7 @@ import ./schedule { Schedule, load }
 import ./snapshot { Object, Policy, Snapshot }
 import ./work { Task }
 
-// Each is one of the snapshot's objects, and they're in order of address, with none twice.
+// Each is one of the snapshot's unpinned objects, and they're in order of address, with none twice.
 pub spec fn are_from(heap: Snapshot, named: [Object]) -> Bool {
   every at in 0..named.size {
     heap.unpinned.has(named[at]) and (at == 0 or named[at - 1].start < named[at].start)
@@ -27,8 +27,8 @@ pub spec fn are_too_much(heap: Snapshot, policy: Policy, named: [Object], epoch:
     and break_budgets(named, policy, epoch)
 }
 
-// They're all the objects that are due by `epoch`, and at least one of each pair that clashes, and
-// no others. Together they're more than the budgets up to it.
+// They're all the objects that are due by `epoch`, and at least one of each pair that clashes, but
+// never a pinned one, and no others. Together they're more than the budgets up to it.
 pub spec fn are_too_much_with_clashes(
   heap: Snapshot,
   policy: Policy,
@@ -36,11 +36,9 @@ pub spec fn are_too_much_with_clashes(
   epoch: Int,
 ) -> Bool {
   break_budgets(named, policy, epoch) and every i, object in heap.unpinned {
-    (if due_epoch(object, policy) <= epoch { named.has(object) })
+    (if due_epoch(object, policy) <= epoch or matches_pin(heap, object) { named.has(object) })
       and (if clashes_at(heap, i) { named.has(heap.unpinned[i - 1]) or named.has(object) })
-      and if named.has(object) {
-        due_epoch(object, policy) <= epoch or clashes_at(heap, i) or clashes_at(heap, i + 1)
-      }
+      and if named.has(object) { due_epoch(object, policy) <= epoch or has_clash(heap, i) }
   }
 }
 
@@ -51,8 +49,7 @@ pub spec fn are_left_over(heap: Snapshot, policy: Policy, named: [Object], epoch
   (any rest: Schedule { packs_the_rest(heap, policy, named, epoch, rest.epochs) })
     and any i in 0..heap.unpinned.size {
       named.has(heap.unpinned[i])
-        and (due_epoch(heap.unpinned[i], policy) == epoch
-          or (epoch == 1 and (clashes_at(heap, i) or clashes_at(heap, i + 1))))
+        and (due_epoch(heap.unpinned[i], policy) == epoch or (epoch == 1 and has_clash(heap, i)))
     }
 }
 
@@ -91,6 +88,19 @@ pub spec fn clashes_at(heap: Snapshot, i: Int) -> Bool {
   1 <= i < heap.unpinned.size
     and heap.unpinned[i - 1].end == heap.unpinned[i].start
     and heap.unpinned[i - 1].tag == heap.unpinned[i].tag
+}
+
+// Whether the object is adjacent to a pinned one that has the same tag.
+pub spec fn matches_pin(heap: Snapshot, object: Object) -> Bool {
+  any pin in heap.pinned {
+    pin.tag == object.tag and (pin.end == object.start or pin.start == object.end)
+  }
+}
+
+pub spec fn has_clash(heap: Snapshot, i: Int) -> Bool {
+  require 0 <= i < heap.unpinned.size
+
+  clashes_at(heap, i) or clashes_at(heap, i + 1) or matches_pin(heap, heap.unpinned[i])
 }
 
 pub spec fn bytes_of(object: Object) -> Int { object.end - object.start }

@@ -46,7 +46,8 @@ pub spec fn load(tasks: [Task], epochs: [Int], epoch: Int) -> Int {
 pub spec fn of_plan(plan: Plan) -> [Int] { plan.retags.map(retag => Int(retag.epoch)) }
 
 pub proof fn plan_fits(plan: Plan, heap: Snapshot, tasks: [Task]) {
-  require plan.is_for(heap), work.stand_for(tasks, heap, plan.policy)
+  require plan.is_for(heap)
+  require work.stand_for(tasks, heap, plan.policy) or work.stand_for_ages(tasks, heap, plan.policy)
   claim fits(tasks, plan.policy, of_plan(plan))
 
   prove every epoch in 1..=plan.policy.max_age {
@@ -64,7 +65,7 @@ pub proof fn plan_fits(plan: Plan, heap: Snapshot, tasks: [Task]) {
 }
 
 pub proof fn rules_out_plans(heap: Snapshot, policy: Policy, tasks: [Task]) {
-  require work.stand_for(tasks, heap, policy)
+  require work.stand_for(tasks, heap, policy) or work.stand_for_ages(tasks, heap, policy)
   claim if none_fits(tasks, policy) { has_no_plan(heap, policy) }
 
   prove every plan: Plan {

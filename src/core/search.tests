@@ -17,12 +17,11 @@ test "the search finds a plan just when trying everything does" {
     policy = Policy { budget_bytes: rows.sum(row => row.size) / 3 + rng.below(3), max_age: 3 }
     match run(work.tasks_for(heap, policy), policy, usual_max_steps) {
       :found(epochs) => {
-        expect Plan(heap, policy, epochs) is some(plan)
-          and keeps_rules(heap.unpinned, policy, plan.retags)
+        expect Plan(heap, policy, epochs) is some(plan) and keeps_rules(heap, policy, plan.retags)
         found += 1
       }
       :impossible => {
-        expect not has_plan(heap.unpinned, policy)
+        expect not has_plan(heap, policy)
         impossible += 1
       }
       :gave_up => panic("six objects take few steps")

@@ -1,4 +1,4 @@
-// A snapshot as the schedulers see it: a task for each object, at the object's own position.
+// A snapshot as the schedulers see it: a task for each unpinned object, at that object's position.
 import ./snapshot { Epoch, ObjectSize, Policy, Snapshot }
 
 // If a task `clashes` with the one before it, one of the two has to be done in epoch 1.
@@ -7,6 +7,13 @@ pub data Task { size: ObjectSize, deadline: Epoch, clashes: Bool = false }
 pub fn tasks_for(heap: Snapshot, policy: Policy) -> List<Task> {
   claim stand_for(result, heap, policy)
 
+  hurried_by_pins(tasks_by_age(heap, policy), heap)
+}
+
+// These leave out clashes with pinned objects, so each deadline is when its object is due.
+pub fn tasks_by_age(heap: Snapshot, policy: Policy) -> List<Task> {
+  claim stand_for_ages(result, heap, policy)
+
   List.filled_by(heap.unpinned.size, i => {
     object = heap.unpinned[i]
     clashes = i > 0 and heap.unpinned[i - 1].clashes_with(object)
@@ -14,7 +21,29 @@ pub fn tasks_for(heap: Snapshot, policy: Policy) -> List<Task> {
   })
 }
 
+pub fn hurried_by_pins(take tasks: List<Task>, heap: Snapshot) -> List<Task> {
+  require tasks.size == heap.unpinned.size
+  claim every policy: Policy {
+    if stand_for_ages(old tasks, heap, policy) { stand_for(result, heap, policy) }
+  }
+
+  for i in 0..tasks.size {
+    if heap.clashes_with_pin(i) { tasks[i].deadline = 1 }
+  }
+
+  tasks
+}
+
 pub spec fn stand_for(tasks: [Task], heap: Snapshot, policy: Policy) -> Bool {
+  tasks.size == heap.unpinned.size and every i in 0..tasks.size {
+    tasks[i].size == heap.unpinned[i].size()
+      and tasks[i].deadline
+        == (if heap.clashes_with_pin(i) { 1 } else { policy.deadline(heap.unpinned[i]) })
+      and tasks[i].clashes == (i > 0 and heap.unpinned[i - 1].clashes_with(heap.unpinned[i]))
+  }
+}
+
+pub spec fn stand_for_ages(tasks: [Task], heap: Snapshot, policy: Policy) -> Bool {
   tasks.size == heap.unpinned.size and every i in 0..tasks.size {
     tasks[i].size == heap.unpinned[i].size()
       and tasks[i].deadline == policy.deadline(heap.unpinned[i])
