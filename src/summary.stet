@@ -18,13 +18,16 @@ pub fn Summary.is_worth_retrying(self) -> Bool {
   }
 }
 
-// Only a plan for the least budget has `floor_bytes`.
+// Only a plan for the least budget has `floor_bytes`. Pinned objects are only in the last two
+// totals, which are none if nothing is pinned.
 pub data PlanSummary {
   object_count: Int,
   total_bytes: Int,
   peak_bytes: Int,
   overdue_count: Int,
   floor_bytes: Int? = none,
+  pinned_count: Int? = none,
+  pinned_bytes: Int? = none,
 }
 
 // A report that was saved before there was advice has no `would_work`.
@@ -71,6 +74,14 @@ pub spec fn Summarized.is_of_plan(self, plan: Plan, floor_bytes: Int?) -> Bool {
     and totals.object_count == plan.retags.size
     and totals.peak_bytes == plan.peak_bytes()
     and totals.floor_bytes == floor_bytes
+    and (if plan.pinned.is_empty() {
+      totals.pinned_count is none and totals.pinned_bytes is none
+    } else {
+      totals.pinned_count is some(count)
+        and count == plan.pinned.size
+        and totals.pinned_bytes is some(bytes)
+        and bytes == plan.pinned.sum(pin => pin.size())
+    })
     and retag_rows.are_batches_of(@retags, retag_rows.rows_of(plan))
     and @report_csv is none
 }
@@ -91,12 +102,15 @@ pub spec fn Summarized.is_of_report(self, report: Report, would_work: Advice) ->
 }
 
 fn of_plan(plan: Plan, floor_bytes: Int?) -> PlanSummary {
+  has_pins = not plan.pinned.is_empty()
   PlanSummary {
     object_count: plan.retags.size,
     total_bytes: plan.retags.sum(retag => retag.object.size()),
     peak_bytes: plan.peak_bytes(),
     overdue_count: plan.retags.count(retag => retag.object.age >= plan.policy.max_age),
     floor_bytes,
+    pinned_count: if has_pins { plan.pinned.size } else { none },
+    pinned_bytes: if has_pins { plan.pinned.sum(pin => pin.size()) } else { none },
   }
 }
 

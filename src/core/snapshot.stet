@@ -190,7 +190,8 @@ pub fn address_text(address: u64) -> Text { "0x{address.hex(1)}" }
 const columns: List<Text> = ["start", "end", "tag", "age"]
 const max_columns = 100
 
-// Reads CSV whose header names `columns`, in any order. Other columns are ignored.
+// Reads CSV whose header names `columns` and perhaps "pinned", in any order. Other columns are
+// ignored.
 pub fn parse(contents: [u8], object_limit: Int = max_objects) -> Snapshot {
   // The snapshot has the objects that were read, each once, and no others.
   claim if succeeds {
@@ -241,7 +242,15 @@ fn read_object(reader: csv.Reader) -> Object {
 
   if tag > 15 { fail invalid_line(reader.line, "tag must be from 0 to 15") }
   if age > u64(Int.max_value()) { fail invalid_line(reader.line, "age must be less than 2^63") }
-  Object { start, end, tag: Int(tag), age: Int(age) }
+  Object { start, end, tag: Int(tag), age: Int(age), is_pinned: read_pinned(reader) }
+}
+
+fn read_pinned(reader: csv.Reader) -> Bool {
+  match (reader.get("pinned") else return false).trim() {
+    "1" => true
+    "0" | "" => false
+    else => fail invalid_line(reader.line, "pinned must be 1, 0 or empty")
+  }
 }
 
 fn read_number(reader: csv.Reader, column: Str) -> u64 {

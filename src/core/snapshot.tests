@@ -111,3 +111,30 @@ test "pinned objects are refused if they overlap, or only a retag could mend the
   expect pinned_heap([(0, 8, 1, 0, true), (9, 16, 1, 0, true), (16, 24, 2, 0, true)]).pinned.size
     == 3
 }
+
+test "an object is pinned by a 1, and not by a 0 or an empty cell" {
+  name = each("pinned", " Pinned ")
+  (cell, count) = each(("1", 1), (" 1 ", 1), (`"1"`, 1), ("0", 0), (" 0 ", 0), ("", 0), ("  ", 0))
+  for text in [
+    "start,end,tag,age,{name}\n0,8,1,0,{cell}\n",
+    "{name},start,end,tag,age\n{cell},0,8,1,0",
+  ] {
+    heap = parse(text)
+    expect heap.pinned.size == count and heap.unpinned.size == 1 - count
+  }
+}
+
+const pinned_header = "start,end,tag,age,pinned\n"
+
+test "any other value for pinned is named by its line" {
+  cell = each("2", "yes", "true", "-1", "+1", "01", "0x1", "1.0", "1 1")
+  expect problem_with("{pinned_header}0,8,1,0,1\n8,16,2,0,{cell}\n")
+    == "line 3: pinned must be 1, 0 or empty"
+}
+
+test "pinned objects count toward the limits on objects" {
+  expect problem_with("{pinned_header}0,8,1,0,1\n8,16,2,0,1\n", object_limit: 1)
+    == "line 3: a snapshot can have 1 objects at most"
+  expect problem_with("{pinned_header}0,0x10000000001,1,0,1\n")
+    == "line 2: an object can have 1099511627776 bytes at most"
+}
