@@ -10,7 +10,7 @@ import server/verbs { Verbs }
 import ./access { Viewer }
 import ./core/snapshot { Budget, Epoch, Goal, Object, max_budget_bytes }
 import ./responses { PlanResponse }
-import ./state { database, question, Question, State, Upload }
+import ./state { database, State, Upload }
 import ./workers
 
 const max_snapshot_bytes = 128 << 20
@@ -156,24 +156,27 @@ fn submit(
   objects: [Object],
   goal: Goal,
 ) -> PlanResponse {
-  claim before workers.request_plan(_, _, key, stored_file, stored_objects, stored_goal) {
+  claim before workers.request_plan(_, _, key, stored, stored_objects) {
     key.0 == viewer.team_id()
-      and stored_file == file
+      and stored.snapshot == file
       and stored_objects == objects
-      and stored_goal == goal
+      and stored.goal == goal
   }
 
-  if matching_plan(state, viewer, question(viewer.team_id(), file, goal)) is some(earlier) {
+  has_pins = objects.any(object => object.is_pinned)
+  uploaded = Upload { at: tx.now, goal, snapshot: file, object_count: objects.size, has_pins }
+  if matching_plan(state, viewer, uploaded) is some(earlier) {
     return describe(state, viewer, earlier)
   }
 
   id = tx.new_id()
-  workers.request_plan(edit state, edit tx, viewer.key(id), file, objects, goal)
+  workers.request_plan(edit state, edit tx, viewer.key(id), uploaded, objects)
   describe(state, viewer, id)
 }
 
 // The same question gets the same plan, which also makes it safe to retry an upload.
-fn matching_plan(state: State, viewer: Viewer, asked: Question) -> Text? {
+fn matching_plan(state: State, viewer: Viewer, uploaded: Upload) -> Text? {
+  asked = uploaded.question(viewer.team_id())
   for (_, id) in state.uploads.all_with_key(it => it.questions, asked).keys() {
     outcome = viewer.outcome(state, id) else return id
     if not outcome.summary.is_worth_retrying() { return id }

@@ -299,22 +299,22 @@ test "an uncertain report with no advice and a failed plan are passed over, and 
   (empty, viewer) = red_team()
   var state = empty
   uploaded = Upload { at: Moment.epoch(), goal, snapshot: fake_file(), object_count: 1 }
-  asked = question("red", uploaded.snapshot, goal)
   state.uploads.put(("red", "m"), Private("red", uploaded))
   state.outcomes.put(("red", "m"), Private("red", Outcome { summary }))
-  expect matching_plan(state, viewer, asked) == if is_matched { some("m") } else { none }
+  expect matching_plan(state, viewer, uploaded) == if is_matched { some("m") } else { none }
   if is_matched { return }
 
   new_id = each("a", "z")
   state.uploads.put(("red", new_id), Private("red", uploaded))
-  expect matching_plan(state, viewer, asked) == new_id
+  expect matching_plan(state, viewer, uploaded) == new_id
 }
 
 test "a plan that was finished without its objects asks for an upload, and one with them doesn't" {
   (empty, _) = red_team()
   var state = empty, tx = saved_state.fake_tx("ann", Moment.epoch())
   objects = List.filled_by(2_001, i => Object { start: u64(i), end: u64(i + 1), tag: 1, age: 0 })
-  workers.request_plan(edit state, edit tx, ("red", "old"), fake_file(), objects, goal)
+  uploaded = Upload { at: tx.now, goal, snapshot: fake_file(), object_count: objects.size }
+  workers.request_plan(edit state, edit tx, ("red", "old"), uploaded, objects)
   state.outcomes.put(("red", "old"), Private("red", Outcome { summary: :failed }))
 
   changes = ChangesQuery { budget_bytes: none, max_age: 2 }
@@ -461,4 +461,33 @@ test "a replan after a restart has the pinned objects and the file, though the o
     expect ann.get("{second}/snapshot.csv").body == small_heap
     expect upload(ann, team, small_heap, 96, 2) == second
   })
+}
+
+test "an upload isn't matched to an earlier build's plan that ignored its pinned objects" {
+  (empty, viewer) = red_team()
+  var state = empty, tx = saved_state.fake_tx("ann", Moment.epoch())
+  has_pins = each(true, false)
+  text = if has_pins { small_heap } else { small_heap.replace("50,1", "50,0") }
+  file = fake_file(text)
+  ignored = Upload { at: tx.now, goal, snapshot: file, object_count: 3 }
+  state.uploads.put(("red", "old"), Private("red", ignored))
+
+  objects = snapshot.parse(text).into_objects()
+  id = submit(edit state, edit tx, viewer, file, objects, goal).id
+  expect (id != "old") == has_pins
+  expect submit(edit state, edit tx, viewer, file, objects, goal).id == id
+}
+
+test "pinned objects count toward the team's ten million" {
+  (empty, viewer) = red_team()
+  var state = empty, tx = saved_state.fake_tx("ann", Moment.epoch())
+  _ = submit(
+    edit state,
+    edit tx,
+    viewer,
+    fake_file(),
+    snapshot.parse(small_heap).into_objects(),
+    goal,
+  )
+  expect state.uploads.sum_by(it => it.objects_by_team, "red") == 3
 }

@@ -35,16 +35,30 @@ pub type PlanKey = (Text, Text)
 // The same, and a batch's number.
 pub type BatchKey = (Text, Text, Int)
 
-// What a team asked to have planned.
-pub data Upload { at: Moment, goal: Goal, snapshot: File, object_count: Size }
+// What a team asked to have planned. `object_count` includes the pinned objects.
+pub data Upload {
+  at: Moment,
+  goal: Goal,
+  snapshot: File,
+  object_count: Size,
+  has_pins: Bool = false,
+}
+
 pub Upload is store.Row { goal as "policy" }
 
-// A team's id, a snapshot's hash, and a goal's budget (0 for the least) and age. These decide a
-// plan's answer.
-pub type Question = (Text, Text, Int, Int)
+// A team's id, a snapshot's hash, 1 if any object was read as pinned, and a goal's
+// budget (0 for the least) and age. These decide a plan's answer. The hash isn't enough, since
+// earlier builds ignored the column "pinned", and their plans may retag those objects.
+pub type Question = (Text, Text, Int, Int, Int)
 
-pub fn question(team_id: Str, snapshot: File, goal: Goal) -> Question {
-  (team_id, snapshot.sha256, goal.budget_bytes else 0, goal.max_age)
+pub fn Upload.question(self, team_id: Str) -> Question {
+  (
+    team_id,
+    @snapshot.sha256,
+    if @has_pins { 1 } else { 0 },
+    @goal.budget_bytes else 0,
+    @goal.max_age,
+  )
 }
 
 pub data UploadIndexes { questions: store.Index<Question>, objects_by_team: store.Index<Text> }
@@ -52,7 +66,7 @@ pub data UploadIndexes { questions: store.Index<Question>, objects_by_team: stor
 pub UploadIndexes is store.Indexes<PlanKey, Private<Upload>> {
   fn add_keys(edit self, key: PlanKey, stored: Private<Upload>) {
     uploaded = stored.read_for_index(@questions)
-    @questions.add(question(key.0, uploaded.snapshot, uploaded.goal))
+    @questions.add(uploaded.question(key.0))
     @objects_by_team.add_amount(key.0, uploaded.object_count)
   }
 }

@@ -4,7 +4,7 @@ import cores
 import error
 import json { Json }
 import tasks
-import server/attachments { File }
+import server/attachments
 import server/http
 import server/jobs
 import server/private_rows { Private }
@@ -12,7 +12,7 @@ import server/rules
 import server/saved_state { Tx }
 import server/work_queue
 import ./access
-import ./core/snapshot { Goal, Object, Snapshot }
+import ./core/snapshot { Object, Snapshot }
 import ./retag_rows { RetagBatch, Row }
 import ./state { database, ObjectBatch, Outcome, PlanKey, State, Upload, objects_per_batch }
 import ./summary { Summarized }
@@ -49,15 +49,14 @@ pub fn request_plan(
   edit state: State,
   edit tx: Tx,
   key: PlanKey,
-  file: File,
+  uploaded: Upload,
   objects: [Object],
-  goal: Goal,
 ) {
   require not state.uploads.has(key) and not state.outcomes.has(key)
-  claim state.asks_for(key, objects, goal)
+  proved require uploaded.object_count == objects.size
+  claim state.asks_for(key, objects, uploaded.goal)
 
   (team_id, plan_id) = key
-  uploaded = Upload { at: tx.now, goal, snapshot: file, object_count: objects.size }
   state.uploads.insert(key, Private(team_id, uploaded))
   for number, chunk in objects.chunks(objects_per_batch) {
     state.objects.insert((team_id, plan_id, number), Private(team_id, ObjectBatch {
