@@ -65,24 +65,28 @@ def make_heap():
     return heap
 
 
-def as_largest_file(heap):
-    lines = [f"{start:#x},{end:#x},{tag},{age}," for start, end, tag, age in heap]
+def as_largest_file(heap, pinned=frozenset()):
+    lines = [f"{start:#x},{end:#x},{tag},{age},{int(start in pinned)}," for start, end, tag, age in heap]
     random.Random(2).shuffle(lines)
-    text = "start,end,tag,age,note\n" + "".join(line.ljust(133, "x") + "\n" for line in lines)
+    text = "start,end,tag,age,pinned,note\n" + "".join(line.ljust(133, "x") + "\n" for line in lines)
     return text.ljust(MAX_SNAPSHOT_BYTES, "\n").encode()
 
 
-def check_plan(heap, budget, rows):
-    assert rows == sorted(rows) and len(rows) == len(heap)
-    spent, previous = collections.Counter(), None
-    for (start, end, tag, age), row in zip(heap, sorted(rows, key=lambda row: row[1])):
-        epoch, new_tag = row[0], row[5]
-        assert row[1:5] == (start, end, end - start, tag)
-        assert 1 <= new_tag <= 15 and new_tag != tag and (tag != 0 or epoch == 1)
-        assert 1 <= epoch <= MAX_AGE - age
-        spent[epoch] += end - start
+def check_plan(heap, budget, rows, pinned=frozenset()):
+    assert rows == sorted(rows) and len(rows) == len(heap) - len(pinned)
+    spent, previous, by_address = collections.Counter(), None, iter(sorted(rows, key=lambda row: row[1]))
+    for start, end, tag, age in heap:
+        if start in pinned:
+            row = (1, start, end, end - start, tag, tag)
+        else:
+            row = next(by_address)
+            epoch, new_tag = row[0], row[5]
+            assert row[1:5] == (start, end, end - start, tag)
+            assert 1 <= new_tag <= 15 and new_tag != tag and (tag != 0 or epoch == 1)
+            assert 1 <= epoch <= MAX_AGE - age
+            spent[epoch] += end - start
         if previous and previous[2] == start:
-            for after in (1, epoch, previous[0]):
+            for after in (1, row[0], previous[0]):
                 assert tag_after(previous, after) != tag_after(row, after)
         previous = row
     assert max(spent.values()) <= budget
@@ -132,6 +136,16 @@ try:
     assert finished(least)["plan"]["peak_bytes"] == advice["budget_bytes"]
     assert check_plan(heap, advice["budget_bytes"], sheet(least + "/retags.csv")) == advice["budget_bytes"]
     assert call(least + "/snapshot.csv") == snapshot
+
+    # A third of the objects are pinned, and some of those clash with a neighbor.
+    pinned = {start: end - start for start, end, tag, _ in heap[::3] if tag != 0}
+    tight = upload(blue, as_largest_file(heap, pinned), 1)
+    advised = finished(tight)["report"]["would_work"]["budget_bytes"]
+    assert advised <= (total - sum(pinned.values())) / MAX_AGE * 1.01
+    plan = replan(tight, f"budget_bytes={advised}")
+    summary = finished(plan)["plan"]
+    assert (summary["pinned_count"], summary["pinned_bytes"]) == (len(pinned), sum(pinned.values()))
+    assert summary["peak_bytes"] == check_plan(heap, advised, sheet(plan + "/retags.csv"), pinned)
 
     server.terminate()
     assert server.wait(30) == 0, "the server didn't stop cleanly"
