@@ -111,14 +111,20 @@ pub spec fn State.asks_for(self, key: PlanKey, objects: [Object], goal: Goal) ->
       and uploaded.object_count == objects.size
   })
     and every number in 0..objects.size.ceil_div(objects_per_batch) {
-      any batch: ObjectBatch {
-        @objects.row((key.0, key.1, number)) == Private(key.0, batch)
-          and batch.objects
-            == objects[
-              (number * objects_per_batch)..min((number + 1) * objects_per_batch, objects.size)
-            ]
-      }
+      @has_batch_of(key, objects, number)
     }
+}
+
+pub spec fn State.has_batch_of(self, key: PlanKey, objects: [Object], number: Int) -> Bool {
+  require 0 <= number * objects_per_batch <= objects.size
+
+  any batch: ObjectBatch {
+    @objects.row((key.0, key.1, number)) == Private(key.0, batch)
+      and batch.objects
+        == objects[
+          (number * objects_per_batch)..min((number + 1) * objects_per_batch, objects.size)
+        ]
+  }
 }
 
 // The upload `key` asks for no other objects than these.

@@ -59,6 +59,8 @@ pub fn request_plan(
   (team_id, plan_id) = key
   state.uploads.insert(key, Private(team_id, uploaded))
   for number, chunk in objects.chunks(objects_per_batch) {
+    invariant every earlier in 0..number { state.has_batch_of(key, objects, earlier) }
+
     state.objects.insert((team_id, plan_id, number), Private(team_id, ObjectBatch {
       objects: copy chunk,
     }))
