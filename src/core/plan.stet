@@ -86,12 +86,6 @@ pub fn Plan.new(heap: Snapshot, policy: Policy, epochs: [Epoch]) -> Plan? {
         schedule.load(tasks, epochs, epoch) == bytes_in(retags, epoch)
       }
     }
-  } by {
-    prove every epoch in 1..=policy.max_age {
-      schedule.load(tasks, epochs, epoch) == bytes_in(retags, epoch)
-    } by {
-      schedule.loads_agree(tasks, epochs, retags, epoch)
-    }
   }
 
   if retags.any(retag => retag.epoch > policy.deadline(retag.object)) { return none }

@@ -61,6 +61,7 @@ pub fn answer(heap: Snapshot, policy: Policy, max_steps: Int = search.usual_max_
     })
   }
 
+  // From here on, clashes with pinned objects count too. Every plan still fits these tasks.
   tasks = work.hurried_by_pins(by_age, heap)
   proof schedule.rules_out_plans(heap, policy, tasks)
 
