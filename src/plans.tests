@@ -10,6 +10,7 @@ import ./client {
 import ./core/advice { Advice }
 import ./state { Outcome, Team }
 import ./summary { ReportSummary, Summary }
+import ./upgrades
 
 with scenarios
 
@@ -476,6 +477,75 @@ test "an upload isn't matched to an earlier build's plan that ignored its pinned
   id = submit(edit state, edit tx, viewer, file, objects, goal).id
   expect (id != "old") == has_pins
   expect submit(edit state, edit tx, viewer, file, objects, goal).id == id
+}
+
+// What an earlier build left of an upload. Only the last of these read the column "pinned".
+type Left = without_objects | without_pins | with_pins
+type Choice = Int where 0 <= it <= 2
+type FewEpochs = Int where 1 <= it <= 2
+type Asking = upload(Choice, FewEpochs) | replan(u8, FewEpochs)
+
+const some_files: List<Text> = [small_heap, three_objects, "start,end,tag,age,pinned\n"]
+
+// Returns whether the plan is known to have all of its file's pinned objects.
+fn put_earlier_plan(edit state: State, id: Str, left: Left, text: Str, max_age: Epoch) -> Bool {
+  var tx = saved_state.fake_tx("ann", Moment.epoch())
+  objects = if left is :with_pins {
+    snapshot.parse(text).into_objects()
+  } else {
+    upgrades.without_pins(text)
+  }
+
+  uploaded = Upload {
+    at: tx.now,
+    goal: Goal { ..goal, max_age },
+    snapshot: fake_file(text),
+    object_count: objects.size,
+    has_pins: objects.any(object => object.is_pinned),
+  }
+
+  workers.request_plan(edit state, edit tx, ("red", id), uploaded, objects)
+  if left is :without_objects { _ = state.objects.remove_range(:under(("red", id))) }
+  objects.is_empty() or objects.any(object => object.is_pinned)
+}
+
+test "whatever earlier builds left, a request gets a plan of its file's objects, pins and all" (
+  earlier: List<(Left, Choice, FewEpochs)>,
+  askings: List<Asking>,
+) {
+  (empty, viewer) = red_team()
+  var state = empty, tx = saved_state.fake_tx("ann", Moment.epoch())
+
+  // Each plan's id, its file, and whether it has to allow a replan.
+  var known = List<(Text, Choice, Bool)>()
+  for i, (left, file, max_age) in earlier {
+    is_whole = put_earlier_plan(edit state, "old {i}", left, some_files[file], max_age)
+    known.push(("old {i}", file, is_whole))
+  }
+
+  for asking in askings {
+    (id, file) = match asking {
+      :upload(file, max_age) => {
+        (stored, objects) =
+          (fake_file(some_files[file]), snapshot.parse(some_files[file]).into_objects())
+        (submit(edit state, edit tx, viewer, stored, objects, Goal { ..goal, max_age }).id, file)
+      }
+      :replan(at, max_age) => {
+        if known.is_empty() { continue }
+        (old_id, file, is_whole) = known[Int(at) % known.size]
+        changes = ChangesQuery { budget_bytes: none, max_age }
+        reply = resubmit(edit state, edit tx, "red", old_id, changes) catch error.Error(e) {
+          expect e.code == "upload_needed" and not is_whole
+          continue
+        }
+
+        (reply.id, file)
+      }
+    }
+
+    expect viewer.objects(state, id) == snapshot.parse(some_files[file]).into_objects()
+    known.push((id, file, true))
+  }
 }
 
 test "pinned objects count toward the team's ten million" {
