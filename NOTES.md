@@ -1,15 +1,7 @@
 # Notes
 
 ## Open questions
-- **What should a snapshot get if its pinned objects break a rule by themselves?** One with tag 0 breaks
-  rule 3, and two adjacent ones that share a tag break rule 1, unless they're retagged, which breaks
-  rule 12. So there's no plan. Here the upload gets 400, naming them, since a report's objects have to
-  break the budget (rule 9), and no budget or `max_age` would help. The alternatives are a new kind of
-  report, or to let pinned objects off rules 1 and 3.
-- **Should a plan that was waiting during the upgrade to pinned objects be replanned?** Its file was
-  read when a `pinned` column was ignored, and can't be read again. So it and its replans treat nothing
-  as pinned, and a new upload of that file does. The alternative is 409 for those replans too, whether
-  or not the file has the column.
+None.
 
 ## Rules that must always hold
 1. After every epoch of my plan, no two adjacent allocations share a tag, pinned or not.
@@ -28,7 +20,7 @@
     below a floor has one.
 11. A plan keeps the same rules, and is as private and as safe across a crash, however I asked for it.
     One for the `least` budget has its peak as the budget.
-12. No plan that I'm given retags a pinned object.
+12. No plan that I ask for retags an object that its file pins, even if it's a replan of an older plan.
 
 ## Other rules
 - `age` is the epochs since an object was last retagged, and a plan's epochs count from 1. An object is
@@ -36,6 +28,7 @@
 - Two objects are adjacent if one ends where the other starts.
 - A pinned object is never due, takes none of the budget and is never named in a report. It counts
   toward every limit on objects, including their size.
+- A snapshot gets 400 if a pinned object has tag 0, or two that are adjacent share a tag.
 - An object that shares an adjacent pinned object's tag goes in epoch 1. A report counts that as a
   clash, and not as being due.
 - A search that gives up reports the snapshot as infeasible, with `is_certain: false`.
@@ -49,7 +42,9 @@
 - A replan shares the old plan's file, which counts once toward the team's 1 GiB, until the last plan
   that has it is deleted. Its objects count again toward the ten million. An empty value in its query
   counts as left out. It gets 404 if the old plan is deleted before the new one is saved.
-- A plan that finished before plans kept their objects answers a replan with 409, asking for an upload.
+- A plan that an earlier build accepted answers a replan with 409, asking for an upload, unless that
+  build read a pinned object in its file, or the file has no objects. If it was waiting at the upgrade,
+  it still gets its answer, for its objects as they were read then.
 - A team's members are equals. Any of them can add any account by its name, without asking its
   holder, and can remove anyone, including themselves, but not the last member.
 - Deleting an account takes it out of its teams, one after another in the background, and deletes any
@@ -65,7 +60,7 @@
   file and policy, an upload or a replan returns that plan, so it needs no idempotency key. `least`
   matches only `least`.
 - Nothing is matched to a `failed` plan, to an uncertain report that has no advice, or to a plan that
-  ignored its file's pinned objects. The request gets a new plan, and the old one stays.
+  answers a replan with 409. The request gets a new plan, and the old one stays.
 - Asking for the retags or the report of a plan that has none, or none yet, gets 409. An epoch with no
   retags gives an empty list.
 - A snapshot can have 128 MiB, 100 columns and a million objects of up to 2^40 bytes. `budget_bytes` is

@@ -48,13 +48,13 @@ pub fn Viewer.upload(self, state: State, plan_id: Str) -> Upload {
   opened(error.found(state.uploads.get(@key(plan_id))), @reader)
 }
 
-// Returns none if the plan was finished by an earlier build, which didn't keep them.
+// Returns none if an earlier build may have dropped them, or missed that some are pinned.
 pub fn Viewer.objects(self, state: State, plan_id: Str) -> List<Object>? {
   claim if succeeds and result is some(objects) { state.agrees_with(@key(plan_id), objects) }
 
-  (key, count) = (@key(plan_id), @upload(state, plan_id).object_count)
-  if count > 0 and not state.objects.has((key.0, key.1, 0)) { return none }
-  read_objects(state, key, count, @reader)
+  uploaded = @upload(state, plan_id)
+  if not uploaded.is_replannable() { return none }
+  read_objects(state, @key(plan_id), uploaded.object_count, @reader)
 }
 
 // Returns none until the plan has been worked out.

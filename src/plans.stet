@@ -134,8 +134,14 @@ fn resubmit(
       }
   }
 
-  // It has just the objects that were stored for that plan.
-  claim before submit(_, _, _, _, objects, _) { (old state).agrees_with((team_id, id), objects) }
+  // It has just the objects that were stored for that plan, and if there are any, they were read by
+  // a build that looked for pins.
+  claim before submit(_, _, _, _, objects, _) {
+    (old state).agrees_with((team_id, id), objects) and any found: Upload {
+      (old state).uploads.row((team_id, id)) == Private(team_id, found)
+        and (found.were_pins_read or found.object_count == 0)
+    }
+  }
 
   viewer = access.writer_for(state, tx, team_id)
   earlier = viewer.upload(state, id)
@@ -163,8 +169,14 @@ fn submit(
       and stored.goal == goal
   }
 
-  has_pins = objects.any(object => object.is_pinned)
-  uploaded = Upload { at: tx.now, goal, snapshot: file, object_count: objects.size, has_pins }
+  uploaded = Upload {
+    at: tx.now,
+    goal,
+    snapshot: file,
+    object_count: objects.size,
+    were_pins_read: true,
+  }
+
   if matching_plan(state, viewer, uploaded) is some(earlier) {
     return describe(state, viewer, earlier)
   }

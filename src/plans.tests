@@ -310,19 +310,27 @@ test "an uncertain report with no advice and a failed plan are passed over, and 
   expect matching_plan(state, viewer, uploaded) == new_id
 }
 
-test "a plan that was finished without its objects asks for an upload, and one with them doesn't" {
+test "a plan whose pins may not have been read asks for an upload, and another gives its objects" {
   (empty, _) = red_team()
   var state = empty, tx = saved_state.fake_tx("ann", Moment.epoch())
   objects = List.filled_by(2_001, i => Object { start: u64(i), end: u64(i + 1), tag: 1, age: 0 })
   uploaded = Upload { at: tx.now, goal, snapshot: fake_file(), object_count: objects.size }
-  workers.request_plan(edit state, edit tx, ("red", "old"), uploaded, objects)
-  state.outcomes.put(("red", "old"), Private("red", Outcome { summary: :failed }))
+  for (id, were_pins_read) in [("old", false), ("new", true)] {
+    workers.request_plan(
+      edit state,
+      edit tx,
+      ("red", id),
+      Upload { ..uploaded, were_pins_read },
+      objects,
+    )
+    state.outcomes.put(("red", id), Private("red", Outcome { summary: :failed }))
+  }
 
   changes = ChangesQuery { budget_bytes: none, max_age: 2 }
-  id = resubmit(edit state, edit tx, "red", "old", changes).id
+  id = resubmit(edit state, edit tx, "red", "new", changes).id
   expect access.waiting_work(state, ("red", id)) == (copy objects, Goal { ..goal, max_age: 2 })
 
-  _ = state.objects.remove_range(:under(("red", "old")))
+  if each(false, true) { _ = state.objects.remove_range(:under(("red", "old"))) }
   expect resubmit(edit state, edit tx, "red", "old", changes) fails error.Error {
     status: 409,
     code: "upload_needed",
@@ -464,18 +472,18 @@ test "a replan after a restart has the pinned objects and the file, though the o
   })
 }
 
-test "an upload isn't matched to an earlier build's plan that ignored its pinned objects" {
+test "an upload is matched to an earlier build's plan only if that's known to have its pins" {
   (empty, viewer) = red_team()
   var state = empty, tx = saved_state.fake_tx("ann", Moment.epoch())
-  has_pins = each(true, false)
+  (has_pins, were_pins_read) = each((true, true), (true, false), (false, false))
   text = if has_pins { small_heap } else { small_heap.replace("50,1", "50,0") }
   file = fake_file(text)
-  ignored = Upload { at: tx.now, goal, snapshot: file, object_count: 3 }
-  state.uploads.put(("red", "old"), Private("red", ignored))
+  earlier = Upload { at: tx.now, goal, snapshot: file, object_count: 3, were_pins_read }
+  state.uploads.put(("red", "old"), Private("red", earlier))
 
   objects = snapshot.parse(text).into_objects()
   id = submit(edit state, edit tx, viewer, file, objects, goal).id
-  expect (id != "old") == has_pins
+  expect (id == "old") == were_pins_read
   expect submit(edit state, edit tx, viewer, file, objects, goal).id == id
 }
 
@@ -501,7 +509,7 @@ fn put_earlier_plan(edit state: State, id: Str, left: Left, text: Str, max_age: 
     goal: Goal { ..goal, max_age },
     snapshot: fake_file(text),
     object_count: objects.size,
-    has_pins: objects.any(object => object.is_pinned),
+    were_pins_read: objects.any(object => object.is_pinned),
   }
 
   workers.request_plan(edit state, edit tx, ("red", id), uploaded, objects)

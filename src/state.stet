@@ -41,21 +41,24 @@ pub data Upload {
   goal: Goal,
   snapshot: File,
   object_count: Size,
-  has_pins: Bool = false,
+  // Earlier builds set this only if they found a pinned object, and some of them never looked.
+  were_pins_read: Bool = false,
 }
 
-pub Upload is store.Row { goal as "policy" }
+pub Upload is store.Row { goal as "policy"; were_pins_read as "has_pins" }
 
-// A team's id, a snapshot's hash, 1 if any object was read as pinned, and a goal's
-// budget (0 for the least) and age. These decide a plan's answer. The hash isn't enough, since
-// earlier builds ignored the column "pinned", and their plans may retag those objects.
+// Whether its objects are sure to be stored, with every one that its file pins marked as pinned.
+pub fn Upload.is_replannable(self) -> Bool { @were_pins_read or @object_count == 0 }
+
+// A team's id, a snapshot's hash, 1 if it can be replanned, and a goal's budget (0 for the least)
+// and age. A new request always can be, so it never matches a plan that may have ignored its pins.
 pub type Question = (Text, Text, Int, Int, Int)
 
 pub fn Upload.question(self, team_id: Str) -> Question {
   (
     team_id,
     @snapshot.sha256,
-    if @has_pins { 1 } else { 0 },
+    if @is_replannable() { 1 } else { 0 },
     @goal.budget_bytes else 0,
     @goal.max_age,
   )
