@@ -138,3 +138,16 @@ test "pinned objects count toward the limits on objects" {
   expect problem_with("{pinned_header}0,0x10000000001,1,0,1\n")
     == "line 2: an object can have 1099511627776 bytes at most"
 }
+
+fn one_pin_under(name: Str) -> Text { "start,end,tag,age,{name}\n0,8,1,0,1\n" }
+
+test "a column that's nearly named pinned is refused, and named by its position" {
+  name: Text = each("pinned\u{a0}", "pinned\u{200b}", "Pinned?")
+  expect problem_with(one_pin_under(name)).starts_with("line 1: column 5 ")
+  expect problem_with(one_pin_under("pinned,{name}")).starts_with("line 1: column 6 ")
+}
+
+test "a column with other letters or digits in its name is ignored" {
+  expect parse(one_pin_under(each("is_pinned", "pinned_by", "pinned2", "pined"))).pinned.is_empty()
+  expect parse(one_pin_under(" PINNED ")).pinned.size == 1
+}
