@@ -151,3 +151,34 @@ test "a column with other letters or digits in its name is ignored" {
   expect parse(one_pin_under(each("is_pinned", "pinned_by", "pinned2", "pined"))).pinned.is_empty()
   expect parse(one_pin_under(" PINNED ")).pinned.size == 1
 }
+
+type Mark = Char where not (it is 'a'..='z' | 'A'..='Z' | '0'..='9')
+type Place = Int where 0 <= it <= 6
+
+test "however the word pinned is dressed up, its column is honored or refused, and never ignored" (
+  capitals: [Bool; 6],
+  marks: List<(Place, Mark)>,
+  place: Place,
+) {
+  var name = ""
+  for at in 0..=6 {
+    for (before, mark) in marks {
+      if before == at { name.push_char(mark) }
+    }
+
+    if at < 6 {
+      name.push(if capitals[at] { "PINNED"[at] } else { "pinned"[at] })
+    }
+  }
+
+  var names: List<Text> = ["start", "end", "tag", "age", "a", "b"]
+  var cells: List<Text> = ["0", "8", "1", "0", "", ""]
+  names.insert(place, `"` + name.replace(`"`, `""`) + `"`)
+  cells.insert(place, "1")
+  heap = parse("{names.join(",")}\n{cells.join(",")}\n") catch Invalid(e) {
+    expect e.message.starts_with("line 1: column {place + 1} ")
+    return
+  }
+
+  expect heap.pinned.size == 1
+}
