@@ -28,6 +28,7 @@ None.
 - Two objects are adjacent if one ends where the other starts.
 - A pinned object is never due, takes none of the budget and is never named in a report. It counts
   toward every limit on objects, including their size.
+- A column whose ASCII letters and digits spell `pinned`, in any case, is either read as that or gets 400.
 - A snapshot gets 400 if a pinned object has tag 0, or two that are adjacent share a tag.
 - An object that shares an adjacent pinned object's tag goes in epoch 1. A report counts that as a
   clash, and not as being due.

@@ -191,7 +191,7 @@ const columns: List<Text> = ["start", "end", "tag", "age"]
 const max_columns = 100
 
 // Reads CSV whose header names `columns` and perhaps "pinned", in any order. Other columns are
-// ignored.
+// ignored, unless they're nearly named "pinned".
 pub fn parse(contents: [u8], object_limit: Int = max_objects) -> Snapshot {
   // The snapshot has the objects that were read, each once, and no others.
   claim if succeeds {
@@ -213,7 +213,14 @@ fn read_objects(text: Str, object_limit: Int) -> List<Object> {
   }
 
   var reader = csv.named_reader(text, ',', max_cells: max_columns), objects = List<Object>()
-  reader.rename_columns(name => name.trim().lower_ascii())
+  if reader.names.find_where(name => is_nearly_pinned(name)) is some(at) {
+    fail invalid_line(
+      1,
+      "column {at + 1} is nearly named \"pinned\", but has other characters, which may be invisible",
+    )
+  }
+
+  reader.rename_columns(column_name)
   for name in columns {
     if not reader.names.has(name) { fail invalid_line(1, "the header has no column \"{name}\"") }
   }
@@ -227,6 +234,15 @@ fn read_objects(text: Str, object_limit: Int) -> List<Object> {
   }
 
   objects
+}
+
+fn column_name(written: Str) -> Text { written.trim().lower_ascii() }
+
+// Ignoring such a column would get the objects that it marks retagged.
+fn is_nearly_pinned(written: Str) -> Bool {
+  name = column_name(written)
+  name != "pinned"
+    and name.bytes.filter(byte => byte.is_letter() or byte.is_digit()) == "pinned".bytes
 }
 
 fn read_object(reader: csv.Reader) -> Object {
