@@ -180,6 +180,36 @@ test "a replan keeps or drops the least budget, and is refused for the values th
   })
 }
 
+const two_objects = "start,end,tag,age\n0,64,1,0\n64,128,2,0\n"
+
+test "a replan is refused if it has a body, or a name that it doesn't know" {
+  with_team((ann, team) => {
+    first = upload(ann, team, two_objects, 128, 2)
+    for (query, body, words) in [
+      ("?budget=64", "", `"budget"`),
+      ("?budget_byte=64&max_age=3", "", `"budget_byte"`),
+      ("", `{"budget_bytes": 64}`, "in the query"),
+    ] {
+      refused = ann.post("{first}/replan{query}", body)
+      expect refused.status() == 400 and refused.text_at("message").contains(words)
+    }
+
+    // That's more than most routes take.
+    expect ann.post("{first}/replan", two_objects + "\n".repeat(100_000), :text).status() == 400
+    expect ann.get("{team}/plans").int_at("plans.size") == 1
+
+    same = ann.post("{first}/replan", "")
+    expect same.status() == 202 and first.ends_with(same.text_at("id"))
+    expect finished(ann, replanned(ann, first, "budget_bytes=64&max_age="))
+        .int_at("plan.peak_bytes")
+      == 64
+
+    // An upload still ignores other names.
+    expect ann.post("{team}/plans?budget_bytes=128&max_age=2&note=x", two_objects, :text).status()
+      == 202
+  })
+}
+
 test "a replan outlasts the old plan and a crash, and is only for the team" {
   with_team((ann, team) => {
     first = upload(ann, team, three_objects, 50, 2)
