@@ -1,4 +1,5 @@
 import tasks
+import url
 import server/attachments { fake_file }
 import server/saved_state
 import server/scenarios {
@@ -207,6 +208,31 @@ test "a replan is refused if it has a body, or a name that it doesn't know" {
     // An upload still ignores other names.
     expect ann.post("{team}/plans?budget_bytes=128&max_age=2&note=x", two_objects, :text).status()
       == 202
+  })
+}
+
+type OtherName = Text where it != "budget_bytes" and it != "max_age"
+
+test "a replan uses all that it's sent, or else is refused and makes no plan" (
+  sends_budget: Bool,
+  sends_age: Bool,
+  other: OtherName?,
+  body: Text?,
+) {
+  var query = ""
+  if sends_budget { url.add_param(edit query, "budget_bytes", "64") }
+  if other is some(name) { url.add_param(edit query, name, "64") }
+  if sends_age { query.add("&max%5Fage=64") }
+
+  sent = body else ""
+  with_team((ann, team) => {
+    reply = ann.post("{upload(ann, team, two_objects, 128, 2)}/replan?{query}", sent, :text)
+    if other is none and sent.is_empty() {
+      expect reply.int_at("budget_bytes") == if sends_budget { 64 } else { 128 }
+      expect reply.int_at("max_age") == if sends_age { 64 } else { 2 }
+    } else {
+      expect reply.status() == 400 and ann.get("{team}/plans").int_at("plans.size") == 1
+    }
   })
 }
 
