@@ -43,6 +43,8 @@ None.
 - A replan shares the old plan's file, which counts once toward the team's 1 GiB, until the last plan
   that has it is deleted. Its objects count again toward the ten million. An empty value in its query
   counts as left out. It gets 404 if the old plan is deleted before the new one is saved.
+- A replan gets 400, and makes no plan, if it has a body or its query has any name but `budget_bytes`
+  and `max_age`. As with a bad value, that comes before 404 and 409. Other routes ignore unknown names.
 - A plan that an earlier build accepted answers a replan with 409, asking for an upload, unless that
   build read a pinned object in its file, or the file has no objects. If it was waiting at the upgrade,
   it still gets its answer, for its objects as they were read then.

@@ -6,7 +6,7 @@ import server/access_test { Customer }
 import server/request_search
 import server/scenarios { anonymous, day, kill, start, stored_rows, wait }
 import server/two_worlds
-import ./client { add_member, create_team, finished, post_snapshot, sign_up, upload }
+import ./client { add_member, create_team, finished, post_snapshot, replanned, sign_up, upload }
 
 with scenarios
 
@@ -153,6 +153,9 @@ fn set_up_customer(name: Str) -> Customer {
     plan = upload(founder, team, snapshot, budget_bytes)
     _ = finished(founder, plan)
     for download in downloads { expect founder.get("{plan}/{download}").status() == 200 }
+
+    // A made-up replan would have a body, and be refused for that.
+    _ = replanned(founder, plan, "budget_bytes={budget_bytes}&max_age=3")
   }
 
   Customer { people: [founder], leavers: [(spare, founder.new_request("DELETE", seat, ""))] }

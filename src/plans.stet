@@ -1,6 +1,7 @@
 // Uploading a snapshot or replanning one, and looking after the plan that it asks for.
 import error
 import json { Json }
+import url
 import server/attachments { File }
 import server/http { Accepted, Reply, Request, Response, SignedIn }
 import server/private_rows { Private }
@@ -16,10 +17,13 @@ import ./workers
 const max_snapshot_bytes = 128 << 20
 
 pub fn add_routes(edit router: http.Router<Text>) {
-  large_body = http.Options { max_body: max_snapshot_bytes, cpu: 10s, memory: 1 << 30 }
-  router.with(large_body, group => group.write("POST /teams/:team_id/plans", create))
-  large_work = http.Options { cpu: 10s, memory: 1 << 30 }
-  router.with(large_work, group => group.write("POST /teams/:team_id/plans/:id/replan", replan))
+  // A replan has no body, but one that's sent a snapshot should be told so, and not get 413.
+  large = http.Options { max_body: max_snapshot_bytes, cpu: 10s, memory: 1 << 30 }
+  router.with(large, group => {
+    group.write("POST /teams/:team_id/plans", create)
+    group.write("POST /teams/:team_id/plans/:id/replan", replan)
+  })
+
   router.read("GET /teams/:team_id/plans", list)
   router.read("GET /teams/:team_id/plans/:id", show)
   router.write("DELETE /teams/:team_id/plans/:id", delete)
@@ -49,7 +53,12 @@ AskedBudget is FromText {
 
 data GoalQuery is http.Query { budget_bytes: AskedBudget, max_age: Epoch }
 
-data InvalidResponse is Json { error: Text = "invalid_snapshot", message: Text }
+data Refusal is Json { error: Text, message: Text }
+
+// Unlike an error's message, this one isn't logged, so it can quote what was sent.
+fn refuse(code: Str, message: Str) -> Response {
+  http.json(400, json.encode(Refusal { error: code, message }))
+}
 
 fn create(
   caller: SignedIn<Text>,
@@ -73,7 +82,7 @@ fn create(
 
   objects = match take request.compute(() => read_snapshot(body.bytes)) {
     :valid(objects) => objects
-    :invalid(message) => return http.json(400, json.encode(InvalidResponse { message }))
+    :invalid(message) => return refuse("invalid_snapshot", message)
   }
 
   goal = Goal { budget_bytes: query.budget_bytes.bytes, max_age: query.max_age }
@@ -101,9 +110,33 @@ fn ChangesQuery.applied_to(self, goal: Goal) -> Goal {
   }
 }
 
-fn replan(caller: SignedIn<Text>, team_id: Str, id: Str, query: ChangesQuery) -> Response {
+fn replan(
+  caller: SignedIn<Text>,
+  request: Request,
+  team_id: Str,
+  id: Str,
+  query: ChangesQuery,
+  body: http.Body,
+) -> Response {
   claim before resubmit(_, _, team, plan_id, changes) {
     team == team_id and plan_id == id and changes == query
+  }
+
+  // Both values are optional, so one that went unread would silently keep the old plan's.
+  for param in url.parse_query(request.target().cut('?').1 else "") {
+    if param.name != "budget_bytes" and param.name != "max_age" {
+      return refuse(
+        "bad_request",
+        "a replan takes budget_bytes and max_age, and not \"{param.name}\"",
+      )
+    }
+  }
+
+  if not body.bytes.is_empty() {
+    return refuse(
+      "bad_request",
+      "a replan has no body: budget_bytes and max_age belong in the query",
+    )
   }
 
   accepted = database.change(rules.caller(caller), (state, tx) => {
