@@ -1,5 +1,7 @@
 import random
-import ./heaps { SmallObject, has_plan, keeps_rules, packed_heap, small_heap, small_pinned_heap }
+import ./heaps {
+  SmallObject, has_plan, keeps_rules, packed_heap, small_heap, small_pinned_heap, spaced_heap,
+}
 import ./snapshot { Object, Tag }
 
 fn is_planned(heap: Snapshot, budget_bytes: Budget, max_age: Epoch) -> Bool {
@@ -189,4 +191,46 @@ test "a large heap's advice works, and is within 1%, when many objects clash wit
   expect is_planned(heap, advised, max_age)
   older = advice_for(heap, advised, 2).max_age else panic("no max_age was found")
   expect older <= max_age and is_planned(heap, advised, older)
+}
+
+// Returns the floor and the peak of the plan for the least budget.
+fn least_for(heap: Snapshot, max_age: Epoch) -> (Int, Int) {
+  :planned(plan, some(floor_bytes)) =
+    answer(heap, Goal { budget_bytes: none, max_age }) else panic("it wasn't planned")
+
+  (floor_bytes, plan.peak_bytes())
+}
+
+test "a floor that takes another way of settling a clash is the least budget" {
+  sizes = [
+    1083, 3560, 1842, 2781, 3599, 3843, 4064, 3971, 3925, 2060, 2814, 4033, 2882, 3818, 3101, 3120,
+    3922, 3610, 2745, 3587, 2827, 4072, 4017, 3613, 3578, 4049, 3155, 3917, 2846, 3062, 3325, 3823,
+  ]
+
+  ages = [
+    11, 8, 26, 15, 7, 24, 9, 13, 0, 25, 10, 6, 10, 23, 21, 12,
+    19, 2, 28, 5, 13, 4, 14, 17, 23, 19, 3, 0, 22, 1, 0, 20,
+  ]
+
+  heap = Snapshot(List.filled_by(32, i => {
+    start = u64(if i < 3 { sizes[..i].sum() } else { 10_000 * i })
+    Object { start, end: start + u64(sizes[i]), tag: 3, age: ages[i] }
+  }))
+
+  expect least_for(heap, 30) == (4072, 4072)
+  expect is_planned(heap, 4700, 30) and is_planned(heap, 4804, 30)
+  expect answer(heap, Goal { budget_bytes: 4071, max_age: 30 })
+      is :infeasible(Report { reason: :too_large, .. }, advice)
+    and advice == Advice { budget_bytes: 4072, floor_bytes: 4072 }
+}
+
+test "a floor that takes a long repair is the least budget" {
+  set_time_limit(2m)
+  dozens =
+    spaced_heap(List.filled_by(90_000, i => (if i % 4 == 3 { 48 } else { 64 }, i / 4 % 1803)))
+  expect least_for(dozens, 3607) == (1504, 1504)
+  expect advice_for(dozens, 1503, 3607).budget_bytes == 1504
+
+  few = spaced_heap(List.filled_by(26_000, i => (if i % 2 == 0 { 48 } else { 64 }, i / 2 % 2500)))
+  expect least_for(few, 10_000) == (160, 160)
 }

@@ -14,6 +14,17 @@ pub fn packed_heap(rows: [(Int, Tag, Int)]) -> Snapshot {
   Snapshot(objects)
 }
 
+// The same, with a gap after each object, so that none clash. Each row is a size and an age.
+pub fn spaced_heap(rows: [(Int, Int)]) -> Snapshot {
+  var objects = List<Object>(), start: u64 = 0
+  for i, (size, age) in rows {
+    objects.push(Object { start, end: start + u64(size), tag: 1 + i % 15, age })
+    start += u64(size) + 16
+  }
+
+  Snapshot(objects)
+}
+
 // Each row is a start, an end, a tag, an age and whether it's pinned.
 pub fn pinned_heap(rows: [(u64, u64, Tag, Int, Bool)]) -> Snapshot {
   Snapshot(rows.map(((start, end, tag, age, is_pinned)) => Object {
