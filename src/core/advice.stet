@@ -136,6 +136,22 @@ pub proof fn least_is_advised(heap: Snapshot, asked: Goal) {
   }
 }
 
+// If asking for the floor gets a plan, the floor is the least plan's peak and the advised budget.
+// This leaves out a report's floor if that's just one more than the budget that was asked for.
+pub proof fn working_floor_is_advised(heap: Snapshot, asked: Goal, floor: Budget) {
+  claim if answer(heap, asked) returns first
+      and answer(heap, Goal { ..asked, budget_bytes: floor }) returns second
+      and second is :planned(_, _) {
+    match first {
+      :planned(plan, floor_bytes) => if floor_bytes == floor { plan.policy.budget_bytes == floor }
+      :infeasible(_, advice) => if advice.floor_bytes == floor
+          and floor != asked.widest_policy().budget_bytes + 1 {
+        advice.budget_bytes == floor
+      }
+    }
+  }
+}
+
 // If no budget is found, the least gets the report that the largest does.
 pub proof fn least_reports_as_largest(heap: Snapshot, max_age: Epoch) {
   claim if answer(heap, Goal { budget_bytes: none, max_age }) returns first

@@ -234,3 +234,20 @@ test "a floor that takes a long repair is the least budget" {
   few = spaced_heap(List.filled_by(26_000, i => (if i % 2 == 0 { 48 } else { 64 }, i / 2 % 2500)))
   expect least_for(few, 10_000) == (160, 160)
 }
+
+// These heaps take more steps than each try for the least budget has, but often fewer than a
+// request does. So a report may rule out more than that search did, and raise the floor.
+test "a floor that's below the advised budget gets no plan, and nor does the floor in its report" {
+  set_time_limit(2m)
+  var rng = random.new(each(0..12))
+  (heap, max_age) =
+    (spaced_heap(List.filled_by(21, _ => (400 + rng.below(3_600), 0))), 4 + rng.below(2))
+  (least_floor, peak) = least_for(heap, max_age)
+  var floor = least_floor
+  while floor < peak {
+    advice = advice_for(heap, floor, max_age)
+    expect advice.budget_bytes == peak
+    if advice.floor_bytes == floor { break }
+    floor = advice.floor_bytes
+  }
+}
