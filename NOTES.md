@@ -36,7 +36,8 @@ None.
 - Everyone who can reach the service is trusted, and joining a team needs no consent.
 - The advised budget depends only on the snapshot and `max_age`. It and every larger one get a plan, so
   a report never advises a budget that's mine or less. It's the `peak_bytes` of the `least` plan.
-- A floor is never above the advised budget, and a certain report's is above my own budget.
+- A floor is never above the advised budget, and a certain report's is above my own budget. If asking
+  for the floor gets a plan, the floor is the advised budget.
 - With eight unpinned objects or fewer, the advice is exact. On an ordinary heap, the advised budget is
   within 1% of the floor. A heap whose epochs hold only a few objects isn't ordinary.
 - A million objects get their answer, with its advice, within a minute.

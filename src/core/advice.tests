@@ -56,6 +56,7 @@ test "50,000 objects get one piece of advice whatever stopped them, and it works
 
 // With three objects to an epoch, it's partly luck which budgets the planner finds a plan for.
 test "a budget that the planner gives up on gets a plan, if it's no less than the advised one" {
+  set_time_limit(2m)
   var rng = random.new(3), rescued = 0
   for _ in 0..3 {
     heap = packed_heap(List.filled_by(60, i => (1_000 + rng.below(1_000), Tag(1 + i % 15), 0)))

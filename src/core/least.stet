@@ -14,7 +14,7 @@ import ./search { Outcome }
 import ./snapshot { Budget, Epoch, Policy, Snapshot, max_budget_bytes }
 import ./work { Task }
 
-// The plan's budget is its peak. There's no plan if even the largest budget gets a report.
+// The plan's budget is its peak. There's no plan if the floor and the largest budget get reports.
 pub data Least { floor_bytes: Int, plan: Plan? }
 
 pub fn Least.is_within(self, budget_bytes: Budget) -> Bool {
@@ -27,15 +27,92 @@ pub const max_exact_objects = 8
 // The steps for each budget that's tried, where the planner has only one budget to spend them on.
 pub const steps_per_try = search.usual_max_steps / 16
 
+spec fn Least.is_true_of(self, heap: Snapshot, max_age: Epoch) -> Bool {
+  has_floor(heap, max_age, @floor_bytes)
+    and if @plan is some(plan) {
+      plan.is_for(heap)
+        and plan.policy.max_age == max_age
+        and plan.policy.budget_bytes == max(plan.peak_bytes(), 1)
+        and if heap.unpinned.size <= 8 { plan.policy.budget_bytes == max(@floor_bytes, 1) }
+    }
+}
+
+// No budget that the other gives a plan is left without one.
+spec fn Least.is_as_low_as(self, other: Least) -> Bool {
+  if other.plan is some(plan) { @is_within(plan.policy.budget_bytes) }
+}
+
+// If the planner has a plan for the floor, the floor is the budget.
+spec fn Least.meets_floor_if_planned(self, heap: Snapshot, max_age: Epoch) -> Bool {
+  if 1 <= @floor_bytes <= max_budget_bytes
+      and planner.answer(heap, Policy { budget_bytes: @floor_bytes, max_age }) is :planned(_) {
+    @is_within(@floor_bytes)
+  }
+}
+
 pub fn find(heap: Snapshot, max_age: Epoch) -> Least {
-  claim has_floor(heap, max_age, result.floor_bytes)
-  claim if result.plan is some(plan) {
-    plan.is_for(heap)
-      and plan.policy.max_age == max_age
-      and plan.policy.budget_bytes == max(plan.peak_bytes(), 1)
-      and if heap.unpinned.size <= 8 { plan.policy.budget_bytes == max(result.floor_bytes, 1) }
+  claim result.is_true_of(heap, max_age) and result.meets_floor_if_planned(heap, max_age)
+  claim result.is_as_low_as(narrowed(heap, max_age))
+  claim if result.plan is none {
+    planner.answer(heap, Policy { budget_bytes: max_budget_bytes, max_age }) is :infeasible(_)
   }
 
+  var found = narrowed(heap, max_age)
+  is_ruled_out = found.ask_for_floor(heap, max_age)
+  if is_ruled_out {
+    // A report would then give a higher floor, and that one might get a plan.
+    found.raise_floor_by_search(heap, max_age)
+    _ = found.ask_for_floor(heap, max_age)
+  }
+
+  found
+}
+
+// Takes the plan that a request for the floor would get. Returns whether there's sure to be none.
+fn Least.ask_for_floor(edit self, heap: Snapshot, max_age: Epoch) -> Bool {
+  proved require @is_true_of(heap, max_age)
+  claim @is_true_of(heap, max_age) and @is_as_low_as(old self)
+  claim @meets_floor_if_planned(heap, max_age)
+  claim if result {
+    1 <= @floor_bytes <= max_budget_bytes and has_floor(heap, max_age, @floor_bytes + 1)
+  }
+
+  policy = Policy { budget_bytes: Budget.of(@floor_bytes) else return false, max_age }
+  if @is_within(policy.budget_bytes) { return false }
+  match take planner.answer(heap, policy) {
+    :planned(plan) => {
+      @plan = tightened(plan)
+      false
+    }
+    :infeasible(report) => {
+      proof no_plan_gives_floor(heap, policy)
+      report.is_certain
+    }
+  }
+}
+
+// Raises a floor that has no plan, past the budgets that a search as long as the planner's rules
+// out.
+fn Least.raise_floor_by_search(edit self, heap: Snapshot, max_age: Epoch) {
+  proved require @is_true_of(heap, max_age)
+  proved require 1 <= @floor_bytes <= max_budget_bytes
+    and has_floor(heap, max_age, @floor_bytes + 1)
+  claim @is_true_of(heap, max_age) and @plan == old @plan
+
+  tasks = work.tasks_for(heap, Policy { budget_bytes: max_budget_bytes, max_age })
+  low = @floor_bytes + 1
+  high = max(@plan?.policy.budget_bytes else max_budget_bytes, low)
+  @floor_bytes = bisect.least_passing(low, high, 8_000_000 / tasks.size, budget_bytes => {
+    horizon.run(tasks, Policy { budget_bytes, max_age }, search.usual_max_steps) is not :impossible
+  })
+
+  proof if @floor_bytes > low { bounds_plans(heap, tasks, max_age, @floor_bytes) }
+}
+
+// Narrows the range by short tries. Which budgets it finds a plan for is partly luck, so a change
+// here could take a plan from a budget that has had one. To do better, add a step after it.
+fn narrowed(heap: Snapshot, max_age: Epoch) -> Least {
+  claim result.is_true_of(heap, max_age)
   claim (result.plan is none)
     == (planner.answer(heap, Policy { budget_bytes: max_budget_bytes, max_age }) is :infeasible(_))
 
