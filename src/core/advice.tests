@@ -252,3 +252,15 @@ test "a floor that's below the advised budget gets no plan, and nor does the flo
     floor = advice.floor_bytes
   }
 }
+
+test "a heap that's nearly all one size has a floor within 1%, and a budget below that is ruled out" {
+  (count, odd_every, budget_bytes, peak) =
+    each((24_500, 24_500, 1580, 1600), (30_200, 1_000, 1960, 1984))
+  heap = spaced_heap(List.filled_by(count, i => (if i % odd_every == 0 { 24 } else { 64 }, 0)))
+  (floor, found) = least_for(heap, 1_000)
+  expect found == peak and peak <= floor + floor / 100
+  expect answer(heap, Goal { budget_bytes, max_age: 1_000 }) is :infeasible(report, advice)
+    and advice.budget_bytes == peak
+    and advice.floor_bytes == floor
+    and report.is_certain
+}
