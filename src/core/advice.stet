@@ -42,6 +42,11 @@ pub fn answer(heap: Snapshot, goal: Goal) -> Answer {
       and advice.is_sound(heap, goal.widest_policy(), report.is_certain)
   }
 
+  // Nobody is told that a plan may exist for a budget that's below the floor.
+  claim if result is :infeasible(report, advice) and not report.is_certain {
+    advice.floor_bytes <= goal.widest_policy().budget_bytes
+  }
+
   // The lemmas below compare two answers by these.
   claim if result is :infeasible(_, advice) {
     advice.budget_bytes == least.find(heap, goal.max_age).plan?.policy.budget_bytes

@@ -77,3 +77,36 @@ test "any heap's least budget is within README.md's limit" {
   largest = rows.map(row => row.0).max() else panic("there are rows")
   expect floor <= bytes <= floor + largest + if has_clashes { floor / 2 } else { 0 }
 }
+
+// Returns some two dozen objects of one size for each epoch, and up to 1% of other sizes. The usual
+// ones leave about as many places free as the others need, which is when it's hardest.
+fn nearly_even_heap(edit rng: random.Rng, max_age: Epoch) -> Snapshot {
+  (usual, per_epoch) = (16 * (1 + rng.below(16)), 24 + rng.below(8))
+  odd_sizes = List.filled_by([1, 2, 50][rng.below(3)], _ => 1 + rng.below(3 * usual))
+  odd = List.filled_by(
+    1 + rng.below(per_epoch * max_age / 110),
+    _ => odd_sizes[rng.below(odd_sizes.size)],
+  )
+  places = per_epoch * max_age - odd.sum(size => size / usual) - rng.below(1 + rng.below(odd.size))
+  var sizes = odd + List.filled(places, usual)
+  rng.shuffle(edit sizes)
+
+  // An object may be due at any time after its turn. A few from the first epoch clash.
+  (has_ages, has_clashes) = (rng.below(2) == 0, rng.below(2) == 0)
+  var rows = List<(Int, Tag, Int)>(), tag: Tag = 1, bytes = 0
+  for i, size in sizes {
+    bytes += size
+    turn = min(bytes.ceil_div(per_epoch * usual), max_age)
+    if not has_clashes or i % 2 == 0 or turn > 1 { tag = tag % 15 + 1 }
+    rows.push((size, tag, if has_ages { rng.below(max_age - turn + 1) } else { 0 }))
+  }
+
+  packed_heap(rows)
+}
+
+test "a heap that's nearly all one size has a least budget within 1% of its floor" {
+  set_time_limit(2m)
+  var rng = random.new(each(0..40))
+  (floor, bytes) = range_for(nearly_even_heap(edit rng, 200), 200)
+  expect floor <= bytes <= floor + floor / 100
+}
