@@ -19,11 +19,8 @@ pub spec fn is_floor(tasks: [Task], max_age: Epoch, bytes: Int) -> Bool {
 const max_weight = 1 << 32
 type Weight = Int where 0 <= it <= max_weight
 
-// Later rounds gain very little.
-const max_rounds = 24
-
-// Returns the highest floor that it finds.
-pub fn find(tasks: [Task], max_age: Epoch) -> Int {
+// Returns the highest floor that it finds. More rounds than the default gain very little.
+pub fn find(tasks: [Task], max_age: Epoch, max_rounds: Int = 24) -> Int {
   claim is_floor(tasks, max_age, result)
 
   // `due` is a blend of ways to settle the clashes, and each round weighs the epochs where that's

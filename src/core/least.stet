@@ -9,6 +9,7 @@ import ./horizon
 import ./packing
 import ./plan { Plan, has_floor, no_plan_gives_floor }
 import ./planner
+import ./rounding
 import ./schedule { Schedule, fits, none_fits }
 import ./search { Outcome }
 import ./snapshot { Budget, Epoch, Policy, Snapshot, max_budget_bytes }
@@ -58,6 +59,7 @@ pub fn find(heap: Snapshot, max_age: Epoch) -> Least {
   }
 
   var found = narrowed(heap, max_age)
+  if found.is_loose() { found.raise_floor_by_rounding(heap, max_age) }
   is_ruled_out = found.ask_for_floor(heap, max_age)
   if is_ruled_out {
     // A report would then give a higher floor, and that one might get a plan.
@@ -66,6 +68,34 @@ pub fn find(heap: Snapshot, max_age: Epoch) -> Least {
   }
 
   found
+}
+
+// Whether there's a plan, and it's over 1% above the floor.
+fn Least.is_loose(self) -> Bool {
+  @plan is some(plan) and plan.policy.budget_bytes > max(@floor_bytes + @floor_bytes / 100, 1)
+}
+
+fn Least.raise_floor_by_rounding(edit self, heap: Snapshot, max_age: Epoch) {
+  proved require @is_true_of(heap, max_age)
+  claim @is_true_of(heap, max_age) and @plan == old @plan
+
+  best = @plan?.policy else return
+  tasks = work.tasks_for(heap, best)
+  usual_size = work.usual_size(tasks)
+  low = max(@floor_bytes, 1)
+  floor_bytes = bisect.least_passing(
+    low,
+    best.budget_bytes,
+    8_000_000 / tasks.size,
+    budget_bytes => {
+      not rounding.rules_out(tasks, Policy { budget_bytes, max_age }, usual_size)
+    },
+  )
+
+  if floor_bytes > low {
+    proof bounds_plans(heap, tasks, max_age, floor_bytes)
+    @floor_bytes = floor_bytes
+  }
 }
 
 // Takes the plan that a request for the floor would get. Returns whether there's sure to be none.

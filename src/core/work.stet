@@ -1,8 +1,11 @@
 // A snapshot as the schedulers see it: a task for each unpinned object, at that object's position.
-import ./snapshot { Epoch, ObjectSize, Policy, Snapshot }
+import ./snapshot { Epoch, ObjectSize, Policy, Snapshot, max_object_bytes }
+
+// A task's size is its object's, except where a bound has rounded it down.
+type TaskSize = Int where 0 <= it <= max_object_bytes
 
 // If a task `clashes` with the one before it, one of the two has to be done in epoch 1.
-pub data Task { size: ObjectSize, deadline: Epoch, clashes: Bool = false }
+pub data Task { size: TaskSize, deadline: Epoch, clashes: Bool = false }
 
 pub fn tasks_for(heap: Snapshot, policy: Policy) -> List<Task> {
   claim stand_for(result, heap, policy)
@@ -56,6 +59,12 @@ pub fn clashes_with_next(tasks: [Task], i: Int) -> Bool {
 }
 
 pub fn has_clash(tasks: [Task], i: Int) -> Bool { tasks[i].clashes or clashes_with_next(tasks, i) }
+
+// The size that the most tasks have.
+pub fn usual_size(tasks: [Task]) -> ObjectSize {
+  sizes = tasks.map(task => task.size).sorted()
+  (sizes.chunks_by(size => size).max_by(same => same.size) else panic("there's a task"))[0]
+}
 
 // Returns the tasks' positions. Of two that are the same size, the more urgent comes first.
 pub fn largest_first(tasks: [Task]) -> List<Int> {
