@@ -32,7 +32,8 @@ None.
 - A snapshot gets 400 if a pinned object has tag 0, or two that are adjacent share a tag.
 - An object that shares an adjacent pinned object's tag goes in epoch 1. A report counts that as a
   clash, and not as being due.
-- A search that gives up reports the snapshot as infeasible, with `is_certain: false`.
+- A search that gives up reports the snapshot as infeasible, with `is_certain: false` unless the floor
+  is above my budget.
 - Everyone who can reach the service is trusted, and joining a team needs no consent.
 - The advised budget depends only on the snapshot and `max_age`. It and every larger one get a plan, so
   a report never advises a budget that's mine or less. It's the `peak_bytes` of the `least` plan.

@@ -29,14 +29,15 @@ pub fn answer(heap: Snapshot, goal: Goal) -> Answer {
 
   claim (result is :planned(_, _)) == gets_plan(heap, goal.widest_policy())
 
-  // Advice changes none of the planner's plans, and none of the reports that remain.
+  // Advice changes none of the planner's plans. It changes a report only by making it certain.
   claim if goal.budget_bytes is not none
       and planner.answer(heap, goal.widest_policy()) is :planned(plan) {
     result is :planned(given, _) and given == plan
   }
 
   claim if result is :infeasible(report, advice) {
-    planner.answer(heap, goal.widest_policy()) == :infeasible(report)
+    planner.answer(heap, goal.widest_policy()) is :infeasible(planners)
+      and report == Report { ..planners, is_certain: planners.is_certain or report.is_certain }
       and report.is_true_of(heap, goal.widest_policy())
       and (if report.is_certain { has_no_plan(heap, goal.widest_policy()) })
       and advice.is_sound(heap, goal.widest_policy(), report.is_certain)
@@ -81,11 +82,17 @@ fn least_answer(heap: Snapshot, widest: Policy) -> Answer {
 fn advised(heap: Snapshot, policy: Policy, take report: Report, take found: Least) -> Answer {
   proof no_plan_gives_floor(heap, policy)
   ruled_out = if report.is_certain { policy.budget_bytes } else { 0 }
-  :infeasible(report, Advice {
-    budget_bytes: found.plan?.policy.budget_bytes,
-    floor_bytes: max(found.floor_bytes, ruled_out + 1),
-    max_age: working_age(heap, policy),
-  })
+  floor_bytes = max(found.floor_bytes, ruled_out + 1)
+
+  // The floor may settle what the planner gave up on.
+  :infeasible(
+    Report { ..report, is_certain: floor_bytes > policy.budget_bytes },
+    Advice {
+      budget_bytes: found.plan?.policy.budget_bytes,
+      floor_bytes,
+      max_age: working_age(heap, policy),
+    },
+  )
 }
 
 fn working_age(heap: Snapshot, policy: Policy) -> Epoch? {
