@@ -7,6 +7,7 @@ import ./clashes
 import ./floors { is_floor }
 import ./horizon
 import ./packing
+import ./places
 import ./plan { Plan, has_floor, no_plan_gives_floor }
 import ./planner
 import ./rounding
@@ -60,6 +61,7 @@ pub fn find(heap: Snapshot, max_age: Epoch) -> Least {
 
   var found = narrowed(heap, max_age)
   if found.is_loose() { found.raise_floor_by_rounding(heap, max_age) }
+  if found.is_loose() { found.lower_budget_by_places(heap) }
   is_ruled_out = found.ask_for_floor(heap, max_age)
   if is_ruled_out {
     // A report would then give a higher floor, and that one might get a plan.
@@ -96,6 +98,35 @@ fn Least.raise_floor_by_rounding(edit self, heap: Snapshot, max_age: Epoch) {
     proof bounds_plans(heap, tasks, max_age, floor_bytes)
     @floor_bytes = floor_bytes
   }
+}
+
+fn Least.lower_budget_by_places(edit self, heap: Snapshot) {
+  claim every max_age: Epoch {
+    if (old self).is_true_of(heap, max_age) { @is_true_of(heap, max_age) }
+  }
+
+  claim @is_as_low_as(old self)
+
+  best = @plan?.policy else return
+  settled = clashes.settle(work.tasks_for(heap, best), focus: 1)
+  usual_size = work.usual_size(settled)
+
+  // A try looks at each epoch for each odd task, and sorts the rest.
+  steps = settled.count(task => task.size != usual_size) * best.max_age + 50 * settled.size
+  budget_bytes = bisect.least_passing(
+    max(@floor_bytes, 1),
+    best.budget_bytes,
+    1_000_000_000 / steps,
+    budget_bytes => {
+      places.pack(settled, Policy { ..best, budget_bytes }, usual_size) is not none
+    },
+  )
+
+  if budget_bytes == best.budget_bytes { return }
+  policy = Policy { ..best, budget_bytes }
+  var epochs = places.pack(settled, policy, usual_size) else panic("it was packed before")
+  packing.spread(settled, policy, edit epochs)
+  if Plan(heap, policy, epochs) is some(plan) { @plan = tightened(plan) }
 }
 
 // Takes the plan that a request for the floor would get. Returns whether there's sure to be none.
