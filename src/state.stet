@@ -45,7 +45,10 @@ pub data Upload {
   were_pins_read: Bool = false,
 }
 
-pub Upload is store.Row { goal as "policy"; were_pins_read as "has_pins" }
+pub Upload is store.Row {
+  goal as "policy"
+  were_pins_read as "has_pins"
+}
 
 // Whether its objects are sure to be stored, with every one that its file pins marked as pinned.
 pub fn Upload.is_replannable(self) -> Bool { @were_pins_read or @object_count == 0 }

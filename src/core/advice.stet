@@ -51,6 +51,8 @@ pub fn answer(heap: Snapshot, goal: Goal) -> Answer {
   // The lemmas below compare two answers by these.
   claim if result is :infeasible(_, advice) {
     advice.budget_bytes == least.find(heap, goal.max_age).plan?.policy.budget_bytes
+      and (advice.floor_bytes == least.find(heap, goal.max_age).floor_bytes
+        or advice.floor_bytes == goal.widest_policy().budget_bytes + 1)
       and if advice.max_age is some(max_age) {
         gets_plan(heap, Policy { ..goal.widest_policy(), max_age })
       }
@@ -81,8 +83,11 @@ fn least_answer(heap: Snapshot, widest: Policy) -> Answer {
 
 fn advised(heap: Snapshot, policy: Policy, take report: Report, take found: Least) -> Answer {
   proof no_plan_gives_floor(heap, policy)
-  ruled_out = if report.is_certain { policy.budget_bytes } else { 0 }
-  floor_bytes = max(found.floor_bytes, ruled_out + 1)
+  floor_bytes = if report.is_certain {
+    max(found.floor_bytes, policy.budget_bytes + 1)
+  } else {
+    found.floor_bytes
+  }
 
   // The floor may settle what the planner gave up on.
   :infeasible(

@@ -8,12 +8,12 @@ import ./floors { is_floor }
 import ./horizon
 import ./packing
 import ./places
-import ./plan { Plan, has_floor, no_plan_gives_floor }
+import ./plan { Plan, has_floor, has_no_plan, no_plan_gives_floor }
 import ./planner
 import ./rounding
 import ./schedule { Schedule, fits, none_fits }
 import ./search { Outcome }
-import ./snapshot { Budget, Epoch, Policy, Snapshot, max_budget_bytes }
+import ./snapshot { Budget, Epoch, ObjectSize, Policy, Snapshot, max_budget_bytes }
 import ./work { Task }
 
 // The plan's budget is its peak. There's no plan if the floor and the largest budget get reports.
@@ -74,31 +74,35 @@ pub fn find(heap: Snapshot, max_age: Epoch) -> Least {
 
 // Whether there's a plan, and it's over 1% above the floor.
 fn Least.is_loose(self) -> Bool {
-  @plan is some(plan) and plan.policy.budget_bytes > max(@floor_bytes + @floor_bytes / 100, 1)
+  @plan is some(plan) and 0 < @floor_bytes + @floor_bytes / 100 < plan.policy.budget_bytes
 }
 
 fn Least.raise_floor_by_rounding(edit self, heap: Snapshot, max_age: Epoch) {
-  proved require @is_true_of(heap, max_age)
+  proved require @is_true_of(heap, max_age) and @floor_bytes >= 1
   claim @is_true_of(heap, max_age) and @plan == old @plan
 
   best = @plan?.policy else return
-  tasks = work.tasks_for(heap, best)
-  usual_size = work.usual_size(tasks)
-  low = max(@floor_bytes, 1)
-  floor_bytes = bisect.least_passing(
-    low,
-    best.budget_bytes,
-    8_000_000 / tasks.size,
-    budget_bytes => {
-      not rounding.rules_out(tasks, Policy { budget_bytes, max_age }, usual_size)
-    },
-  )
+  usual_size = work.usual_size(work.tasks_for(heap, best))
+  low = @floor_bytes
+  @floor_bytes = bisect.above_failing(low, best.budget_bytes, long_tries(heap), budget_bytes => {
+    not is_ruled_out_by_rounding(heap, Policy { budget_bytes, max_age }, usual_size)
+  })
 
-  if floor_bytes > low {
-    proof bounds_plans(heap, tasks, max_age, floor_bytes)
-    @floor_bytes = floor_bytes
+  proof if @floor_bytes > low {
+    no_plan_gives_floor(heap, Policy { budget_bytes: @floor_bytes - 1, max_age })
   }
 }
+
+fn is_ruled_out_by_rounding(heap: Snapshot, policy: Policy, usual_size: ObjectSize) -> Bool {
+  claim if result { has_no_plan(heap, policy) }
+
+  tasks = work.tasks_for(heap, policy)
+  proof schedule.rules_out_plans(heap, policy, tasks)
+  rounding.rules_out(tasks, policy, usual_size)
+}
+
+// How many budgets a bisection may try. Up to 160,000 objects, that's enough for any range.
+fn long_tries(heap: Snapshot) -> Int { 8_000_000 / heap.unpinned.size }
 
 fn Least.lower_budget_by_places(edit self, heap: Snapshot) {
   claim every max_age: Epoch {
@@ -114,7 +118,7 @@ fn Least.lower_budget_by_places(edit self, heap: Snapshot) {
   // A try looks at each epoch for each odd task, and sorts the rest.
   steps = settled.count(task => task.size != usual_size) * best.max_age + 50 * settled.size
   budget_bytes = bisect.least_passing(
-    max(@floor_bytes, 1),
+    @floor_bytes,
     best.budget_bytes,
     1_000_000_000 / steps,
     budget_bytes => {
@@ -160,14 +164,23 @@ fn Least.raise_floor_by_search(edit self, heap: Snapshot, max_age: Epoch) {
     and has_floor(heap, max_age, @floor_bytes + 1)
   claim @is_true_of(heap, max_age) and @plan == old @plan
 
-  tasks = work.tasks_for(heap, Policy { budget_bytes: max_budget_bytes, max_age })
   low = @floor_bytes + 1
   high = max(@plan?.policy.budget_bytes else max_budget_bytes, low)
-  @floor_bytes = bisect.least_passing(low, high, 8_000_000 / tasks.size, budget_bytes => {
-    horizon.run(tasks, Policy { budget_bytes, max_age }, search.usual_max_steps) is not :impossible
+  @floor_bytes = bisect.above_failing(low, high, long_tries(heap), budget_bytes => {
+    not is_ruled_out_by_search(heap, Policy { budget_bytes, max_age })
   })
 
-  proof if @floor_bytes > low { bounds_plans(heap, tasks, max_age, @floor_bytes) }
+  proof if @floor_bytes > low {
+    no_plan_gives_floor(heap, Policy { budget_bytes: @floor_bytes - 1, max_age })
+  }
+}
+
+fn is_ruled_out_by_search(heap: Snapshot, policy: Policy) -> Bool {
+  claim if result { has_no_plan(heap, policy) }
+
+  tasks = work.tasks_for(heap, policy)
+  proof schedule.rules_out_plans(heap, policy, tasks)
+  horizon.run(tasks, policy, search.usual_max_steps) is :impossible
 }
 
 // Narrows the range by short tries. Which budgets it finds a plan for is partly luck, so a change

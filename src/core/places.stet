@@ -1,13 +1,13 @@
 // Packing for tasks that are nearly all one size. Each epoch has some places of that size, and a
 // gap that's too small for another. The odd tasks go first, wherever they spoil the fewest places.
-import ./schedule { are_in_time }
 import ./snapshot { Epoch, ObjectSize, Policy }
 import ./work { Task }
 
 // Proposes epochs for tasks whose clashes are settled, or returns none if it runs out of room.
 pub fn pack(tasks: [Task], policy: Policy, usual_size: ObjectSize) -> List<Epoch>? {
-  proved require every task in tasks { task.deadline <= policy.max_age }
-  claim if result is some(epochs) { are_in_time(tasks, policy, epochs) }
+  claim if result is some(epochs) {
+    epochs.size == tasks.size and every i in 0..tasks.size { epochs[i] <= tasks[i].deadline }
+  }
 
   var room = Room(tasks, policy, usual_size), epochs = tasks.map(task => task.deadline)
   var odd = work.positions_where(tasks, task => task.size != usual_size)
@@ -38,7 +38,9 @@ fn Room.new(tasks: [Task], policy: Policy, usual_size: ObjectSize) -> Room {
   var spare = List.filled(policy.max_age + 1, 0)
   for task in tasks { spare[task.deadline] -= task.size / usual_size }
 
-  for epoch in 1..=policy.max_age { spare[epoch] += spare[epoch - 1] + policy.budget_bytes / usual_size }
+  for epoch in 1..=policy.max_age {
+    spare[epoch] += spare[epoch - 1] + policy.budget_bytes / usual_size
+  }
 
   Room { usual_size, free: List.filled(policy.max_age + 1, Int(policy.budget_bytes)), spare }
 }
@@ -47,8 +49,8 @@ fn Room.places_taken(self, task: Task, epoch: Int) -> Int {
   @free[epoch] / @usual_size - (@free[epoch] - task.size) / @usual_size
 }
 
-// The task goes in the narrowest gap that holds what it has beyond whole places. If there's none, it
-// takes another place beside the widest gap, which leaves the most for the next.
+// The task goes in the narrowest gap that holds what it has beyond whole places. If there's none,
+// it takes another place beside the widest gap, which leaves the most for the next.
 fn Room.best_epoch(self, task: Task) -> Epoch? {
   claim if result is some(epoch) { epoch <= task.deadline }
 
