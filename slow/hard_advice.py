@@ -64,6 +64,13 @@ def full_of_clashes(rng):
     return as_csv(((size, 1 + i // 3 % 15, age) for i, (size, age) in enumerate(rows)), gap=0)
 
 
+def with_a_few_huge(rng):
+    """Only a search rules out its low budgets, so the floor is asked for twice."""
+    huge = [(2**38 + rng.getrandbits(38), 4 + i % 2, MAX_AGE - 5) for i in range(17)]
+    small = ((1 + rng.randrange(64), 1 + rng.randrange(3), rng.randrange(2_500)) for _ in range(OBJECTS - 17))
+    return as_csv([*huge, *small], gap=0)
+
+
 def check_advice(snapshot):
     plans = create_plans()
     least = answer(plans, f"?budget_bytes=least&max_age={MAX_AGE}", snapshot)
@@ -87,6 +94,7 @@ def check_hard_heaps(pool):
             break
     for check in checks:
         check.result()
+    check_advice(with_a_few_huge(random.Random(3)))
 
 
 def check_bursts(pool):
