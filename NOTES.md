@@ -21,6 +21,8 @@ None.
 11. A plan keeps the same rules, and is as private and as safe across a crash, however I asked for it.
     One for the `least` budget has its peak as the budget.
 12. No plan that I ask for retags an object that its file pins, even if it's a replan of an older plan.
+13. A snapshot, budget and `max_age` that got a plan from an earlier build still get one, unless the
+    file is now refused.
 
 ## Other rules
 - `age` is the epochs since an object was last retagged, and a plan's epochs count from 1. An object is
@@ -39,8 +41,12 @@ None.
   a report never advises a budget that's mine or less. It's the `peak_bytes` of the `least` plan.
 - A floor is never above the advised budget, and a certain report's is above my own budget. If asking
   for the floor gets a plan, the floor is the advised budget.
-- With eight unpinned objects or fewer, the advice is exact. On an ordinary heap, the advised budget is
-  within 1% of the floor. A heap whose epochs hold only a few objects isn't ordinary.
+- With eight unpinned objects or fewer, the advice is exact.
+- The advised budget is within 1% of the floor if no neighbors share a tag and no object is over 0.9% of
+  the floor. With 24 or more objects to an epoch, it's promised for just these too:
+  - Tens of thousands with random tags, whose sizes are spread from 16 bytes up in steps of 16.
+  - Those where 99 in 100 have one size, and none is over three times that. It can miss if just an
+    epoch's worth falls due in every epoch, and very rarely if they only just fit.
 - A million objects get their answer, with its advice, within a minute.
 - A replan shares the old plan's file, which counts once toward the team's 1 GiB, until the last plan
   that has it is deleted. Its objects count again toward the ten million. An empty value in its query
