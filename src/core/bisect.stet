@@ -24,6 +24,7 @@ fn range_left(low: Int, high: Int, max_tries: Int, passes: fn(Int) -> Bool) -> (
 
   var from = low, least = high
   for tries in 0..max_tries {
+    // Only `from` is backed by a failed test, so only it can serve as a floor.
     invariant from == low or (low < from <= least and not passes(from - 1))
     invariant least - from <= high - low - tries
 

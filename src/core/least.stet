@@ -149,10 +149,7 @@ fn Least.ask_for_floor(edit self, heap: Snapshot, max_age: Epoch) -> Bool {
       @plan = tightened(plan)
       false
     }
-    :infeasible(report) => {
-      proof no_plan_gives_floor(heap, policy)
-      report.is_certain
-    }
+    :infeasible(report) => report.is_certain
   }
 }
 

@@ -37,7 +37,6 @@ fn rules_out_in(tasks: [Task], policy: Policy, unit: Int) -> Bool {
       load(rounded, schedule.epochs, epoch) <= allowed.budget_bytes
     } by {
       loads_round_down(tasks, rounded, schedule.epochs, epoch, unit, rest)
-      worth_grows(load(tasks, schedule.epochs, epoch), policy.budget_bytes, unit, rest)
     }
   }
 
@@ -58,20 +57,12 @@ spec fn worth_of(bytes: Int, unit: Int, rest: Int) -> Int {
   bytes / unit * (unit - rest) + max(bytes % unit - rest, 0)
 }
 
-proof fn worth_grows(less: Int, more: Int, unit: Int, rest: Int) {
-  require 0 <= less <= more, 0 <= rest < unit
-  claim worth_of(less, unit, rest) <= worth_of(more, unit, rest)
-
-  worths_add_up(less, more - less, unit, rest)
-}
-
 proof fn worths_add_up(a: Int, b: Int, unit: Int, rest: Int) {
   require a >= 0, b >= 0, 0 <= rest < unit
   claim worth_of(a, unit, rest) + worth_of(b, unit, rest) <= worth_of(a + b, unit, rest)
 
   spec carry = if a % unit + b % unit >= unit { 1 } else { 0 }
   prove (a + b) / unit == a / unit + b / unit + carry
-  prove (a + b) % unit == a % unit + b % unit - carry * unit
 }
 
 proof fn loads_round_down(
