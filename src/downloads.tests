@@ -118,3 +118,20 @@ test "an infeasible snapshot has its report's objects to download, and no retags
     expect ann.get("{plan}/retags.csv").status() == 409 and ann.get("{plan}/retags").status() == 409
   })
 }
+
+test "each download is an attachment that's named for its plan" {
+  snapshot = "start,end,tag,age\n0,64,1,0\n64,128,2,0\n"
+  with_team((ann, team) => {
+    (planned, reported) = (upload(ann, team, snapshot, 64, 2), upload(ann, team, snapshot, 63, 2))
+    (id, report_id) = (finished(ann, planned).text_at("id"), finished(ann, reported).text_at("id"))
+    for (path, name) in [
+      ("{planned}/retags.csv", "retags-{id}.csv"),
+      ("{planned}/retags.csv?epoch=2", "retags-{id}-epoch-2.csv"),
+      ("{planned}/snapshot.csv", "snapshot-{id}.csv"),
+      ("{reported}/report.csv", "report-{report_id}.csv"),
+    ] {
+      expect ann.get(path).header("content-disposition")
+        == "attachment; filename=\"{name}\"; filename*=UTF-8''{name}"
+    }
+  })
+}

@@ -131,6 +131,21 @@ test "a team can have 1,000 members" {
   })
 }
 
+test "logging out ends just that session" {
+  with_server(() => {
+    first = sign_up("ann")
+    login = anonymous().post("/login", "name=ann&password=ann+password", :form)
+    second = scenarios.as_user("ann").with_login(login)
+    expect second.get("/teams").status() == 200
+    expect second.post("/logout", "").status() == 204
+    expect second.get("/teams").status() == 401 and first.get("/teams").status() == 200
+  })
+}
+
+test "the health check needs no token" {
+  with_server(() => { expect anonymous().get("/healthz").status() == 200 })
+}
+
 test "an old session needs the password to delete the account" {
   with_server(() => {
     ann = sign_up("ann")

@@ -58,6 +58,31 @@ test "plans are listed in pages, newest first" {
   })
 }
 
+test "a page has from 1 to 200 plans, or from 1 to 10,000 retags" {
+  with_team((ann, team) => {
+    plan = upload(ann, team, two_objects, 64, 2)
+    _ = finished(ann, plan)
+    for (list, most) in [("{team}/plans", 200), ("{plan}/retags", 10_000)] {
+      expect [0, 1, most, most + 1].map(limit => ann.get("{list}?limit={limit}").status())
+        == [400, 200, 200, 400]
+    }
+  })
+}
+
+fn one_object_with_columns(extra: Int) -> Text {
+  names = List.filled_by(extra, i => ",c{i}").join("")
+  "start,end,tag,age{names}\n0,8,1,0{",".repeat(extra)}\n"
+}
+
+test "a snapshot can have 100 columns" {
+  with_team((ann, team) => {
+    expect rows_in(ann, upload(ann, team, one_object_with_columns(96), 8, 1)) == ["1,0x0,0x8,8,1,2"]
+    refused = post_snapshot(ann, team, one_object_with_columns(97), 8, 1)
+    expect refused.status() == 400 and refused.text_at("error") == "invalid_snapshot"
+    expect refused.text_at("message").starts_with("line 1: ")
+  })
+}
+
 test "a file that isn't a snapshot is told why" {
   with_team((ann, team) => {
     refused = post_snapshot(ann, team, "start,end,tag,age\n0,8,16,0\n")
@@ -106,6 +131,17 @@ test "the least budget gets a plan with its floor, and matches only itself" {
     other = upload(ann, team, five_objects, each(60, 1 << 48), 2)
     expect other != plan and finished(ann, other).text_at("status") == "planned"
     expect not ann.get(other).contains("wants_least") and not ann.get(other).contains("floor_bytes")
+  })
+}
+
+test "an object with tag 0 goes first, as an overdue one does, but isn't counted as overdue" {
+  snapshot = "start,end,tag,age\n0,8,0,0\n16,32,2,2\n48,80,3,3\n96,160,4,0\n"
+  with_team((ann, team) => {
+    plan = upload_least(ann, team, snapshot, 3)
+    expect finished(ann, plan).json_at("plan")
+      == `{"object_count":4,"total_bytes":120,"peak_bytes":64,"overdue_count":1,"floor_bytes":64}`
+    expect rows_in(ann, plan, "retags.csv?epoch=1")
+      == ["1,0x0,0x8,8,0,1", "1,0x10,0x20,16,2,4", "1,0x30,0x50,32,3,5"]
   })
 }
 
@@ -208,6 +244,14 @@ test "a replan is refused if it has a body, or a name that it doesn't know" {
     // An upload still ignores other names.
     expect ann.post("{team}/plans?budget_bytes=128&max_age=2&note=x", two_objects, :text).status()
       == 202
+  })
+}
+
+test "a replan's query is refused before its plan is looked for, and can't give a value twice" {
+  with_team((ann, team) => {
+    expect ann.post("{team}/plans/unknown/replan?budget=64", "").status() == 400
+    expect ann.post("{team}/plans/unknown/replan", "").status() == 404
+    expect ann.post("{upload(ann, team)}/replan?max_age=3&max_age=4", "").status() == 400
   })
 }
 

@@ -264,3 +264,33 @@ test "a heap that's nearly all one size has a floor within 1%, and a budget belo
     and advice.floor_bytes == floor
     and report.is_certain
 }
+
+fn heap_at_intervals(interval: Int, sizes: [Int]) -> Snapshot {
+  heap_of(List.filled_by(sizes.size, i => {
+    (u64(interval * i), u64(interval * i + sizes[i]), Tag(1 + i % 15), 0)
+  }))
+}
+
+// Expects the least budget to be exactly `bytes`, and one byte less to be ruled out.
+fn expect_exact_least(heap: Snapshot, max_age: Epoch, bytes: Budget) {
+  expect least_for(heap, max_age) == (bytes, bytes)
+  expect answer(heap, Goal { budget_bytes: bytes - 1, max_age })
+      is :infeasible(Report { reason: :no_room, is_certain: true, .. }, advice)
+    and advice == Advice { budget_bytes: bytes, floor_bytes: bytes, max_age: max_age + 1 }
+}
+
+test "a heap that has to be packed by its places gets the exact least budget" {
+  sizes =
+    List.filled_by(2_401, i => if i % 200 == 0 { 7 } else if i % 200 == 100 { 134 } else { 64 })
+  expect_exact_least(heap_at_intervals(256, sizes), 100, 1543)
+}
+
+test "a heap whose floor takes a long search gets the exact least budget" {
+  set_time_limit(2m)
+  sizes = [
+    400, 753, 1738, 3355, 2004, 1285, 1198, 1743, 2920, 1129,
+    3570, 3043, 3148, 3885, 1654, 3655, 2688, 2353, 2650,
+  ]
+
+  expect_exact_least(heap_at_intervals(4096, sizes), 5, 8645)
+}
