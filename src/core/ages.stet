@@ -2,6 +2,7 @@
 import ./bisect
 import ./bounds
 import ./clashes
+import ./effort
 import ./least
 import ./packing
 import ./planner
@@ -14,7 +15,7 @@ pub fn propose(heap: Snapshot, policy: Policy) -> Epoch? {
   claim if result is some(max_age) { max_age > policy.max_age }
 
   (low, too_high) = (policy.max_age + 1, max_epochs + 1)
-  if heap.unpinned.size <= least.max_exact_objects {
+  if heap.unpinned.size <= effort.max_exact_objects {
     return Epoch.of(bisect.least_passing(low, too_high, bisect.no_limit, max_age => {
       least.find(heap, max_age).is_within(policy.budget_bytes)
     }))
@@ -24,10 +25,10 @@ pub fn propose(heap: Snapshot, policy: Policy) -> Epoch? {
     packs_at_once(heap, Policy { ..policy, max_age })
   })
 
-  // The planner's slower ways may do with less, though on a large heap each try takes seconds.
-  max_tries = 500_000 / heap.unpinned.size
+  // The planner's slower ways may do with less.
+  max_tries = effort.age_tries(heap.unpinned.size)
   Epoch.of(bisect.least_passing(low, packed, max_tries, max_age => {
-    planner.answer(heap, Policy { ..policy, max_age }, least.steps_per_try) is :planned(_)
+    planner.answer(heap, Policy { ..policy, max_age }, effort.steps_per_try) is :planned(_)
   }))
 }
 

@@ -4,6 +4,7 @@ import ./balance
 import ./bisect { no_limit }
 import ./bounds
 import ./clashes
+import ./effort
 import ./floors { is_floor }
 import ./horizon
 import ./packing
@@ -22,12 +23,6 @@ pub data Least { floor_bytes: Int, plan: Plan? }
 pub fn Least.is_within(self, budget_bytes: Budget) -> Bool {
   @plan is some(plan) and plan.policy.budget_bytes <= budget_bytes
 }
-
-// With this many objects or fewer, no search gives up.
-pub const max_exact_objects = 8
-
-// The steps for each budget that's tried, where the planner has only one budget to spend them on.
-pub const steps_per_try = search.usual_max_steps / 16
 
 spec fn Least.is_true_of(self, heap: Snapshot, max_age: Epoch) -> Bool {
   has_floor(heap, max_age, @floor_bytes)
@@ -84,9 +79,14 @@ fn Least.raise_floor_by_rounding(edit self, heap: Snapshot, max_age: Epoch) {
   best = @plan?.policy else return
   usual_size = work.usual_size(work.tasks_for(heap, best))
   low = @floor_bytes
-  @floor_bytes = bisect.above_failing(low, best.budget_bytes, long_tries(heap), budget_bytes => {
-    not is_ruled_out_by_rounding(heap, Policy { budget_bytes, max_age }, usual_size)
-  })
+  @floor_bytes = bisect.above_failing(
+    low,
+    best.budget_bytes,
+    effort.floor_tries(heap.unpinned.size),
+    budget_bytes => {
+      not is_ruled_out_by_rounding(heap, Policy { budget_bytes, max_age }, usual_size)
+    },
+  )
 
   proof if @floor_bytes > low {
     no_plan_gives_floor(heap, Policy { budget_bytes: @floor_bytes - 1, max_age })
@@ -101,9 +101,6 @@ fn is_ruled_out_by_rounding(heap: Snapshot, policy: Policy, usual_size: ObjectSi
   rounding.rules_out(tasks, policy, usual_size)
 }
 
-// How many budgets a bisection may try. Up to 160,000 objects, that's enough for any range.
-fn long_tries(heap: Snapshot) -> Int { 8_000_000 / heap.unpinned.size }
-
 fn Least.lower_budget_by_places(edit self, heap: Snapshot) {
   claim every max_age: Epoch {
     if (old self).is_true_of(heap, max_age) { @is_true_of(heap, max_age) }
@@ -115,12 +112,11 @@ fn Least.lower_budget_by_places(edit self, heap: Snapshot) {
   settled = clashes.settle(work.tasks_for(heap, best), focus: 1)
   usual_size = work.usual_size(settled)
 
-  // A try looks at each epoch for each odd task, and sorts the rest.
-  steps = settled.count(task => task.size != usual_size) * best.max_age + 50 * settled.size
+  odd_count = settled.count(task => task.size != usual_size)
   budget_bytes = bisect.least_passing(
     @floor_bytes,
     best.budget_bytes,
-    1_000_000_000 / steps,
+    effort.places_tries(settled.size, odd_count, best.max_age),
     budget_bytes => {
       places.pack(settled, Policy { ..best, budget_bytes }, usual_size) is not none
     },
@@ -163,9 +159,14 @@ fn Least.raise_floor_by_search(edit self, heap: Snapshot, max_age: Epoch) {
 
   low = @floor_bytes + 1
   high = max(@plan?.policy.budget_bytes else max_budget_bytes, low)
-  @floor_bytes = bisect.above_failing(low, high, long_tries(heap), budget_bytes => {
-    not is_ruled_out_by_search(heap, Policy { budget_bytes, max_age })
-  })
+  @floor_bytes = bisect.above_failing(
+    low,
+    high,
+    effort.floor_tries(heap.unpinned.size),
+    budget_bytes => {
+      not is_ruled_out_by_search(heap, Policy { budget_bytes, max_age })
+    },
+  )
 
   proof if @floor_bytes > low {
     no_plan_gives_floor(heap, Policy { budget_bytes: @floor_bytes - 1, max_age })
@@ -207,11 +208,11 @@ fn narrowed(heap: Snapshot, max_age: Epoch) -> Least {
   // Packing is quick, so it goes first, and leaves a narrow range for the slower ways.
   settled = evenest(tasks, widest, floor_bytes)
   known.narrow(tasks, settled, max_tries: no_limit, max_steps: 0)
-  if tasks.size <= max_exact_objects {
+  if tasks.size <= effort.max_exact_objects {
     known.narrow(tasks, settled, max_tries: no_limit, max_steps: no_limit)
   } else {
     known.raise_floor(tasks)
-    known.narrow(tasks, settled, max_tries: 800_000 / tasks.size, max_steps: steps_per_try)
+    known.narrow(tasks, settled, effort.budget_tries(tasks.size), effort.steps_per_try)
   }
 
   as_found = clashes.settle_as(tasks, known.epochs)
@@ -254,8 +255,7 @@ fn Known.narrow(edit self, tasks: [Task], settled: [Task], max_tries: Int, max_s
     @policy.budget_bytes <= max(@floor_bytes, 1)
   }
 
-  // On a large heap, the last thousandth isn't worth the time.
-  slack = if tasks.size > 100_000 { @floor_bytes / 1_000 } else { 0 }
+  slack = effort.slack_bytes(tasks.size, @floor_bytes)
   var low = max(@floor_bytes, 1)
   for tries in 0..max_tries {
     invariant low >= 1 and @policy.budget_bytes - low <= max_budget_bytes - tries
