@@ -161,7 +161,7 @@ pub fn Plan.peak_bytes(self) -> Int {
 
 // The same retags, under any other budget that they fit in.
 pub fn Plan.with_budget(take self, budget_bytes: Budget) -> Plan {
-  require @peak_bytes() <= budget_bytes
+  proved require every epoch in 1..=@policy.max_age { bytes_in(@retags, epoch) <= budget_bytes }
   claim result.retags == old @retags and result.pinned == old @pinned
   claim result.policy == Policy { ..old @policy, budget_bytes }
 
