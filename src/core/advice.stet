@@ -31,12 +31,12 @@ pub fn answer(heap: Snapshot, goal: Goal) -> Answer {
 
   // Advice changes none of the planner's plans. It changes a report only by making it certain.
   claim if goal.budget_bytes is not none
-      and planner.answer(heap, goal.widest_policy()) is :planned(plan) {
+      and planner.decide(heap, goal.widest_policy()) is :planned(plan) {
     result is :planned(given, _) and given == plan
   }
 
   claim if result is :infeasible(report, advice) {
-    planner.answer(heap, goal.widest_policy()) is :infeasible(planners)
+    planner.decide(heap, goal.widest_policy()) is :infeasible(planners)
       and report == Report { ..planners, is_certain: planners.is_certain or report.is_certain }
       and report.is_true_of(heap, goal.widest_policy())
       and (if report.is_certain { has_no_plan(heap, goal.widest_policy()) })
@@ -60,7 +60,7 @@ pub fn answer(heap: Snapshot, goal: Goal) -> Answer {
 
   policy = goal.widest_policy()
   if goal.budget_bytes is none { return least_answer(heap, policy) }
-  report = match take planner.answer(heap, policy) {
+  report = match take planner.decide(heap, policy) {
     :planned(plan) => return :planned(plan, none)
     :infeasible(report) => report
   }
@@ -77,7 +77,7 @@ pub fn answer(heap: Snapshot, goal: Goal) -> Answer {
 fn least_answer(heap: Snapshot, widest: Policy) -> Answer {
   found = least.find(heap, widest.max_age)
   if found.plan is some(plan) { return :planned(plan, found.floor_bytes) }
-  :infeasible(report) = planner.answer(heap, widest) else panic("its plan would have been found")
+  :infeasible(report) = planner.decide(heap, widest) else panic("its plan would have been found")
   advised(heap, widest, report, found)
 }
 
@@ -107,7 +107,7 @@ fn working_age(heap: Snapshot, policy: Policy) -> Epoch? {
 
 // Whether `answer` gives a plan, when it's asked for this budget.
 pub fn gets_plan(heap: Snapshot, policy: Policy) -> Bool {
-  planner.answer(heap, policy) is :planned(_)
+  planner.decide(heap, policy) is :planned(_)
     or least.find(heap, policy.max_age).is_within(policy.budget_bytes)
 }
 

@@ -17,16 +17,16 @@ fn advice_for(heap: Snapshot, budget_bytes: Budget, max_age: Epoch) -> Advice {
 type SmallBudget = Int where 1 <= it <= 16
 type FewEpochs = Int where 1 <= it <= 4
 
-test "a small heap gets the planner's own answer, and its advised budget is exact" (
+test "a small heap gets the planner's own verdict, and its advised budget is exact" (
   rows: List<SmallObject>,
   budget_bytes: SmallBudget,
   max_age: FewEpochs,
 ) {
   (heap, policy) = (small_heap(rows.first_items(5)), Policy { budget_bytes, max_age })
   match answer(heap, Goal { budget_bytes, max_age }) {
-    :planned(plan, _) => expect planner.answer(heap, policy) == :planned(plan)
+    :planned(plan, _) => expect planner.decide(heap, policy) == :planned(plan)
     :infeasible(report, advice) => {
-      expect planner.answer(heap, policy) == :infeasible(report)
+      expect planner.decide(heap, policy) == :infeasible(report)
       expect advice.budget_bytes == advice.floor_bytes and advice.floor_bytes > budget_bytes
       expect is_planned(heap, advice.floor_bytes, max_age)
       expect not has_plan(heap, Policy { budget_bytes: advice.floor_bytes - 1, max_age })
@@ -66,7 +66,7 @@ test "a budget that the planner gives up on gets a plan, if it's no less than th
       :planned(plan, none) =
         answer(heap, Goal { budget_bytes, max_age: 20 }) else panic("it wasn't planned")
       expect plan.policy == policy and keeps_rules(heap, policy, plan.retags)
-      if planner.answer(heap, policy) is :infeasible(_) { rescued += 1 }
+      if planner.decide(heap, policy) is :infeasible(_) { rescued += 1 }
     }
   }
 

@@ -28,7 +28,7 @@ pub fn propose(heap: Snapshot, policy: Policy) -> Epoch? {
   // The planner's slower ways may do with less.
   max_tries = effort.age_tries(heap.unpinned.size)
   Epoch.of(bisect.least_passing(low, packed, max_tries, max_age => {
-    planner.answer(heap, Policy { ..policy, max_age }, effort.steps_per_try) is :planned(_)
+    planner.decide(heap, Policy { ..policy, max_age }, effort.steps_per_try) is :planned(_)
   }))
 }
 

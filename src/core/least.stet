@@ -33,7 +33,7 @@ pub fn find(heap: Snapshot, max_age: Epoch) -> Least {
   claim result.is_true_of(heap, max_age) and result.meets_floor_if_planned(heap, max_age)
   claim result.is_as_low_as(first_range(Problem(heap, max_age)))
   claim if result.plan is none {
-    planner.answer(heap, Policy { budget_bytes: max_budget_bytes, max_age }) is :infeasible(_)
+    planner.decide(heap, Policy { budget_bytes: max_budget_bytes, max_age }) is :infeasible(_)
   }
 
   problem = Problem(heap, max_age)
@@ -70,12 +70,12 @@ fn Problem.policy(self, budget_bytes: Budget) -> Policy {
 fn first_range(problem: Problem) -> Least {
   claim result.is_true_of(problem.heap, problem.max_age)
   claim (result.plan is none)
-    == (planner.answer(problem.heap, problem.policy(max_budget_bytes)) is :infeasible(_))
+    == (planner.decide(problem.heap, problem.policy(max_budget_bytes)) is :infeasible(_))
 
   (tasks, widest) = (problem.tasks, problem.policy(max_budget_bytes))
   floor_bytes = floors.find(tasks, problem.max_age)
   proof bounds_plans(problem, floor_bytes)
-  var found = match take planner.answer(problem.heap, widest) {
+  var found = match take planner.decide(problem.heap, widest) {
     :planned(plan) => Least { floor_bytes, plan: tightened(plan) }
     :infeasible(report) => {
       proof no_plan_gives_floor(problem.heap, widest)
@@ -251,7 +251,7 @@ fn Least.try_to_meet_floor(edit self, problem: Problem) -> FloorStatus {
 
   policy = problem.policy(Budget.of(@floor_bytes) else return :unknown)
   if @is_within(policy.budget_bytes) { return :met }
-  match take planner.answer(problem.heap, policy) {
+  match take planner.decide(problem.heap, policy) {
     :planned(plan) => {
       @plan = tightened(plan)
       :met
@@ -305,7 +305,7 @@ spec fn Least.is_as_low_as(self, other: Least) -> Bool {
 // If the planner has a plan for the floor, the floor is the budget.
 spec fn Least.meets_floor_if_planned(self, heap: Snapshot, max_age: Epoch) -> Bool {
   if 1 <= @floor_bytes <= max_budget_bytes
-      and planner.answer(heap, Policy { budget_bytes: @floor_bytes, max_age }) is :planned(_) {
+      and planner.decide(heap, Policy { budget_bytes: @floor_bytes, max_age }) is :planned(_) {
     @is_within(@floor_bytes)
   }
 }

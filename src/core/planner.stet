@@ -29,9 +29,10 @@ pub spec fn Report.is_true_of(self, heap: Snapshot, policy: Policy) -> Bool {
   }
 }
 
-pub type Answer = planned(Plan) | infeasible(Report)
+// A team gets `advice.answer`, which adds to this, and may have a plan where the planner gave up.
+pub type Verdict = planned(Plan) | infeasible(Report)
 
-pub fn answer(heap: Snapshot, policy: Policy, max_steps: Int = search.usual_max_steps) -> Answer {
+pub fn decide(heap: Snapshot, policy: Policy, max_steps: Int = search.usual_max_steps) -> Verdict {
   claim if result is :planned(plan) { plan.policy == policy and plan.is_for(heap) }
 
   // Nobody is told for certain that a snapshot is infeasible when it has a plan.

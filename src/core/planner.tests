@@ -5,7 +5,7 @@ import ./snapshot { Tag }
 // Returns the report's reason, its epoch and where its objects start.
 fn report_on(rows: [(Int, Tag, Int)], budget_bytes: Int, max_age: Int) -> (Reason, Int, List<u64>) {
   :infeasible(report) =
-    answer(packed_heap(rows), Policy { budget_bytes, max_age }) else panic("it was planned")
+    decide(packed_heap(rows), Policy { budget_bytes, max_age }) else panic("it was planned")
 
   expect report.is_certain
   (report.reason, report.epoch, report.objects.map(object => object.start))
@@ -13,7 +13,7 @@ fn report_on(rows: [(Int, Tag, Int)], budget_bytes: Int, max_age: Int) -> (Reaso
 
 fn epochs_for(rows: [(Int, Tag, Int)], budget_bytes: Int, max_age: Int) -> List<Epoch> {
   (heap, policy) = (packed_heap(rows), Policy { budget_bytes, max_age })
-  :planned(plan) = answer(heap, policy) else panic("it wasn't planned")
+  :planned(plan) = decide(heap, policy) else panic("it wasn't planned")
   expect keeps_rules(heap, policy, plan.retags)
   plan.retags.map(retag => retag.epoch)
 }
@@ -57,7 +57,7 @@ test "a plan is found where packing the largest first finds none" {
   expect epochs[0] != epochs[1]
 
   // A search that gives up doesn't claim that there's no plan.
-  cut_short = answer(packed_heap(rows), Policy { budget_bytes: 10, max_age: 2 }, max_steps: 3)
+  cut_short = decide(packed_heap(rows), Policy { budget_bytes: 10, max_age: 2 }, max_steps: 3)
   expect cut_short is :infeasible(Report { reason: :no_room, epoch: 2, is_certain: false, .. })
 }
 
@@ -70,7 +70,7 @@ test "a small heap gets a valid plan if there is one, and else a certain report"
   max_age: FewEpochs,
 ) {
   (heap, policy) = (small_heap(rows.first_items(5)), Policy { budget_bytes, max_age })
-  match answer(heap, policy) {
+  match decide(heap, policy) {
     :planned(plan) => expect keeps_rules(heap, policy, plan.retags)
     :infeasible(report) => expect report.is_certain and not has_plan(heap, policy)
   }
@@ -104,7 +104,7 @@ test "a heap of some thirty objects that only just has a plan is never ruled out
   var rng = random.new(seed)
   policy = Policy { budget_bytes: 20, max_age: 7 }
   heap = heap_with_plan(edit rng, policy)
-  match answer(heap, policy, max_steps: 100_000) {
+  match decide(heap, policy, max_steps: 100_000) {
     :planned(plan) => expect keeps_rules(heap, policy, plan.retags)
     :infeasible(report) => expect not report.is_certain
   }
@@ -114,7 +114,7 @@ test "the search is seldom cut short on those heaps" {
   var rng = random.new(1), planned = 0
   policy = Policy { budget_bytes: 20, max_age: 7 }
   for _ in 0..200 {
-    if answer(heap_with_plan(edit rng, policy), policy, max_steps: 100_000) is :planned(_) {
+    if decide(heap_with_plan(edit rng, policy), policy, max_steps: 100_000) is :planned(_) {
       planned += 1
     }
   }
@@ -127,20 +127,20 @@ test "50,000 objects are reported for their clashes, and planned once the budget
   heap =
     packed_heap(List.filled_by(50_000, _ => (16 * (1 + rng.below(64)), Tag(1 + rng.below(15)), 0)))
   :infeasible(report) =
-    answer(heap, Policy { budget_bytes: 600_000, max_age: 100 }) else panic("it was planned")
+    decide(heap, Policy { budget_bytes: 600_000, max_age: 100 }) else panic("it was planned")
   expect report.reason is :clashes and report.epoch == 1 and report.is_certain
 
   needed = report.objects.sum(object => object.size())
-  expect answer(heap, Policy { budget_bytes: needed, max_age: 100 }) is :planned(_)
-  expect answer(heap, Policy { budget_bytes: needed - 1, max_age: 100 }) == :infeasible(report)
+  expect decide(heap, Policy { budget_bytes: needed, max_age: 100 }) is :planned(_)
+  expect decide(heap, Policy { budget_bytes: needed - 1, max_age: 100 }) == :infeasible(report)
 }
 
 test "50,000 objects find no room for certain, until the budget holds one more in each epoch" {
   heap = packed_heap(List.filled_by(50_000, i => (48, Tag(1 + i % 15), 0)))
-  expect answer(heap, Policy { budget_bytes: 167 * 48, max_age: 300 }) is :planned(_)
+  expect decide(heap, Policy { budget_bytes: 167 * 48, max_age: 300 }) is :planned(_)
 
   :infeasible(report) =
-    answer(heap, Policy { budget_bytes: 167 * 48 - 1, max_age: 300 }) else panic("it was planned")
+    decide(heap, Policy { budget_bytes: 167 * 48 - 1, max_age: 300 }) else panic("it was planned")
   expect report.reason is :no_room and report.is_certain
   expect report.epoch == 300 and report.objects.size == 50_000 - 166 * 300
 }
@@ -153,7 +153,7 @@ test "a mixed heap is planned on a budget that's 0.1% over its average" {
   )
   average = rows.sum(row => row.0) / 20
   policy = Policy { budget_bytes: average + average / 1000, max_age: 20 }
-  expect answer(packed_heap(rows), policy) is :planned(_)
+  expect decide(packed_heap(rows), policy) is :planned(_)
 }
 
 test "a heap with no small objects to fill the gaps is planned on 0.2% over its average" {
@@ -182,7 +182,7 @@ test "a plan is found when some clashes have to be settled one way, and some the
   }
 
   policy = Policy { budget_bytes: each(1_270_000, 1_030_000), max_age: 10 }
-  expect answer(packed_heap(rows), policy) is :planned(_)
+  expect decide(packed_heap(rows), policy) is :planned(_)
 }
 
 // Returns a heap that's all runs of one tag, in which objects that can wait take turns with larger
@@ -219,7 +219,7 @@ test "a heap that's full of clashes is planned on 3% more than a known plan take
   var rng = random.new(each(0..10))
   (heap, known_bytes) = heap_of_runs(edit rng, each(30, 300, 3_000), each(2, 3, 4))
   policy = Policy { budget_bytes: known_bytes + known_bytes * 3 / 100, max_age: 100 }
-  expect answer(heap, policy, max_steps: 100_000) is :planned(_)
+  expect decide(heap, policy, max_steps: 100_000) is :planned(_)
 }
 
 test "an object that shares a pinned neighbor's tag goes first, however large it is" {
@@ -230,13 +230,13 @@ test "an object that shares a pinned neighbor's tag goes first, however large it
     (18, 19, 1, 0, false),
   ])
   policy = Policy { budget_bytes: 17, max_age: 9 }
-  :planned(plan) = answer(heap, policy) else panic("it wasn't planned")
+  :planned(plan) = decide(heap, policy) else panic("it wasn't planned")
   expect keeps_rules(heap, policy, plan.retags)
   expect plan.retags.map(retag => retag.epoch == 1) == [true, true, false]
 
   // It's a clash, and doesn't make the object due.
-  expect answer(heap, Policy { ..policy, budget_bytes: 16 })
+  expect decide(heap, Policy { ..policy, budget_bytes: 16 })
     == :infeasible(Report { reason: :clashes, epoch: 1, objects: copy heap.unpinned[..2] })
-  expect answer(heap, Policy { ..policy, budget_bytes: 8 })
+  expect decide(heap, Policy { ..policy, budget_bytes: 8 })
     == :infeasible(Report { reason: :too_large, epoch: 9, objects: [heap.unpinned[0]] })
 }
