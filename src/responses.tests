@@ -1,6 +1,6 @@
 import random
 import ./core/heaps { packed_heap }
-import ./core/planner { Reason }
+import ./core/obstacles { Reason }
 import ./core/snapshot { Goal, Policy, Snapshot, Tag }
 import ./summary
 

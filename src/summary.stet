@@ -1,8 +1,8 @@
 // Plans a snapshot, and puts the answer in the form that's saved.
 import csv
 import ./core/advice { Advice }
+import ./core/obstacles { Reason, Report }
 import ./core/plan { Plan }
-import ./core/planner { Reason, Report }
 import ./core/snapshot { Goal, Object, Snapshot, address_text }
 import ./retag_rows { RetagBatch }
 

@@ -1,8 +1,9 @@
 // What a team is told: a plan, or else a report with what would work.
 import ./ages
 import ./least { Least }
+import ./obstacles { Report }
 import ./plan { Plan, has_floor, has_no_plan, no_plan_gives_floor }
-import ./planner { Report }
+import ./planner
 import ./snapshot { Budget, Epoch, Goal, Policy, Snapshot, max_budget_bytes }
 
 // With the same `max_age`, `budget_bytes` would get a plan, and nothing below `floor_bytes` could.

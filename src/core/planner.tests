@@ -1,5 +1,6 @@
 import random
 import ./heaps { SmallObject, has_plan, keeps_rules, packed_heap, pinned_heap, small_heap }
+import ./obstacles { Reason }
 import ./snapshot { Tag }
 
 // Returns the report's reason, its epoch and where its objects start.
