@@ -1,13 +1,9 @@
 // The least `max_age` that can be found to get a plan with a given budget.
 import ./bisect
-import ./bounds
-import ./clashes
 import ./effort
 import ./least
-import ./packing
 import ./planner
 import ./snapshot { Epoch, Policy, Snapshot, max_epochs }
-import ./work
 
 // Looks above the policy's own `max_age`. What it proposes should get a plan, but is yet to be
 // checked.
@@ -22,7 +18,7 @@ pub fn propose(heap: Snapshot, policy: Policy) -> Epoch? {
   }
 
   packed = bisect.least_passing(low, too_high, bisect.no_limit, max_age => {
-    packs_at_once(heap, Policy { ..policy, max_age })
+    planner.packs_at_once(heap, Policy { ..policy, max_age })
   })
 
   // The planner's slower ways may do with less.
@@ -30,16 +26,4 @@ pub fn propose(heap: Snapshot, policy: Policy) -> Epoch? {
   Epoch.of(bisect.least_passing(low, packed, max_tries, max_age => {
     planner.decide(heap, Policy { ..policy, max_age }, effort.steps_per_try) is :planned(_)
   }))
-}
-
-// Whether the planner's first packing has room for everything.
-fn packs_at_once(heap: Snapshot, policy: Policy) -> Bool {
-  tasks = work.tasks_for(heap, policy)
-  var settled = clashes.settle(tasks, focus: 1)
-  if bounds.first_overload(settled, policy) is some(epoch) {
-    settled = clashes.settle(tasks, focus: epoch)
-  }
-
-  bounds.first_overload(settled, policy) is none
-    and packing.pack(settled, policy).left_over.is_empty()
 }

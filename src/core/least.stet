@@ -210,9 +210,7 @@ fn Least.spread(edit self, problem: Problem) {
   plan = @plan.take() else panic("there's a plan")
   proof schedule.plan_fits(plan, problem.heap, problem.tasks)
   (policy, epochs) = (plan.policy, plan.retags.map(retag => retag.epoch))
-  as_found = clashes.settle_as(problem.tasks, epochs)
-  proof clashes.settled_fit(problem.tasks, as_found, policy, epochs)
-  @plan = tightened(planner.spread_plan(problem.heap, policy, as_found, epochs))
+  @plan = tightened(planner.settle_and_spread(problem.heap, policy, problem.tasks, epochs))
 }
 
 // Bisects by the packer for heaps that are nearly all one size.

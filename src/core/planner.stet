@@ -6,9 +6,9 @@ import ./obstacles { Report }
 import ./packing { Packing }
 import ./plan { Plan, has_no_plan }
 import ./repair
-import ./schedule { Schedule, are_in_budget, are_in_time, fits }
+import ./schedule { are_in_budget, are_in_time, fits }
 import ./search
-import ./snapshot { Epoch, Object, Policy, Snapshot }
+import ./snapshot { Epoch, Policy, Snapshot }
 import ./work { Task }
 
 // A team gets `advice.answer`, which adds to this, and may have a plan where the planner gave up.
@@ -32,15 +32,10 @@ pub fn decide(heap: Snapshot, policy: Policy, max_steps: Int = search.usual_max_
 
   // From here on, clashes with pinned objects count too. Every plan still fits these tasks.
   tasks = work.hurried_by_pins(by_age, heap)
-  proof schedule.rules_out_plans(heap, policy, tasks)
-
-  // Keep the first epoch as light as possible, unless that overloads a later one.
-  var settled = clashes.settle(tasks, focus: 1)
-  if bounds.first_overload(settled, policy) is some(epoch) {
-    settled = clashes.settle(tasks, focus: epoch)
-    if obstacles.too_much_with_clashes(heap, policy, tasks, settled, epoch) is some(report) {
-      return :infeasible(report)
-    }
+  (settled, overloaded) = first_settling(tasks, policy)
+  if overloaded is some(epoch)
+      and obstacles.too_much_with_clashes(heap, policy, tasks, settled, epoch) is some(report) {
+    return :infeasible(report)
   }
 
   packed = packing.pack(settled, policy)
@@ -48,28 +43,62 @@ pub fn decide(heap: Snapshot, policy: Policy, max_steps: Int = search.usual_max_
     return :planned(spread_plan(heap, policy, settled, packed.epochs))
   }
 
-  left_over = obstacles.no_room(heap, policy, tasks, settled, packed)
-  if bounds.are_too_coarse(tasks, policy) { return :infeasible(left_over) }
+  report = obstacles.no_room(heap, policy, tasks, settled, packed)
+  match take try_harder(heap, policy, tasks, settled, packed, max_steps) {
+    :found(plan) => :planned(plan)
+    :impossible => :infeasible(report)
+    :gave_up => :infeasible(Report { ..report, is_certain: false })
+  }
+}
 
+// Whether the packing that `decide` begins with has room for everything, so that there's a plan.
+pub fn packs_at_once(heap: Snapshot, policy: Policy) -> Bool {
+  (settled, _) = first_settling(work.tasks_for(heap, policy), policy)
+  bounds.first_overload(settled, policy) is none
+    and packing.pack(settled, policy).left_over.is_empty()
+}
+
+// Settles the clashes so that epoch 1 is as light as it can be. If that overloads an epoch, it
+// settles them for that one instead, and returns it too.
+fn first_settling(tasks: [Task], policy: Policy) -> (List<Task>, Epoch?) {
+  lightest = clashes.settle(tasks, focus: 1)
+  epoch = bounds.first_overload(lightest, policy) else return (lightest, none)
+  (clashes.settle(tasks, focus: epoch), epoch)
+}
+
+type Finding = found(Plan) | impossible | gave_up
+
+// The slower ways, for when packing `settled` has left some tasks over.
+fn try_harder(
+  heap: Snapshot,
+  policy: Policy,
+  tasks: [Task],
+  settled: [Task],
+  packed: Packing,
+  max_steps: Int,
+) -> Finding {
+  proved require work.stand_for(tasks, heap, policy) and clashes.are_settled(settled, tasks)
+  proved require are_in_time(settled, policy, packed.epochs)
+  claim if result is :found(plan) { plan.policy == policy and plan.is_for(heap) }
+  claim if result is :impossible { has_no_plan(heap, policy) }
+
+  proof schedule.rules_out_plans(heap, policy, tasks)
+  if bounds.are_too_coarse(tasks, policy) { return :impossible }
   if repaired(settled, policy, packed, max_steps) is some(epochs) {
-    return :planned(spread_plan(heap, policy, settled, epochs))
+    return :found(spread_plan(heap, policy, settled, epochs))
   }
 
   if tasks.any(task => task.clashes) {
-    settled = balance.settle(tasks, policy)
-    if repaired(settled, policy, packing.pack(settled, policy), max_steps) is some(epochs) {
-      return :planned(spread_plan(heap, policy, settled, epochs))
+    balanced = balance.settle(tasks, policy)
+    if repaired(balanced, policy, packing.pack(balanced, policy), max_steps) is some(epochs) {
+      return :found(spread_plan(heap, policy, balanced, epochs))
     }
   }
 
   match take search.run(tasks, policy, max_steps) {
-    :found(epochs) => {
-      settled = clashes.settle_as(tasks, epochs)
-      proof clashes.settled_fit(tasks, settled, policy, epochs)
-      :planned(spread_plan(heap, policy, settled, epochs))
-    }
-    :impossible => :infeasible(left_over)
-    :gave_up => :infeasible(Report { ..left_over, is_certain: false })
+    :found(epochs) => :found(settle_and_spread(heap, policy, tasks, epochs))
+    :impossible => :impossible
+    :gave_up => :gave_up
   }
 }
 
@@ -92,12 +121,22 @@ fn repair_tries(tasks: [Task], max_steps: Int) -> Int {
   min(max_steps / 4, 1_000 * tasks.size * tasks.size)
 }
 
-pub fn spread_plan(
+// Evens out epochs that fit, and leaves each clash settled as they have it.
+pub fn settle_and_spread(
   heap: Snapshot,
   policy: Policy,
-  settled: [Task],
+  tasks: [Task],
   take epochs: List<Epoch>,
 ) -> Plan {
+  proved require work.stand_for(tasks, heap, policy) and fits(tasks, policy, epochs)
+  claim result.policy == policy and result.is_for(heap)
+
+  settled = clashes.settle_as(tasks, epochs)
+  proof clashes.settled_fit(tasks, settled, policy, epochs)
+  spread_plan(heap, policy, settled, epochs)
+}
+
+fn spread_plan(heap: Snapshot, policy: Policy, settled: [Task], take epochs: List<Epoch>) -> Plan {
   proved require are_settled_for(settled, heap, policy)
   proved require are_in_time(settled, policy, epochs) and are_in_budget(settled, policy, epochs)
   claim result.policy == policy and result.is_for(heap)
@@ -115,7 +154,7 @@ pub fn spread_plan(
   Plan(heap, policy, epochs) else panic("the schedulers keep the rules")
 }
 
-pub spec fn are_settled_for(settled: [Task], heap: Snapshot, policy: Policy) -> Bool {
+spec fn are_settled_for(settled: [Task], heap: Snapshot, policy: Policy) -> Bool {
   any tasks: List<Task> {
     work.stand_for(tasks, heap, policy) and clashes.are_settled(settled, tasks)
   }

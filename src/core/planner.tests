@@ -77,6 +77,15 @@ test "a small heap gets a valid plan if there is one, and else a certain report"
   }
 }
 
+test "a heap that packs at once gets a plan with no steps spent on searching" (
+  rows: List<SmallObject>,
+  budget_bytes: SmallBudget,
+  max_age: FewEpochs,
+) {
+  (heap, policy) = (small_heap(rows.first_items(8)), Policy { budget_bytes, max_age })
+  if packs_at_once(heap, policy) { expect decide(heap, policy, max_steps: 0) is :planned(_) }
+}
+
 // Returns a heap that has a plan with no byte to spare, since each epoch's budget was cut into
 // objects that can wait until then. Some of those from epoch 1 clash with a neighbor.
 fn heap_with_plan(edit rng: random.Rng, policy: Policy) -> Snapshot {
