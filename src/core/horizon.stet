@@ -1,6 +1,5 @@
 // A search that leaves out the epochs that a few tasks can't need. The plain one steps through
 // them all, so with thousands of epochs it may give up on just eight tasks.
-import ./pruning
 import ./schedule { Schedule, fits, load, none_fits }
 import ./search { Outcome }
 import ./snapshot { Policy }
@@ -56,7 +55,7 @@ proof fn fits_sooner(tasks: [Task], sooner: [Task], policy: Policy, epochs: [Int
 
     // The other tasks are too few to fill every epoch up to the horizon.
     pigeonhole(range_list(1, empty), epoch => epoch, epochs.without(i))
-    pruning.moves_load(tasks, epochs, i, empty, epochs[i])
+    schedule.moves_load(tasks, epochs, i, empty, epochs[i])
     moved = epochs.with_item_at(i, empty)
     fits_sooner(tasks, sooner, policy, moved, count - 1)
   }

@@ -1,6 +1,5 @@
 // Fast ways to give tasks their epochs. These look at sizes and deadlines, and not at clashes.
 import ./epoch_loads { EpochLoads }
-import ./pruning
 import ./schedule { are_in_budget, are_in_time, load }
 import ./snapshot { Epoch, Policy }
 import ./work { Task, largest_first }
@@ -55,7 +54,7 @@ pub fn pack(tasks: [Task], policy: Policy) -> Packing {
       prove every other in 1..=policy.max_age {
         loads.load(other) == load(tasks, placed.with_item_at(i, epoch), other)
       } by {
-        pruning.moves_load(tasks, placed, i, epoch, other)
+        schedule.moves_load(tasks, placed, i, epoch, other)
       }
 
       spec placed = placed.with_item_at(i, epoch)
@@ -126,7 +125,7 @@ pub fn spread(tasks: [Task], policy: Policy, edit epochs: List<Epoch>) {
         prove every epoch in 1..=policy.max_age {
           loads.load(epoch) == load(tasks, epochs, epoch)
         } by {
-          pruning.moves_load(tasks, before, i, epochs[i], epoch)
+          schedule.moves_load(tasks, before, i, epochs[i], epoch)
         }
       }
 

@@ -4,7 +4,7 @@
 //
 // `placed` has an epoch for each task, or 0 if it has none yet.
 import ./bounds { units_in }
-import ./schedule { Schedule, fits, load }
+import ./schedule { Schedule, fits, load, moves_load }
 import ./snapshot { Policy }
 import ./work { Task }
 
@@ -148,15 +148,6 @@ spec fn mirrored(placed: [Int], epochs: [Int], first: Int) -> [Int] {
 
   range_list(0, epochs.size)
     .map(i => if placed[i] == 0 { exchanged(epochs[i], first) } else { epochs[i] })
-}
-
-// How an epoch's load changes when the task `i` moves to the epoch `to`.
-pub proof fn moves_load(tasks: [Task], placed: [Int], i: Int, to: Int, epoch: Int) {
-  require 0 <= i < tasks.size == placed.size
-  claim load(tasks, placed.with_item_at(i, to), epoch)
-    == load(tasks, placed, epoch)
-      + (if to == epoch { tasks[i].size } else { 0 })
-      - (if placed[i] == epoch { tasks[i].size } else { 0 })
 }
 
 pub proof fn moves_commitment(tasks: [Task], placed: [Int], i: Int, to: Int, last: Int) {

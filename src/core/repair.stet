@@ -1,7 +1,6 @@
 // Mends a schedule that's a little over the budget, by moving and swapping tasks at random. Unlike
 // the search, this can't show that there's no plan, but it finds one among many more tasks.
 import random
-import ./pruning
 import ./schedule { are_in_budget, are_in_time, load }
 import ./snapshot { Epoch, Policy }
 import ./work { Task }
@@ -51,9 +50,9 @@ pub fn run(tasks: [Task], policy: Policy, edit epochs: List<Epoch>, max_tries: I
     epochs[i] = to
     if other is some(j) { epochs[j] = from }
     prove every epoch in 1..=policy.max_age { loads[epoch] == load(tasks, epochs, epoch) } by {
-      pruning.moves_load(tasks, unmoved, i, to, epoch)
+      schedule.moves_load(tasks, unmoved, i, to, epoch)
       if other is some(j) {
-        pruning.moves_load(tasks, unmoved.with_item_at(i, to), j, from, epoch)
+        schedule.moves_load(tasks, unmoved.with_item_at(i, to), j, from, epoch)
       }
     }
   }

@@ -43,6 +43,15 @@ pub spec fn load(tasks: [Task], epochs: [Int], epoch: Int) -> Int {
   range_list(0, tasks.size).sum(i => if epochs[i] == epoch { tasks[i].size } else { 0 })
 }
 
+// How an epoch's load changes when the task `i` moves to the epoch `to`.
+pub proof fn moves_load(tasks: [Task], placed: [Int], i: Int, to: Int, epoch: Int) {
+  require 0 <= i < tasks.size == placed.size
+  claim load(tasks, placed.with_item_at(i, to), epoch)
+    == load(tasks, placed, epoch)
+      + (if to == epoch { tasks[i].size } else { 0 })
+      - (if placed[i] == epoch { tasks[i].size } else { 0 })
+}
+
 pub spec fn of_plan(plan: Plan) -> [Int] { plan.retags.map(retag => Int(retag.epoch)) }
 
 pub proof fn plan_fits(plan: Plan, heap: Snapshot, tasks: [Task]) {

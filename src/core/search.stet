@@ -131,7 +131,7 @@ fn Search.try_next_epoch(edit self, depth: Int) -> Bool {
           == committed(@tasks, placed, other) + if to <= other < deadline { size } else { 0 }
     }
   } by {
-    pruning.moves_load(@tasks, placed, i, to, other)
+    schedule.moves_load(@tasks, placed, i, to, other)
     pruning.moves_commitment(@tasks, placed, i, to, other)
   }
 

@@ -1,7 +1,8 @@
 // A snapshot as the schedulers see it: a task for each unpinned object, at that object's position.
 import ./snapshot { Epoch, ObjectSize, Policy, Snapshot, max_object_bytes }
 
-// A task's size is its object's, except where a bound has rounded it down.
+// What a task counts for. That's its object's bytes, except in the copies that are made to weigh
+// tasks another way: `rounding` puts a rounded worth here, and `balance.priced` a price.
 type TaskSize = Int where 0 <= it <= max_object_bytes
 
 // If a task `clashes` with the one before it, one of the two has to be done in epoch 1.
