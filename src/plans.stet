@@ -10,6 +10,7 @@ import server/saved_state { Tx }
 import server/verbs { Verbs }
 import ./access { Viewer }
 import ./core/snapshot { Budget, Epoch, Goal, Object, max_budget_bytes }
+import ./core/snapshot_csv
 import ./responses { PlanResponse }
 import ./state { database, State, Upload }
 import ./workers
@@ -72,7 +73,7 @@ fn create(
     viewer.team_id() == team_id
       and goal.budget_bytes == query.budget_bytes.bytes
       and goal.max_age == query.max_age
-      and any snapshot.parse(parsed_bytes, _) returned parsed {
+      and any snapshot_csv.parse(parsed_bytes, _) returned parsed {
         parsed_bytes == body.bytes and parsed.has_just(objects)
       }
   }
@@ -233,7 +234,7 @@ fn matching_plan(state: State, viewer: Viewer, uploaded: Upload) -> Text? {
 type Reading = valid(Frozen<List<Object>>) | invalid(Text)
 
 fn read_snapshot(contents: [u8]) -> Reading {
-  heap = snapshot.parse(contents) catch snapshot.Invalid(e) { return :invalid(e.message) }
+  heap = snapshot_csv.parse(contents) catch snapshot.Invalid(e) { return :invalid(e.message) }
   :valid(Frozen.of(heap.into_objects()))
 }
 

@@ -581,7 +581,7 @@ test "an upload is matched to an earlier build's plan only if that's known to ha
   earlier = Upload { at: tx.now, goal, snapshot: file, object_count: 3, were_pins_read }
   state.uploads.put(("red", "old"), Private("red", earlier))
 
-  objects = snapshot.parse(text).into_objects()
+  objects = snapshot_csv.parse(text).into_objects()
   id = submit(edit state, edit tx, viewer, file, objects, goal).id
   expect (id == "old") == were_pins_read
   expect submit(edit state, edit tx, viewer, file, objects, goal).id == id
@@ -599,7 +599,7 @@ const some_files: List<Text> = [small_heap, three_objects, "start,end,tag,age,pi
 fn put_earlier_plan(edit state: State, id: Str, left: Left, text: Str, max_age: Epoch) -> Bool {
   var tx = saved_state.fake_tx("ann", Moment.epoch())
   objects = if left is :with_pins {
-    snapshot.parse(text).into_objects()
+    snapshot_csv.parse(text).into_objects()
   } else {
     upgrades.without_pins(text)
   }
@@ -635,7 +635,7 @@ test "whatever earlier builds left, a request gets a plan of its file's objects,
     (id, file) = match asking {
       :upload(file, max_age) => {
         (stored, objects) =
-          (fake_file(some_files[file]), snapshot.parse(some_files[file]).into_objects())
+          (fake_file(some_files[file]), snapshot_csv.parse(some_files[file]).into_objects())
         (submit(edit state, edit tx, viewer, stored, objects, Goal { ..goal, max_age }).id, file)
       }
       :replan(at, max_age) => {
@@ -651,7 +651,7 @@ test "whatever earlier builds left, a request gets a plan of its file's objects,
       }
     }
 
-    expect viewer.objects(state, id) == snapshot.parse(some_files[file]).into_objects()
+    expect viewer.objects(state, id) == snapshot_csv.parse(some_files[file]).into_objects()
     known.push((id, file, true))
   }
 }
@@ -664,7 +664,7 @@ test "pinned objects count toward the team's ten million" {
     edit tx,
     viewer,
     fake_file(),
-    snapshot.parse(small_heap).into_objects(),
+    snapshot_csv.parse(small_heap).into_objects(),
     goal,
   )
   expect state.uploads.sum_by(it => it.objects_by_team, "red") == 3

@@ -9,6 +9,7 @@ import server/scenarios { TestClient, start }
 import server/verbs { Verbs }
 import ./client { create_team, finished, replanned, sign_up, upload }
 import ./core/snapshot { Budget, Epoch, Goal, Object, Snapshot }
+import ./core/snapshot_csv
 import ./main
 import ./state { database, Outcome, Upload }
 import ./summary
@@ -18,7 +19,7 @@ with scenarios
 
 // The objects as they were read before there was a column "pinned".
 pub fn without_pins(contents: [u8]) -> List<Object> {
-  snapshot.parse(contents.replace("pinned", "ignored")).into_objects()
+  snapshot_csv.parse(contents.replace("pinned", "ignored")).into_objects()
 }
 
 data OldQuery is http.Query { budget_bytes: Budget, max_age: Epoch, is_finished: Bool }
