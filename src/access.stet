@@ -4,7 +4,8 @@ import error
 import server/http
 import server/private_rows { Private, Reader }
 import server/saved_state { Tx }
-import ./core/snapshot { Goal, Object }
+import ./core/policy { Goal }
+import ./core/snapshot { Object }
 import ./retag_rows { RetagBatch }
 import ./state { Outcome, PlanKey, State, Team, Upload, objects_per_batch }
 

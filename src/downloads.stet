@@ -8,7 +8,8 @@ import server/private_rows { Private }
 import server/sheets
 import server/verbs { Verbs }
 import ./access { Viewer }
-import ./core/snapshot { Epoch, address_text }
+import ./core/policy { Epoch }
+import ./core/snapshot { address_text }
 import ./retag_rows { Page, Row, Selection }
 import ./state { database, Outcome, State }
 

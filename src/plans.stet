@@ -9,7 +9,8 @@ import server/rules
 import server/saved_state { Tx }
 import server/verbs { Verbs }
 import ./access { Viewer }
-import ./core/snapshot { Budget, Epoch, Goal, Object, max_budget_bytes }
+import ./core/policy { Budget, Epoch, Goal, max_budget_bytes }
+import ./core/snapshot { Object }
 import ./core/snapshot_csv
 import ./responses { PlanResponse }
 import ./state { database, State, Upload }

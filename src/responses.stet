@@ -1,7 +1,8 @@
 // A plan as clients see it. An address is text, since many JSON readers would round it.
 import json { Json }
 import ./core/advice { Advice }
-import ./core/snapshot { Budget, Object, address_text, max_budget_bytes }
+import ./core/policy { Budget, max_budget_bytes }
+import ./core/snapshot { Object, address_text }
 import ./state { Outcome, Upload }
 import ./summary { PlanSummary, ReportSummary }
 

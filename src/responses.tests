@@ -1,7 +1,8 @@
 import random
 import ./core/heaps { packed_heap }
 import ./core/obstacles { Reason }
-import ./core/snapshot { Goal, Policy, Snapshot, Tag }
+import ./core/policy { Goal, Policy }
+import ./core/snapshot { Snapshot, Tag }
 import ./summary
 
 test "a report's explanation says whether a plan may exist" {

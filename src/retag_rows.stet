@@ -1,7 +1,7 @@
 // A finished plan as it's saved: a row for each retag, in order of epoch and then address. The rows
 // are kept in batches, so that one epoch can be read without the rest.
 import ./core/plan { Plan, Retag }
-import ./core/snapshot { Epoch }
+import ./core/policy { Epoch }
 
 pub const batch_size = 2_000
 

@@ -1,4 +1,5 @@
-import ./core/snapshot { Epoch, Object, Policy, Snapshot }
+import ./core/policy { Epoch, Policy }
+import ./core/snapshot { Object, Snapshot }
 
 test "retags read back in order of epoch and then address, at the largest values" {
   last = u64.max_value()

@@ -3,7 +3,8 @@ import server/attachments { File }
 import server/private_rows { Private }
 import server/saved_state { Tx }
 import server/store
-import ./core/snapshot { Goal, Object }
+import ./core/policy { Goal }
+import ./core/snapshot { Object }
 import ./retag_rows { RetagBatch, Row }
 import ./summary { Summary }
 

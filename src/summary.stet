@@ -3,7 +3,8 @@ import csv
 import ./core/advice { Advice }
 import ./core/obstacles { Reason, Report }
 import ./core/plan { Plan }
-import ./core/snapshot { Goal, Object, Snapshot, address_text }
+import ./core/policy { Goal }
+import ./core/snapshot { Object, Snapshot, address_text }
 import ./retag_rows { RetagBatch }
 
 // `:failed` means that the server couldn't finish, and says nothing about the snapshot.

@@ -8,7 +8,8 @@ import server/saved_state
 import server/scenarios { TestClient, start }
 import server/verbs { Verbs }
 import ./client { create_team, finished, replanned, sign_up, upload }
-import ./core/snapshot { Budget, Epoch, Goal, Object, Snapshot }
+import ./core/policy { Budget, Epoch, Goal }
+import ./core/snapshot { Object, Snapshot }
 import ./core/snapshot_csv
 import ./main
 import ./state { database, Outcome, Upload }

@@ -2,9 +2,9 @@ import io
 import server/members
 import server/scenarios { TestClient, checkpoint, kill, set_disk_fault, start, stored_rows, wait }
 import ./client { create_team, finished, post_snapshot, replanned, sign_up, upload, with_team }
+import ./core/policy { Goal }
 import ./main
 import ./plans { add_routes }
-import ./core/snapshot { Goal }
 import ./state { Upload }
 
 with scenarios

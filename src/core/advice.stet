@@ -4,7 +4,8 @@ import ./least { Least }
 import ./obstacles { Report }
 import ./plan { Plan, has_floor, has_no_plan, no_plan_gives_floor }
 import ./planner
-import ./snapshot { Budget, Epoch, Goal, Policy, Snapshot, max_budget_bytes }
+import ./policy { Budget, Epoch, Goal, Policy, max_budget_bytes }
+import ./snapshot { Snapshot }
 
 // With the same `max_age`, `budget_bytes` would get a plan, and nothing below `floor_bytes` could.
 // With the same budget, `max_age` would get one.

@@ -3,7 +3,8 @@ import ./bisect
 import ./effort
 import ./least
 import ./planner
-import ./snapshot { Epoch, Policy, Snapshot, max_epochs }
+import ./policy { Epoch, Policy, max_epochs }
+import ./snapshot { Snapshot }
 
 // Looks above the policy's own `max_age`. What it proposes should get a plan, but is yet to be
 // checked.

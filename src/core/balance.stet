@@ -4,7 +4,8 @@
 // An epoch's pace is the bytes that are due by then, divided among the epochs up to it. No budget
 // below the highest pace has a plan, so this lowers the highest.
 import ./clashes
-import ./snapshot { Epoch, Policy, max_object_bytes }
+import ./policy { Epoch, Policy }
+import ./snapshot { max_object_bytes }
 import ./work { Task }
 
 // The last level aims for a gain of 1/256.

@@ -1,4 +1,5 @@
-import ./snapshot { Epoch, ObjectSize }
+import ./policy { Epoch }
+import ./snapshot { ObjectSize }
 
 test "a proposal leaves no clash, whatever the sizes and deadlines" (
   rows: List<(ObjectSize, Epoch, Bool)>,

@@ -1,6 +1,6 @@
 // Quick ways to show that tasks can't fit the budget.
+import ./policy { Epoch, Policy }
 import ./schedule { Schedule, fits, load, none_fits }
-import ./snapshot { Epoch, Policy }
 import ./work { Task }
 
 // Returns the first epoch by which more is due than the epochs so far can hold. Sizes and the

@@ -1,7 +1,7 @@
 // Choosing which of the adjacent objects that share a tag are retagged in the first epoch.
 import ./bounds { units_due, units_in }
+import ./policy { Epoch, Policy }
 import ./schedule { Schedule, are_in_budget, are_in_time, fits, load, meets_deadlines }
-import ./snapshot { Epoch, Policy }
 import ./work { Task, has_clash }
 
 // What a choice costs. The fields are compared in this order.

@@ -1,5 +1,5 @@
 import ./heaps { SmallObject, small_heap }
-import ./snapshot { Policy }
+import ./policy { Policy }
 import ./work
 
 fn due_by(tasks: [Task], epoch: Int) -> Int {

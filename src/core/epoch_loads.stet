@@ -1,5 +1,5 @@
 // The bytes that are scheduled in each epoch, with searches that take logarithmic time.
-import ./snapshot { Epoch }
+import ./policy { Epoch }
 
 // `least` is a binary tree whose root is at 1. Its last `width` nodes are the epochs' loads, and
 // every other node has the lesser of its two children.

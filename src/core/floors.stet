@@ -6,8 +6,8 @@
 import ./balance
 import ./bounds
 import ./clashes
+import ./policy { Epoch, Policy, max_epochs }
 import ./schedule { Schedule, fits, load, meets_deadlines, none_fits }
-import ./snapshot { Epoch, Policy, max_epochs }
 import ./work { Task }
 
 pub spec fn is_floor(tasks: [Task], max_age: Epoch, bytes: Int) -> Bool {

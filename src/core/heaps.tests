@@ -1,7 +1,8 @@
 // Heaps for the tests, and a slow model of the rules that's written from SPEC.md and NOTES.md
 // alone.
 import ./plan { Retag }
-import ./snapshot { Object, Policy, Snapshot, Tag }
+import ./policy { Policy }
+import ./snapshot { Object, Snapshot, Tag }
 
 // Returns objects that lie end to end. Each row is a size, a tag and an age.
 pub fn packed_heap(rows: [(Int, Tag, Int)]) -> Snapshot {

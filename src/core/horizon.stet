@@ -1,8 +1,8 @@
 // A search that leaves out the epochs that a few tasks can't need. The plain one steps through
 // them all, so with thousands of epochs it may give up on just eight tasks.
+import ./policy { Policy }
 import ./schedule { Schedule, fits, load, none_fits }
 import ./search { Outcome }
-import ./snapshot { Policy }
 import ./work { Task }
 
 // Searches only as many epochs as there are tasks, which is enough for each to have its own.

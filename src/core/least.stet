@@ -15,10 +15,11 @@ import ./packing
 import ./places
 import ./plan { Plan, has_floor, no_plan_gives_floor }
 import ./planner
+import ./policy { Budget, Epoch, Policy, max_budget_bytes }
 import ./rounding
 import ./schedule { fits, none_fits }
 import ./search { Outcome }
-import ./snapshot { Budget, Epoch, ObjectSize, Policy, Snapshot, max_budget_bytes }
+import ./snapshot { ObjectSize, Snapshot }
 import ./work { Task }
 
 // The least budget is from `floor_bytes` up to the plan's. There's no plan if the floor and the

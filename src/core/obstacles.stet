@@ -3,9 +3,10 @@ import ./bounds { units_due, units_in }
 import ./clashes
 import ./packing { Packing }
 import ./plan { has_no_plan }
+import ./policy { Epoch, Policy }
 import ./reports
 import ./schedule { Schedule, fits, meets_deadlines }
-import ./snapshot { Epoch, Object, Policy, Snapshot }
+import ./snapshot { Object, Snapshot }
 import ./work { Task }
 
 pub type Reason =

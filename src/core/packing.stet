@@ -1,7 +1,7 @@
 // Fast ways to give tasks their epochs. These look at sizes and deadlines, and not at clashes.
 import ./epoch_loads { EpochLoads }
+import ./policy { Epoch, Policy }
 import ./schedule { are_in_budget, are_in_time, load }
-import ./snapshot { Epoch, Policy }
 import ./work { Task, largest_first }
 
 // `left_over` has the positions of the tasks that found no room. Their epochs are their deadlines.

@@ -1,6 +1,7 @@
 // Packing for tasks that are nearly all one size. Each epoch has some places of that size, and a
 // gap that's too small for another. The odd tasks go first, wherever they spoil the fewest places.
-import ./snapshot { Epoch, ObjectSize, Policy }
+import ./policy { Epoch, Policy }
+import ./snapshot { ObjectSize }
 import ./work { Task }
 
 // Proposes epochs for tasks whose clashes are settled, or returns none if it runs out of room.

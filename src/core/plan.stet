@@ -1,7 +1,8 @@
 // A plan, and the rules that every plan keeps. Other modules only propose an epoch for each object.
 // This one picks the tags, and refuses a proposal that would break a rule.
+import ./policy { Budget, Epoch, Policy }
 import ./schedule
-import ./snapshot { Budget, Epoch, Object, Policy, Snapshot, Tag }
+import ./snapshot { Object, Snapshot, Tag }
 import ./work { Task }
 
 // The object gets the tag `tag` in the epoch `epoch`.

@@ -5,10 +5,11 @@ import ./clashes
 import ./obstacles { Report }
 import ./packing { Packing }
 import ./plan { Plan, has_no_plan }
+import ./policy { Epoch, Policy }
 import ./repair
 import ./schedule { are_in_budget, are_in_time, fits }
 import ./search
-import ./snapshot { Epoch, Policy, Snapshot }
+import ./snapshot { Snapshot }
 import ./work { Task }
 
 // A team gets `advice.answer`, which adds to this, and may have a plan where the planner gave up.

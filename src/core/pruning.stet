@@ -4,8 +4,8 @@
 //
 // `placed` has an epoch for each task, or 0 if it has none yet.
 import ./bounds { units_in }
+import ./policy { Policy }
 import ./schedule { Schedule, fits, load, moves_load }
-import ./snapshot { Policy }
 import ./work { Task }
 
 pub spec fn completes(tasks: [Task], policy: Policy, placed: [Int], epochs: [Int]) -> Bool {

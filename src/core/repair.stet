@@ -1,8 +1,8 @@
 // Mends a schedule that's a little over the budget, by moving and swapping tasks at random. Unlike
 // the search, this can't show that there's no plan, but it finds one among many more tasks.
 import random
+import ./policy { Epoch, Policy }
 import ./schedule { are_in_budget, are_in_time, load }
-import ./snapshot { Epoch, Policy }
 import ./work { Task }
 
 // Returns whether it got every epoch within the budget. The tasks' clashes have to be settled.

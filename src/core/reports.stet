@@ -1,8 +1,9 @@
 // What a report says about its objects, for the planner's claims. These read only the snapshot and
 // the policy, and not the tasks that the planner makes of them.
 import ./packing { leaves_no_room }
+import ./policy { Policy }
 import ./schedule { Schedule, load }
-import ./snapshot { Object, Policy, Snapshot }
+import ./snapshot { Object, Snapshot }
 import ./work { Task }
 
 // Each is one of the snapshot's unpinned objects, and they're in order of address, with none twice.

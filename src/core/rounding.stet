@@ -5,8 +5,9 @@
 // epoch are never worth more than the budget's whole units, so a floor for their worths rules the
 // budget out.
 import ./floors
+import ./policy { Policy }
 import ./schedule { Schedule, fits, load, none_fits }
-import ./snapshot { ObjectSize, Policy }
+import ./snapshot { ObjectSize }
 import ./work { Task }
 
 // The place that one object leaves may hold a few smaller ones, and finer units count those.

@@ -1,7 +1,8 @@
 // What the proofs mean by a way to do some tasks. Every plan gives one, so if there's no schedule
 // that fits, there's no plan.
 import ./plan { Plan, Retag, bytes_in, has_no_plan, tag_after }
-import ./snapshot { Policy, Snapshot }
+import ./policy { Policy }
+import ./snapshot { Snapshot }
 import ./work { Task }
 
 // An epoch for each task, at the task's own position.

@@ -1,8 +1,8 @@
 // An exhaustive search for epochs, for when packing leaves tasks over.
 import ./bounds { units_due }
+import ./policy { Epoch, Policy }
 import ./pruning { committed, is_bounded, is_frontier }
 import ./schedule { Schedule, fits, load, none_fits }
-import ./snapshot { Epoch, Policy }
 import ./work { Task, largest_first }
 
 pub type Outcome = found(List<Epoch>) | impossible | gave_up

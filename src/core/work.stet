@@ -1,5 +1,6 @@
 // A snapshot as the schedulers see it: a task for each unpinned object, at that object's position.
-import ./snapshot { Epoch, ObjectSize, Policy, Snapshot, max_object_bytes }
+import ./policy { Epoch, Policy }
+import ./snapshot { ObjectSize, Snapshot, max_object_bytes }
 
 // What a task counts for. That's its object's bytes, except in the copies that are made to weigh
 // tasks another way: `rounding` puts a rounded worth here, and `balance.priced` a price.
