@@ -12,6 +12,7 @@ import ./access { Viewer }
 import ./core/policy { Budget, Epoch, Goal, max_budget_bytes }
 import ./core/snapshot { Object }
 import ./core/snapshot_csv
+import ./matching
 import ./responses { PlanResponse }
 import ./state { database, State, Upload }
 import ./workers
@@ -212,24 +213,13 @@ fn submit(
     were_pins_read: true,
   }
 
-  if matching_plan(state, viewer, uploaded) is some(earlier) {
+  if matching.earlier_plan(state, viewer, uploaded) is some(earlier) {
     return describe(state, viewer, earlier)
   }
 
   id = tx.new_id()
   workers.request_plan(edit state, edit tx, viewer.key(id), uploaded, objects)
   describe(state, viewer, id)
-}
-
-// The same question gets the same plan, which also makes it safe to retry an upload.
-fn matching_plan(state: State, viewer: Viewer, uploaded: Upload) -> Text? {
-  asked = uploaded.question(viewer.team_id())
-  for (_, id) in state.uploads.all_with_key(it => it.questions, asked).keys() {
-    outcome = viewer.outcome(state, id) else return id
-    if not outcome.summary.is_worth_retrying() { return id }
-  }
-
-  none
 }
 
 type Reading = valid(Frozen<List<Object>>) | invalid(Text)

@@ -399,15 +399,22 @@ test "an uncertain report with no advice and a failed plan are passed over, and 
 
   (empty, viewer) = red_team()
   var state = empty
-  uploaded = Upload { at: Moment.epoch(), goal, snapshot: fake_file(), object_count: 1 }
+  uploaded = Upload {
+    at: Moment.epoch(),
+    goal,
+    snapshot: fake_file(),
+    object_count: 1,
+    were_pins_read: true,
+  }
+
   state.uploads.put(("red", "m"), Private("red", uploaded))
   state.outcomes.put(("red", "m"), Private("red", Outcome { summary }))
-  expect matching_plan(state, viewer, uploaded) == if is_matched { some("m") } else { none }
+  expect matching.earlier_plan(state, viewer, uploaded) == if is_matched { some("m") } else { none }
   if is_matched { return }
 
   new_id = each("a", "z")
   state.uploads.put(("red", new_id), Private("red", uploaded))
-  expect matching_plan(state, viewer, uploaded) == new_id
+  expect matching.earlier_plan(state, viewer, uploaded) == new_id
 }
 
 test "a plan whose pins may not have been read asks for an upload, and another gives its objects" {

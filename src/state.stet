@@ -5,6 +5,7 @@ import server/saved_state { Tx }
 import server/store
 import ./core/policy { Goal }
 import ./core/snapshot { Object }
+import ./matching { Question }
 import ./retag_rows { RetagBatch, Row }
 import ./summary { Summary }
 
@@ -54,26 +55,12 @@ pub Upload is store.Row {
 // Whether its objects are sure to be stored, with every one that its file pins marked as pinned.
 pub fn Upload.is_replannable(self) -> Bool { @were_pins_read or @object_count == 0 }
 
-// A team's id, a snapshot's hash, 1 if it can be replanned, and a goal's budget (0 for the least)
-// and age. A new request always can be, so it never matches a plan that may have ignored its pins.
-pub type Question = (Text, Text, Int, Int, Int)
-
-pub fn Upload.question(self, team_id: Str) -> Question {
-  (
-    team_id,
-    @snapshot.sha256,
-    if @is_replannable() { 1 } else { 0 },
-    @goal.budget_bytes else 0,
-    @goal.max_age,
-  )
-}
-
 pub data UploadIndexes { questions: store.Index<Question>, objects_by_team: store.Index<Text> }
 
 pub UploadIndexes is store.Indexes<PlanKey, Private<Upload>> {
   fn add_keys(edit self, key: PlanKey, stored: Private<Upload>) {
     uploaded = stored.read_for_index(@questions)
-    @questions.add(uploaded.question(key.0))
+    @questions.add(matching.question(key.0, uploaded))
     @objects_by_team.add_amount(key.0, uploaded.object_count)
   }
 }

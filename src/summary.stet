@@ -10,15 +10,6 @@ import ./retag_rows { RetagBatch }
 // `:failed` means that the server couldn't finish, and says nothing about the snapshot.
 pub type Summary = planned(PlanSummary) | infeasible(ReportSummary) | failed
 
-// Whether the same question might be answered better now.
-pub fn Summary.is_worth_retrying(self) -> Bool {
-  match self {
-    :planned(_) => false
-    :infeasible(report) => not report.is_certain and report.would_work is none
-    :failed => true
-  }
-}
-
 // Only a plan for the least budget has `floor_bytes`. Pinned objects are only in the last two
 // totals, which are none if nothing is pinned.
 pub data PlanSummary {
