@@ -1,5 +1,6 @@
 // Uploading a snapshot or replanning one, and looking after the plan that it asks for.
 import error
+import format
 import json { Json }
 import url
 import server/attachments { File }
@@ -106,6 +107,8 @@ fn create(
 
 data ChangesQuery is http.Query { budget_bytes: AskedBudget?, max_age: Epoch? }
 
+const change_names = format.names_of<ChangesQuery, http.InQuery>()
+
 fn ChangesQuery.applied_to(self, goal: Goal) -> Goal {
   Goal {
     budget_bytes: if @budget_bytes is some(asked) { asked.bytes } else { goal.budget_bytes },
@@ -125,28 +128,26 @@ fn replan(
     team == team_id and plan_id == id and changes == query
   }
 
-  // Both values are optional, so one that went unread would silently keep the old plan's.
-  for param in url.parse_query(request.target().cut('?').1 else "") {
-    if param.name != "budget_bytes" and param.name != "max_age" {
-      return refuse(
-        "bad_request",
-        "a replan takes budget_bytes and max_age, and not \"{param.name}\"",
-      )
-    }
-  }
-
-  if not body.bytes.is_empty() {
-    return refuse(
-      "bad_request",
-      "a replan has no body: budget_bytes and max_age belong in the query",
-    )
-  }
+  if unread_input(request, body) is some(message) { return refuse("bad_request", message) }
 
   accepted = database.change(rules.caller(caller), (state, tx) => {
     resubmit(edit state, edit tx, team_id, id, query)
   })
 
   Accepted(accepted).respond()
+}
+
+// Says what a replan was sent that it wouldn't read. Both of its values are optional, so one that
+// went unread would silently keep the old plan's.
+fn unread_input(request: Request, body: http.Body) -> Text? {
+  known = change_names.join(" and ")
+  for param in url.parse_query(request.target().cut('?').1 else "") {
+    if not change_names.has(param.name) {
+      return "a replan takes {known}, and not \"{param.name}\""
+    }
+  }
+
+  if body.bytes.is_empty() { none } else { "a replan has no body: {known} belong in the query" }
 }
 
 fn resubmit(

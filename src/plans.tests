@@ -222,13 +222,21 @@ const two_objects = "start,end,tag,age\n0,64,1,0\n64,128,2,0\n"
 test "a replan is refused if it has a body, or a name that it doesn't know" {
   with_team((ann, team) => {
     first = upload(ann, team, two_objects, 128, 2)
-    for (query, body, words) in [
-      ("?budget=64", "", `"budget"`),
-      ("?budget_byte=64&max_age=3", "", `"budget_byte"`),
-      ("", `{"budget_bytes": 64}`, "in the query"),
+    for (query, body, message) in [
+      ("?budget=64", "", `a replan takes budget_bytes and max_age, and not "budget"`),
+      (
+        "?budget_byte=64&max_age=3",
+        "",
+        `a replan takes budget_bytes and max_age, and not "budget_byte"`,
+      ),
+      (
+        "",
+        `{"budget_bytes": 64}`,
+        "a replan has no body: budget_bytes and max_age belong in the query",
+      ),
     ] {
       refused = ann.post("{first}/replan{query}", body)
-      expect refused.status() == 400 and refused.text_at("message").contains(words)
+      expect refused.status() == 400 and refused.text_at("message") == message
     }
 
     // That's more than most routes take.
