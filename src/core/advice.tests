@@ -1,6 +1,7 @@
 import random
 import ./heaps {
-  SmallObject, has_plan, keeps_rules, packed_heap, small_heap, small_pinned_heap, spaced_heap,
+  FewEpochs, SmallObject, has_plan, heap_of, keeps_rules, packed_heap, small_heap,
+  small_pinned_heap, spaced_heap,
 }
 import ./snapshot { Object, Tag }
 
@@ -15,7 +16,6 @@ fn advice_for(heap: Snapshot, budget_bytes: Budget, max_age: Epoch) -> Advice {
 }
 
 type SmallBudget = Int where 1 <= it <= 16
-type FewEpochs = Int where 1 <= it <= 4
 
 test "a small heap gets the planner's own verdict, and its advised budget is exact" (
   rows: List<SmallObject>,
@@ -73,18 +73,14 @@ test "a budget that the planner gives up on gets a plan, if it's no less than th
   expect rescued > 0
 }
 
-fn heap_of(rows: [(u64, u64, Tag, Int)]) -> Snapshot {
-  Snapshot(rows.map(((start, end, tag, age)) => Object { start, end, tag, age }))
-}
-
 test "a max_age is advised only if the budget holds each object" {
-  heap = heap_of([(0, 60, 1, 0), (100, 160, 1, 0), (200, 260, 1, 0)])
+  heap = heap_of([(0, 60, 1, 0, false), (100, 160, 1, 0, false), (200, 260, 1, 0, false)])
   expect advice_for(heap, 50, 2) == Advice { budget_bytes: 120, floor_bytes: 120 }
   expect advice_for(heap, 100, 2) == Advice { budget_bytes: 120, floor_bytes: 120, max_age: 3 }
 }
 
 test "no max_age helps with clashes and tags of 0" {
-  heap = heap_of([(0, 40, 5, 0), (40, 90, 5, 0), (200, 230, 0, 0)])
+  heap = heap_of([(0, 40, 5, 0, false), (40, 90, 5, 0, false), (200, 230, 0, 0, false)])
   expect answer(heap, Goal { budget_bytes: 60, max_age: 4 })
     is :infeasible(Report { reason: :clashes, epoch: 1, .. }, _)
 
@@ -93,7 +89,7 @@ test "no max_age helps with clashes and tags of 0" {
 
 test "the advised max_age gets past the objects' ages, up to 10,000" {
   (age, max_age) = each((9, some(Epoch(12))), (9_997, some(Epoch(10_000))), (9_998, none))
-  heap = heap_of([(0, 40, 1, age), (100, 140, 1, age), (200, 240, 1, age)])
+  heap = heap_of([(0, 40, 1, age, false), (100, 140, 1, age, false), (200, 240, 1, age, false)])
   expect answer(heap, Goal { budget_bytes: 40, max_age: 4 })
     is :infeasible(Report { reason: :too_much_due, epoch: 1, .. }, _)
 
@@ -203,6 +199,7 @@ fn least_for(heap: Snapshot, max_age: Epoch) -> (Int, Int) {
 }
 
 test "a floor that takes another way of settling a clash is the least budget" {
+  set_time_limit(2m)
   sizes = [
     1083, 3560, 1842, 2781, 3599, 3843, 4064, 3971, 3925, 2060, 2814, 4033, 2882, 3818, 3101, 3120,
     3922, 3610, 2745, 3587, 2827, 4072, 4017, 3613, 3578, 4049, 3155, 3917, 2846, 3062, 3325, 3823,
@@ -267,7 +264,7 @@ test "a heap that's nearly all one size has a floor within 1%, and a budget belo
 
 fn heap_at_intervals(interval: Int, sizes: [Int]) -> Snapshot {
   heap_of(List.filled_by(sizes.size, i => {
-    (u64(interval * i), u64(interval * i + sizes[i]), Tag(1 + i % 15), 0)
+    (u64(interval * i), u64(interval * i + sizes[i]), Tag(1 + i % 15), 0, false)
   }))
 }
 

@@ -1,7 +1,7 @@
-type FewEpochs = Int where 1 <= it <= 11
+type EpochCount = Int where 1 <= it <= 11
 
 test "the searches agree with a plain list" (
-  count: FewEpochs,
+  count: EpochCount,
   additions: List<(u8, i8)>,
   limit: i8,
 ) {

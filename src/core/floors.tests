@@ -1,4 +1,4 @@
-import ./heaps { SmallObject, has_plan, packed_heap, small_heap }
+import ./heaps { FewEpochs, SmallObject, has_plan, packed_heap, small_heap }
 import ./snapshot { Snapshot, Tag }
 
 fn floor_of(heap: Snapshot, max_age: Epoch) -> Int {
@@ -20,8 +20,6 @@ test "a floor counts that a clash can't be settled to suit two epochs at once" {
 
   expect 579_000 <= floor_of(packed_heap(rows), 10) <= 580_000
 }
-
-type FewEpochs = Int where 1 <= it <= 4
 
 test "no budget below a floor has a plan" (rows: List<SmallObject>, max_age: FewEpochs) {
   heap = small_heap(rows.first_items(5))

@@ -1,5 +1,4 @@
-// Heaps for the tests, and a slow model of the rules that's written from SPEC.md and NOTES.md
-// alone.
+// Heaps for the tests, and a slow model of the rules that's written from the documents alone.
 import ./plan { Retag }
 import ./policy { Policy }
 import ./snapshot { Object, Snapshot, Tag }
@@ -27,7 +26,7 @@ pub fn spaced_heap(rows: [(Int, Int)]) -> Snapshot {
 }
 
 // Each row is a start, an end, a tag, an age and whether it's pinned.
-pub fn pinned_heap(rows: [(u64, u64, Tag, Int, Bool)]) -> Snapshot {
+pub fn heap_of(rows: [(u64, u64, Tag, Int, Bool)]) -> Snapshot {
   Snapshot(rows.map(((start, end, tag, age, is_pinned)) => Object {
     start,
     end,
@@ -63,9 +62,10 @@ pub fn keeps_rules(snapshot: Snapshot, policy: Policy, retags: [Retag]) -> Bool 
 }
 
 // Few tags and small numbers, so that clashes and tight budgets are common.
-type SmallSize = Int where 1 <= it <= 9
+pub type SmallSize = Int where 1 <= it <= 9
 type SmallTag = Int where 0 <= it <= 3
 type SmallAge = Int where 0 <= it <= 4
+pub type FewEpochs = Int where 1 <= it <= 4
 pub data SmallObject { size: SmallSize, tag: SmallTag, age: SmallAge, follows_gap: Bool }
 
 pub fn small_heap(rows: [SmallObject]) -> Snapshot {

@@ -1,5 +1,5 @@
 import random
-import ./heaps { SmallObject, has_plan, keeps_rules, packed_heap, small_heap }
+import ./heaps { FewEpochs, SmallObject, has_plan, keeps_rules, packed_heap, small_heap }
 import ./snapshot { Object, Tag }
 
 // Returns the floor and the least budget.
@@ -9,8 +9,6 @@ fn range_for(heap: Snapshot, max_age: Epoch) -> (Int, Int) {
 }
 
 test "an empty heap needs no bytes" { expect range_for(packed_heap([]), 5) == (0, 0) }
-
-type FewEpochs = Int where 1 <= it <= 4
 
 test "a small heap's least budget has a plan, and one byte less has none" (
   first: SmallObject,

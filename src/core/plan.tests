@@ -1,4 +1,4 @@
-import ./heaps { SmallObject, keeps_rules, packed_heap, pinned_heap, small_heap, small_pinned_heap }
+import ./heaps { SmallObject, heap_of, keeps_rules, packed_heap, small_heap, small_pinned_heap }
 
 const small_policy = Policy { budget_bytes: 10, max_age: 3 }
 
@@ -41,7 +41,7 @@ test "with pinned objects too, a proposal is accepted just when the model accept
 
 test "a new tag skips a pinned neighbor's, even across a gap, and not the tags beyond it" {
   gap: u64 = each(0, 1)
-  heap = pinned_heap([
+  heap = heap_of([
     (0, 8, 6, 0, false),
     (8, 16 - gap, 4, 0, true),
     (16, 24, 3, 0, false),

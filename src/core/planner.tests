@@ -1,5 +1,5 @@
 import random
-import ./heaps { SmallObject, has_plan, keeps_rules, packed_heap, pinned_heap, small_heap }
+import ./heaps { FewEpochs, SmallObject, has_plan, heap_of, keeps_rules, packed_heap, small_heap }
 import ./obstacles { Reason }
 import ./snapshot { Tag }
 
@@ -63,7 +63,6 @@ test "a plan is found where packing the largest first finds none" {
 }
 
 type SmallBudget = Int where 5 <= it <= 16
-type FewEpochs = Int where 1 <= it <= 4
 
 test "a small heap gets a valid plan if there is one, and else a certain report" (
   rows: List<SmallObject>,
@@ -233,7 +232,7 @@ test "a heap that's full of clashes is planned on 3% more than a known plan take
 }
 
 test "an object that shares a pinned neighbor's tag goes first, however large it is" {
-  heap = pinned_heap([
+  heap = heap_of([
     (0, 9, 1, 0, false),
     (9, 10, 1, 0, true),
     (10, 18, 1, 0, false),

@@ -1,4 +1,4 @@
-import ./heaps { SmallObject, has_plan, small_heap, spaced_heap }
+import ./heaps { FewEpochs, SmallObject, SmallSize, has_plan, small_heap, spaced_heap }
 
 // Returns whether the budget is ruled out for 10 epochs of objects of 64 bytes, and some odd ones.
 fn is_ruled_out(usual_count: Int, odd: [Int], budget_bytes: Int) -> Bool {
@@ -19,8 +19,6 @@ test "a budget is ruled out until there's a place for each object" {
 }
 
 type SmallBudget = Int where 1 <= it <= 20
-type SmallSize = Int where 1 <= it <= 9
-type FewEpochs = Int where 1 <= it <= 4
 
 test "no budget that's ruled out has a plan" (
   rows: List<SmallObject>,

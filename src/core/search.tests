@@ -1,5 +1,5 @@
 import random
-import ./heaps { has_plan, keeps_rules, small_heap, SmallObject }
+import ./heaps { SmallObject, has_plan, keeps_rules, small_heap }
 import ./plan { Plan }
 
 // These heaps have just enough room in all, or very nearly, which is where a search has work to do.

@@ -1,7 +1,7 @@
-import ./heaps { pinned_heap }
+import ./heaps { heap_of }
 
 test "pinned objects are kept apart from the rest, and found beside them" {
-  heap = pinned_heap([
+  heap = heap_of([
     (40, 50, 4, 0, false),
     (0, 10, 1, 0, true),
     (10, 20, 1, 0, false),
@@ -19,18 +19,17 @@ test "pinned objects are kept apart from the rest, and found beside them" {
 }
 
 test "pinned objects are refused if they overlap, or only a retag could mend them" {
-  expect pinned_heap([(0, 9, 1, 0, true), (8, 16, 2, 0, each(true, false))]) fails Invalid {
+  expect heap_of([(0, 9, 1, 0, true), (8, 16, 2, 0, each(true, false))]) fails Invalid {
     message: "the objects at 0x0 and 0x8 overlap",
   }
 
-  expect pinned_heap([(0, 8, 1, 0, true), (8, 16, 0, 0, true)]) fails Invalid {
+  expect heap_of([(0, 8, 1, 0, true), (8, 16, 0, 0, true)]) fails Invalid {
     message: "the pinned object at 0x8 has the reserved tag 0",
   }
 
-  expect pinned_heap([(8, 16, 1, 0, true), (0, 8, 1, 0, true)]) fails Invalid {
+  expect heap_of([(8, 16, 1, 0, true), (0, 8, 1, 0, true)]) fails Invalid {
     message: "the pinned objects at 0x0 and 0x8 are adjacent and share a tag",
   }
 
-  expect pinned_heap([(0, 8, 1, 0, true), (9, 16, 1, 0, true), (16, 24, 2, 0, true)]).pinned.size
-    == 3
+  expect heap_of([(0, 8, 1, 0, true), (9, 16, 1, 0, true), (16, 24, 2, 0, true)]).pinned.size == 3
 }
