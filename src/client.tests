@@ -27,14 +27,18 @@ pub const sample_snapshot = """
   0x2000,0x2030,15,0
   """
 
+// To ask for the least budget, pass this as `budget_bytes`.
+pub const least: Int? = none
+
 pub fn post_snapshot(
   client: TestClient,
   team: Str,
   snapshot: Str = sample_snapshot,
-  budget_bytes: Int = 112,
+  budget_bytes: Int? = 112,
   max_age: Int = 3,
 ) -> Reply {
-  client.post("{team}/plans?budget_bytes={budget_bytes}&max_age={max_age}", snapshot, :text)
+  budget = if budget_bytes is some(bytes) { "{bytes}" } else { "least" }
+  client.post("{team}/plans?budget_bytes={budget}&max_age={max_age}", snapshot, :text)
 }
 
 // Returns the new plan's path.
@@ -42,11 +46,12 @@ pub fn upload(
   client: TestClient,
   team: Str,
   snapshot: Str = sample_snapshot,
-  budget_bytes: Int = 112,
+  budget_bytes: Int? = 112,
   max_age: Int = 3,
 ) -> Text {
   reply = post_snapshot(client, team, snapshot, budget_bytes, max_age)
   expect reply.status() == 202
+  if budget_bytes == least { expect reply.json_at("wants_least") == "true" }
   "{team}/plans/{reply.text_at("id")}"
 }
 
@@ -61,6 +66,12 @@ pub fn replanned(client: TestClient, plan: Str, query: Str) -> Text {
 pub fn finished(client: TestClient, plan: Str) -> Reply {
   expect becomes_true(15m, () => client.get(plan).text_at("status") != "planning")
   client.get(plan)
+}
+
+// Returns a spreadsheet's lines, below its header.
+pub fn rows_of(reply: Reply) -> List<Text> {
+  expect reply.status() == 200 and reply.header("content-type").starts_with("text/csv")
+  reply.body.lines()[1..].map(line => "{line}")
 }
 
 // Ann is signed in, and the text is her team's path.

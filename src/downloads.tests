@@ -1,13 +1,7 @@
-import server/scenarios { Reply, TestClient, kill, start }
-import ./client { finished, sign_up, upload, with_team }
+import server/scenarios { TestClient, kill, start }
+import ./client { finished, rows_of, sign_up, upload, with_team }
 
 with scenarios
-
-// Returns the rows below the header, each with its cells joined by spaces.
-fn rows_of(reply: Reply) -> List<Text> {
-  expect reply.status() == 200 and reply.header("content-type").starts_with("text/csv")
-  csv.rows(reply.body, ',')[1..].map(row => row.join(" "))
-}
 
 test "a plan downloads whole or an epoch at a time, also after a crash" {
   with_team((ann, team) => {
@@ -20,15 +14,15 @@ test "a plan downloads whole or an epoch at a time, also after a crash" {
     expect csv.rows(whole.body, ',')[0] == ["epoch", "start", "end", "bytes", "old_tag", "new_tag"]
     rows = rows_of(whole)
     expect rows == [
-      "1 0x1000 0x1040 64 3 4",
-      "1 0x1040 0x1060 32 3 5",
-      "2 0x1060 0x10c0 96 7 8",
-      "3 0x2000 0x2030 48 15 1",
+      "1,0x1000,0x1040,64,3,4",
+      "1,0x1040,0x1060,32,3,5",
+      "2,0x1060,0x10c0,96,7,8",
+      "3,0x2000,0x2030,48,15,1",
     ]
 
     for epoch in 1..=4 {
       expect rows_of(ann.get("{plan}/retags.csv?epoch={epoch}"))
-        == rows.filter(row => row.starts_with("{epoch} "))
+        == rows.filter(row => row.starts_with("{epoch},"))
     }
 
     expect ann.get("{plan}/retags.csv?epoch=0").status() == 400
@@ -58,7 +52,7 @@ fn paged_rows(client: TestClient, path: Str) -> List<Text> {
   while from is some(at) {
     page = json.decode<RetagsResponse>(client.get("{path}&from={at}").body)
     for row in page.retags {
-      rows.push("{row.epoch} {row.start} {row.end} {row.bytes} {row.old_tag} {row.new_tag}")
+      rows.push("{row.epoch},{row.start},{row.end},{row.bytes},{row.old_tag},{row.new_tag}")
     }
 
     from = page.next
@@ -73,7 +67,7 @@ test "a plan of several batches has each object once, however it's downloaded" {
   for i in reverse 0..count {
     (start, size, tag) = (64 * i, 1 + i % 64, 1 + i % 15)
     snapshot.add("{start},{start + size},{tag},{i % 2}\n")
-    objects.push("0x{start.hex(1)} 0x{(start + size).hex(1)} {size} {tag}")
+    objects.push("0x{start.hex(1)},0x{(start + size).hex(1)},{size},{tag}")
   }
 
   with_team((ann, team) => {
@@ -81,10 +75,10 @@ test "a plan of several batches has each object once, however it's downloaded" {
     expect finished(ann, plan).int_at("plan.object_count") == count
 
     rows = rows_of(ann.get("{plan}/retags.csv"))
-    expect rows.map(row => row.words().list()[1..5].join(" ")).sorted() == objects.sorted()
+    expect rows.map(row => row.split(',').list()[1..5].join(",")).sorted() == objects.sorted()
     expect paged_rows(ann, "{plan}/retags?limit=1999") == rows
     for epoch in 1..=3 {
-      in_epoch = rows.filter(row => row.starts_with("{epoch} "))
+      in_epoch = rows.filter(row => row.starts_with("{epoch},"))
       expect in_epoch.size > 500  // so that it takes more than one page
       expect rows_of(ann.get("{plan}/retags.csv?epoch={epoch}")) == in_epoch
       expect paged_rows(ann, "{plan}/retags?limit=500&epoch={epoch}") == in_epoch
@@ -108,10 +102,10 @@ test "an infeasible snapshot has its report's objects to download, and no retags
       == "4 objects (240 bytes) must be retagged by epoch 2, but the budget allows 200 bytes by then. A budget of 128 bytes would work, and no smaller one can. Keeping your budget, a max_age of 3 would work."
 
     expect rows_of(ann.get("{plan}/report.csv")) == [
-      "0x1000 0x1040 64 3 0",
-      "0x1040 0x1060 32 3 0",
-      "0x1060 0x10c0 96 7 1",
-      "0x2000 0x2030 48 15 0",
+      "0x1000,0x1040,64,3,0",
+      "0x1040,0x1060,32,3,0",
+      "0x1060,0x10c0,96,7,1",
+      "0x2000,0x2030,48,15,0",
     ]
 
     expect sign_up("bo").get("{plan}/report.csv").status() == 404

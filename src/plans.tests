@@ -6,7 +6,8 @@ import server/scenarios {
   TestClient, anonymous, count_files_containing, kill, power_loss, set_disk_fault, start, wait,
 }
 import ./client {
-  create_team, finished, post_snapshot, replanned, sample_snapshot, sign_up, upload, with_team,
+  create_team, finished, least, post_snapshot, replanned, rows_of, sample_snapshot, sign_up, upload,
+  with_team,
 }
 import ./core/advice { Advice }
 import ./state { Outcome, Team }
@@ -76,7 +77,9 @@ fn one_object_with_columns(extra: Int) -> Text {
 
 test "a snapshot can have 100 columns" {
   with_team((ann, team) => {
-    expect rows_in(ann, upload(ann, team, one_object_with_columns(96), 8, 1)) == ["1,0x0,0x8,8,1,2"]
+    plan = upload(ann, team, one_object_with_columns(96), 8, 1)
+    _ = finished(ann, plan)
+    expect rows_of(ann.get("{plan}/retags.csv")) == ["1,0x0,0x8,8,1,2"]
     refused = post_snapshot(ann, team, one_object_with_columns(97), 8, 1)
     expect refused.status() == 400 and refused.text_at("error") == "invalid_snapshot"
     expect refused.text_at("message").starts_with("line 1: ")
@@ -110,15 +113,9 @@ const five_objects = """
   400,420,1,0
   """
 
-fn upload_least(client: TestClient, team: Str, snapshot: Str, max_age: Int) -> Text {
-  reply = client.post("{team}/plans?budget_bytes=least&max_age={max_age}", snapshot, :text)
-  expect reply.status() == 202 and reply.json_at("wants_least") == "true"
-  "{team}/plans/{reply.text_at("id")}"
-}
-
 test "the least budget gets a plan with its floor, and matches only itself" {
   with_team((ann, team) => {
-    plan = upload_least(ann, team, five_objects, 2)
+    plan = upload(ann, team, five_objects, least, 2)
     power_loss()
     start([])
     shown = finished(ann, plan)
@@ -127,7 +124,7 @@ test "the least budget gets a plan with its floor, and matches only itself" {
       == `{"object_count":5,"total_bytes":120,"peak_bytes":60,"overdue_count":0,"floor_bytes":60}`
     expect ann.get("{plan}/retags?epoch=2").int_at("retags.size") >= 2
 
-    expect upload_least(ann, team, five_objects, 2) == plan
+    expect upload(ann, team, five_objects, least, 2) == plan
     other = upload(ann, team, five_objects, each(60, 1 << 48), 2)
     expect other != plan and finished(ann, other).text_at("status") == "planned"
     expect not ann.get(other).contains("wants_least") and not ann.get(other).contains("floor_bytes")
@@ -137,17 +134,17 @@ test "the least budget gets a plan with its floor, and matches only itself" {
 test "an object with tag 0 goes first, as an overdue one does, but isn't counted as overdue" {
   snapshot = "start,end,tag,age\n0,8,0,0\n16,32,2,2\n48,80,3,3\n96,160,4,0\n"
   with_team((ann, team) => {
-    plan = upload_least(ann, team, snapshot, 3)
+    plan = upload(ann, team, snapshot, least, 3)
     expect finished(ann, plan).json_at("plan")
       == `{"object_count":4,"total_bytes":120,"peak_bytes":64,"overdue_count":1,"floor_bytes":64}`
-    expect rows_in(ann, plan, "retags.csv?epoch=1")
+    expect rows_of(ann.get("{plan}/retags.csv?epoch=1"))
       == ["1,0x0,0x8,8,0,1", "1,0x10,0x20,16,2,4", "1,0x30,0x50,32,3,5"]
   })
 }
 
 test "an empty heap's least budget is 0" {
   with_team((ann, team) => {
-    shown = finished(ann, upload_least(ann, team, "start,end,tag,age\n", 2))
+    shown = finished(ann, upload(ann, team, "start,end,tag,age\n", least, 2))
     expect shown.int_at("plan.peak_bytes") == 0 and shown.int_at("plan.floor_bytes") == 0
   })
 }
@@ -157,7 +154,7 @@ test "if no budget is found, the least gets the report that the largest would" {
   for i in 0..257 { snapshot.add("{i << 40},{(i + 1) << 40},{1 + i % 2},0\n") }
 
   with_team((ann, team) => {
-    shown = finished(ann, upload_least(ann, team, snapshot, 1))
+    shown = finished(ann, upload(ann, team, snapshot, least, 1))
     expect shown.text_at("report.reason") == "too_much_due" and shown.int_at("report.epoch") == 1
     expect shown.json_at("report.would_work") == `{"floor_bytes":282574488338432,"max_age":2}`
     expect shown.json_at("report")
@@ -199,7 +196,7 @@ test "a replan with the advised max_age keeps the budget" {
 
 test "a replan keeps or drops the least budget, and is refused for the values that an upload is" {
   with_team((ann, team) => {
-    first = upload_least(ann, team, five_objects, 2)
+    first = upload(ann, team, five_objects, least, 2)
     expect replanned(ann, first, "") == first
     fixed = replanned(ann, first, "budget_bytes=60")
     expect fixed != first and not ann.get(fixed).contains("wants_least")
@@ -472,29 +469,22 @@ test "a replan shares its file, which goes with the last plan that has it" {
   })
 }
 
-const small_heap = """
+const pinned_snapshot = """
   start,end,tag,age,pinned
   0,64,3,0,0
   4096,1052672,9,50,1
   2097152,2097184,5,1,
   """
 
-const small_heap_rows: List<Text> = ["1,0x200000,0x200020,32,5,6", "2,0x0,0x40,64,3,4"]
-
-// Returns the lines after the header, once the plan has finished.
-fn rows_in(client: TestClient, plan: Str, sheet: Str = "retags.csv") -> List<Text> {
-  _ = finished(client, plan)
-  reply = client.get("{plan}/{sheet}")
-  expect reply.status() == 200
-  reply.body.lines()[1..].map(line => "{line}")
-}
+const pinned_snapshot_rows: List<Text> = ["1,0x200000,0x200020,32,5,6", "2,0x0,0x40,64,3,4"]
 
 test "a pinned object has no row, and is only in its own totals" {
   snapshot: Text =
-    each(small_heap, small_heap.replace("pinned", " Pinned ").replace("50,1", "50, 1 "))
+    each(pinned_snapshot, pinned_snapshot.replace("pinned", " Pinned ").replace("50,1", "50, 1 "))
   with_team((ann, team) => {
     plan = upload(ann, team, snapshot, 64, 2)
-    expect rows_in(ann, plan) == small_heap_rows
+    _ = finished(ann, plan)
+    expect rows_of(ann.get("{plan}/retags.csv")) == pinned_snapshot_rows
     expect ann.get("{plan}/retags").int_at("retags.size") == 2
     expect ann.get(plan).json_at("plan")
       == `{"object_count":2,"total_bytes":96,"peak_bytes":64,"overdue_count":0,"pinned_count":1,"pinned_bytes":1048576}`
@@ -503,29 +493,30 @@ test "a pinned object has no row, and is only in its own totals" {
 
 test "a report, its advice and a replan for the least budget leave a pinned object out" {
   with_team((ann, team) => {
-    first = upload(ann, team, small_heap, 63, 2)
-    expect rows_in(ann, first, "report.csv") == ["0x0,0x40,64,3,0"]
-    shown = ann.get(first)
+    first = upload(ann, team, pinned_snapshot, 63, 2)
+    shown = finished(ann, first)
+    expect rows_of(ann.get("{first}/report.csv")) == ["0x0,0x40,64,3,0"]
     expect shown.text_at("report.reason") == "too_large" and shown.int_at("report.epoch") == 2
     expect shown.json_at("report.would_work") == `{"budget_bytes":64,"floor_bytes":64}`
 
-    least = replanned(ann, first, "budget_bytes=least")
-    expect rows_in(ann, least) == small_heap_rows
-    expect ann.get(least).int_at("plan.peak_bytes") == 64
-    expect ann.get(least).int_at("plan.floor_bytes") == 64
+    second = replanned(ann, first, "budget_bytes=least")
+    _ = finished(ann, second)
+    expect rows_of(ann.get("{second}/retags.csv")) == pinned_snapshot_rows
+    expect ann.get(second).int_at("plan.peak_bytes") == 64
+    expect ann.get(second).int_at("plan.floor_bytes") == 64
   })
 }
 
 test "with nothing pinned, the column changes nothing" {
   snapshot: Text = each(
-    small_heap.replace("50,1", "50,0"),
+    pinned_snapshot.replace("50,1", "50,0"),
     "start,end,tag,age\n0,64,3,0\n4096,1052672,9,50\n2097152,2097184,5,1\n",
   )
 
   with_team((ann, team) => {
     first = upload(ann, team, snapshot, 64, 2)
-    expect rows_in(ann, first, "report.csv") == ["0x1000,0x101000,1048576,9,50"]
-    shown = ann.get(first)
+    shown = finished(ann, first)
+    expect rows_of(ann.get("{first}/report.csv")) == ["0x1000,0x101000,1048576,9,50"]
     expect shown.text_at("report.reason") == "too_large" and shown.int_at("report.epoch") == 1
     expect shown.json_at("report.would_work") == `{"budget_bytes":1048608,"floor_bytes":1048608}`
     expect finished(ann, upload(ann, team, snapshot, 1_048_608, 2)).json_at("plan")
@@ -537,22 +528,25 @@ test "a pinned object is never due, and the advice that leaves it out works" {
   snapshot = "start,end,tag,age,pinned\n0,40,1,0,0\n100,140,1,0,0\n200,240,1,0,0\n300,340,8,7,1\n"
   with_team((ann, team) => {
     first = upload(ann, team, snapshot, 40, 2)
-    expect rows_in(ann, first, "report.csv")
+    shown = finished(ann, first)
+    expect rows_of(ann.get("{first}/report.csv"))
       == ["0x0,0x28,40,1,0", "0x64,0x8c,40,1,0", "0xc8,0xf0,40,1,0"]
-    shown = ann.get(first)
     expect shown.text_at("report.reason") == "too_much_due" and shown.int_at("report.epoch") == 2
     expect shown.int_at("report.total_bytes") == 120
     expect shown.json_at("report.would_work") == `{"budget_bytes":80,"floor_bytes":80,"max_age":3}`
     for query in ["budget_bytes=80", "max_age=3"] {
-      expect rows_in(ann, replanned(ann, first, query)).size == 3
+      second = replanned(ann, first, query)
+      _ = finished(ann, second)
+      expect rows_of(ann.get("{second}/retags.csv")).size == 3
     }
   })
 }
 
 test "a heap that's all pinned needs no bytes" {
   with_team((ann, team) => {
-    plan = upload_least(ann, team, "start,end,tag,age,pinned\n0,100,4,0,1\n", 3)
-    expect rows_in(ann, plan).is_empty()
+    plan = upload(ann, team, "start,end,tag,age,pinned\n0,100,4,0,1\n", least, 3)
+    _ = finished(ann, plan)
+    expect rows_of(ann.get("{plan}/retags.csv")).is_empty()
     expect ann.get(plan).json_at("plan")
       == `{"object_count":0,"total_bytes":0,"peak_bytes":0,"overdue_count":0,"floor_bytes":0,"pinned_count":1,"pinned_bytes":100}`
   })
@@ -567,14 +561,14 @@ test "a bad value for pinned, or pinned objects that no plan could leave alone, 
   )
 
   with_team((ann, team) => {
-    refused = post_snapshot(ann, team, small_heap.replace("0,64,3,0,0", row), 64, 2)
+    refused = post_snapshot(ann, team, pinned_snapshot.replace("0,64,3,0,0", row), 64, 2)
     expect refused.status() == 400 and refused.text_at("message") == message
   })
 }
 
 test "a replan after a restart has the pinned objects and the file, though the old plan is deleted" {
   with_team((ann, team) => {
-    first = upload(ann, team, small_heap, 64, 2)
+    first = upload(ann, team, pinned_snapshot, 64, 2)
     _ = finished(ann, first)
     start([])
     second = replanned(ann, first, "budget_bytes=96")
@@ -582,8 +576,8 @@ test "a replan after a restart has the pinned objects and the file, though the o
     shown = finished(ann, second)
     expect shown.int_at("plan.object_count") == 2 and shown.int_at("plan.pinned_count") == 1
     wait(5m)
-    expect ann.get("{second}/snapshot.csv").body == small_heap
-    expect upload(ann, team, small_heap, 96, 2) == second
+    expect ann.get("{second}/snapshot.csv").body == pinned_snapshot
+    expect upload(ann, team, pinned_snapshot, 96, 2) == second
   })
 }
 
@@ -591,7 +585,7 @@ test "an upload is matched to an earlier build's plan only if that's known to ha
   (empty, viewer) = red_team()
   var state = empty, tx = saved_state.fake_tx("ann", Moment.epoch())
   (has_pins, were_pins_read) = each((true, true), (true, false), (false, false))
-  text = if has_pins { small_heap } else { small_heap.replace("50,1", "50,0") }
+  text = if has_pins { pinned_snapshot } else { pinned_snapshot.replace("50,1", "50,0") }
   file = fake_file(text)
   earlier = Upload { at: tx.now, goal, snapshot: file, object_count: 3, were_pins_read }
   state.uploads.put(("red", "old"), Private("red", earlier))
@@ -608,7 +602,7 @@ type Choice = Int where 0 <= it <= 2
 type FewEpochs = Int where 1 <= it <= 2
 type Asking = upload(Choice, FewEpochs) | replan(u8, FewEpochs)
 
-const some_files: List<Text> = [small_heap, three_objects, "start,end,tag,age,pinned\n"]
+const some_files: List<Text> = [pinned_snapshot, three_objects, "start,end,tag,age,pinned\n"]
 
 // Returns whether the plan is known to have all of its file's pinned objects.
 fn put_earlier_plan(edit state: State, id: Str, left: Left, text: Str, max_age: Epoch) -> Bool {
@@ -679,7 +673,7 @@ test "pinned objects count toward the team's ten million" {
     edit tx,
     viewer,
     fake_file(),
-    snapshot_csv.parse(small_heap).into_objects(),
+    snapshot_csv.parse(pinned_snapshot).into_objects(),
     goal,
   )
   expect state.uploads.sum_by(it => it.objects_by_team, "red") == 3

@@ -7,7 +7,7 @@ import server/rules
 import server/saved_state
 import server/scenarios { TestClient, start }
 import server/verbs { Verbs }
-import ./client { create_team, finished, replanned, sign_up, upload }
+import ./client { create_team, finished, replanned, rows_of, sign_up, upload }
 import ./core/policy { Budget, Epoch, Goal }
 import ./core/snapshot { Object, Snapshot }
 import ./core/snapshot_csv
@@ -111,8 +111,7 @@ test "a plan that was waiting at the upgrade gets its answer, but only a new upl
     shown = finished(ann, least)
     expect shown.int_at("plan.peak_bytes") == 200 and shown.int_at("plan.floor_bytes") == 200
     expect shown.int_at("plan.pinned_count") == 1
-    expect ann.get("{least}/retags.csv").body.lines()[1..]
-      == ["1,0x8,0x6c,100,3,4", "1,0xc8,0x12c,100,1,2"]
+    expect rows_of(ann.get("{least}/retags.csv")) == ["1,0x8,0x6c,100,3,4", "1,0xc8,0x12c,100,1,2"]
   })
 }
 
