@@ -1,17 +1,16 @@
 // What becomes of the plans that earlier builds saved.
 import server/attachments
-import server/http { Accepted, Reply, Response, SignedIn }
-import server/members
+import server/http { Response, SignedIn }
 import server/private_rows { Private }
 import server/rules
 import server/saved_state
 import server/scenarios { TestClient, start }
 import server/verbs { Verbs }
-import ./client { create_team, finished, replanned, rows_of, sign_up, upload }
+import ./client { finished, replanned, rows_of, upload }
 import ./core/policy { Budget, Epoch, Goal }
 import ./core/snapshot { Object, Snapshot }
 import ./core/snapshot_csv
-import ./main
+import ./stand_in { serve_only, start_real_server, with_stand_in }
 import ./state { database, Outcome, Upload }
 import ./summary
 import ./workers
@@ -64,32 +63,15 @@ fn upload_as_before(
 // It has no workers, so a plan that isn't finished at once waits for the upgrade.
 fn serve_as_before() {
   with saved_state.Store = database.open() {
-    http.serve(
-      "127.0.0.1",
-      scenarios.port,
-      http.Config {},
-      request => members.identify_caller(request, database.members()),
-      http.coded_errors,
-      router => router.write("POST /teams/:team_id/plans", upload_as_before),
-      store: database.upkeep(),
-    )
+    serve_only(router => router.write("POST /teams/:team_id/plans", upload_as_before))
   }
-}
-
-fn either_server() -> u8 {
-  if Env.get("BUILD") != "old" { return main.main() }
-  serve_as_before() catch e { panic("{e}") }
-  0
 }
 
 // The scene gets Ann, her team's path and that of a plan from before pinned objects.
 fn after_upgrade(snapshot: Str, query: Str, scene: fn(TestClient, Str, Str)) {
-  scenarios.run(either_server, () => {
-    ann = sign_up("ann")
-    team = create_team(ann, "runtime")
-    start(["BUILD=old"])
+  with_stand_in(serve_as_before, (ann, team) => {
     expect ann.post("{team}/plans?{query}", snapshot, :text).status() == 202
-    start(["BUILD=new"])
+    start_real_server()
     scene(ann, team, "{team}/plans/old")
   })
 }

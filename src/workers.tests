@@ -1,10 +1,9 @@
 import io
-import server/members
 import server/scenarios { TestClient, checkpoint, kill, set_disk_fault, start, stored_rows, wait }
-import ./client { create_team, finished, post_snapshot, replanned, sign_up, upload, with_team }
+import ./client { create_team, finished, post_snapshot, replanned, upload, with_team }
 import ./core/policy { Goal }
-import ./main
-import ./plans { add_routes }
+import ./plans
+import ./stand_in { serve_only, start_real_server, with_stand_in }
 import ./state { Upload }
 
 with scenarios
@@ -80,13 +79,13 @@ test "whatever fails, an accepted replan is planned, even if the old plan is del
 test "teams upload and delete at once, and only the plans that are kept get outcomes" {
   with_team((ann, red) => {
     teams = [red, create_team(ann, "blue")]
-    plans = simulate(only: [], () => tasks.map_index(6, i => {
+    paths = simulate(only: [], () => tasks.map_index(6, i => {
       plan = upload(ann, teams[i % 2], budget_bytes: 112 + i)
       if i >= 4 { expect ann.delete(plan).status() == 204 }
       plan
     }))
 
-    for plan in plans[..4] { expect finished(ann, plan).text_at("status") == "planned" }
+    for plan in paths[..4] { expect finished(ann, plan).text_at("status") == "planned" }
     wait(5s)
     expect stored_rows("outcomes").size == 4 and stored_rows("objects").size == 4
   })
@@ -220,36 +219,19 @@ test "after twelve tries in half an hour a plan has failed for good, and asking 
 // A server whose jobs all end with no outcome, as one does after its last try.
 fn serve_and_give_up() {
   with saved_state.Store = database.open() {
-    http.serve(
-      "127.0.0.1",
-      scenarios.port,
-      http.Config {},
-      request => members.identify_caller(request, database.members()),
-      http.coded_errors,
-      router => {
-        add_routes(edit router)
-        router.background(() => PlanJobs {}.run(database, :exact, _ => {}, end_job))
-      },
-      store: database.upkeep(),
-    )
+    serve_only(router => {
+      plans.add_routes(edit router)
+      router.background(() => PlanJobs {}.run(database, :exact, _ => {}, end_job))
+    })
   }
 }
 
-fn either_server() -> u8 {
-  if Env.get("GIVE_UP") != "yes" { return main.main() }
-  serve_and_give_up() catch e { panic("{e}") }
-  0
-}
-
 test "uploads of a failed plan's file and values share one new plan, even at once" {
-  scenarios.run(either_server, () => {
-    ann = sign_up("ann")
-    team = create_team(ann, "runtime")
-    start(["GIVE_UP=yes"])
+  with_stand_in(serve_and_give_up, (ann, team) => {
     failed = upload(ann, team)
     expect finished(ann, failed).text_at("status") == "failed"
 
-    start(["GIVE_UP=no"])
+    start_real_server()
     again = simulate(only: [], () => tasks.map_index(2, _ => upload(ann, team)))
     expect again[0] == again[1] and again[0] != failed
     expect finished(ann, again[0]).text_at("status") == "planned"
