@@ -2,6 +2,7 @@
 import json
 import server/scenarios { Reply, TestClient, anonymous, as_user, becomes_true }
 import ./main
+import ./samples { sample_snapshot }
 
 pub fn sign_up(name: Str) -> TestClient {
   as_user(name).with_login(anonymous().post("/join", "name={name}&password={name}+password", :form))
@@ -17,15 +18,6 @@ pub fn add_member(client: TestClient, team: Str, name: Str) -> Text {
   added = client.post("{team}/members", json.object().put("name", name).finish())
   "{team}/members/{added.text_at("id")}"
 }
-
-// The first two objects clash, and the third is due by epoch 2 when `max_age` is 3.
-pub const sample_snapshot = """
-  start,end,tag,age
-  0x1000,0x1040,3,0
-  0x1040,0x1060,3,0
-  0x1060,0x10c0,7,1
-  0x2000,0x2030,15,0
-  """
 
 // To ask for the least budget, pass this as `budget_bytes`.
 pub const least: Int? = none

@@ -1,5 +1,6 @@
 import server/scenarios { TestClient, kill, start }
 import ./client { finished, rows_of, sign_up, upload, with_team }
+import ./samples { two_objects }
 
 with scenarios
 
@@ -114,9 +115,9 @@ test "an infeasible snapshot has its report's objects to download, and no retags
 }
 
 test "each download is an attachment that's named for its plan" {
-  snapshot = "start,end,tag,age\n0,64,1,0\n64,128,2,0\n"
   with_team((ann, team) => {
-    (planned, reported) = (upload(ann, team, snapshot, 64, 2), upload(ann, team, snapshot, 63, 2))
+    (planned, reported) =
+      (upload(ann, team, two_objects, 64, 2), upload(ann, team, two_objects, 63, 2))
     (id, report_id) = (finished(ann, planned).text_at("id"), finished(ann, reported).text_at("id"))
     for (path, name) in [
       ("{planned}/retags.csv", "retags-{id}.csv"),

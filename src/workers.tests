@@ -3,6 +3,7 @@ import server/scenarios { TestClient, checkpoint, kill, set_disk_fault, start, s
 import ./client { create_team, finished, post_snapshot, replanned, upload, with_team }
 import ./core/policy { Goal }
 import ./plans
+import ./samples { sample_snapshot }
 import ./stand_in { serve_only, start_real_server, with_stand_in }
 import ./state { Upload }
 
@@ -71,7 +72,7 @@ test "whatever fails, an accepted replan is planned, even if the old plan is del
     expect finished(ann, second).int_at("plan.peak_bytes") == 96
     expect ann.delete(first).status() is 204 | 404
     wait(5m)
-    expect ann.get("{second}/snapshot.csv").body == client.sample_snapshot
+    expect ann.get("{second}/snapshot.csv").body == sample_snapshot
     expect ann.get("{team}/plans").int_at("plans.size") == 1
   })
 }
