@@ -1,6 +1,11 @@
 // Snapshots that have pinned objects.
+import server/attachments { fake_file }
+import server/saved_state
 import server/scenarios { start, wait }
 import ./client { finished, least, post_snapshot, replanned, rows_of, upload, with_team }
+import ./core/snapshot_csv
+import ./plans
+import ./red_team { goal, red_team }
 import ./samples { pinned_snapshot }
 
 with scenarios
@@ -108,4 +113,18 @@ test "a replan after a restart has the pinned objects and the file, though the o
     expect ann.get("{second}/snapshot.csv").body == pinned_snapshot
     expect upload(ann, team, pinned_snapshot, 96, 2) == second
   })
+}
+
+test "pinned objects count toward the team's ten million" {
+  (empty, viewer) = red_team()
+  var state = empty, tx = saved_state.fake_tx("ann", Moment.epoch())
+  _ = plans.submit(
+    edit state,
+    edit tx,
+    viewer,
+    fake_file(),
+    snapshot_csv.parse(pinned_snapshot).into_objects(),
+    goal,
+  )
+  expect state.uploads.sum_by(it => it.objects_by_team, "red") == 3
 }

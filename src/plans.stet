@@ -39,7 +39,7 @@ fn describe(state: State, viewer: Viewer, id: Str) -> PlanResponse {
 }
 
 // A number of bytes, or else "least".
-data AskedBudget { bytes: Budget? }
+pub data AskedBudget { bytes: Budget? }
 
 AskedBudget is Shown {
   fn text(self) -> Text {
@@ -105,7 +105,7 @@ fn create(
   Accepted(accepted).respond()
 }
 
-data ChangesQuery is http.Query { budget_bytes: AskedBudget?, max_age: Epoch? }
+pub data ChangesQuery is http.Query { budget_bytes: AskedBudget?, max_age: Epoch? }
 
 const change_names = format.names_of<ChangesQuery, http.InQuery>()
 
@@ -150,7 +150,7 @@ fn unread_input(request: Request, body: http.Body) -> Text? {
   if body.bytes.is_empty() { none } else { "a replan has no body: {known} belong in the query" }
 }
 
-fn resubmit(
+pub fn resubmit(
   edit state: State,
   edit tx: Tx,
   team_id: Str,
@@ -191,7 +191,7 @@ fn resubmit(
 }
 
 // Asks for a plan of the objects that were read from `file`, unless the team already has one.
-fn submit(
+pub fn submit(
   edit state: State,
   edit tx: Tx,
   viewer: Viewer,

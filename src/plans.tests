@@ -1,13 +1,7 @@
-import tasks
-import server/attachments { fake_file }
-import server/saved_state
+// Uploading a snapshot, and looking after its plan. replans.tests and pins.tests have more.
 import server/scenarios { count_files_containing, power_loss, start, wait }
-import ./client { create_team, finished, least, post_snapshot, rows_of, upload, with_team }
-import ./core/advice { Advice }
-import ./samples { five_objects, pinned_snapshot, sample_snapshot, three_objects, two_objects }
-import ./state { Outcome, Team }
-import ./summary { ReportSummary, Summary }
-import ./upgrades
+import ./client { finished, least, post_snapshot, rows_of, upload, with_team }
+import ./samples { five_objects, sample_snapshot, two_objects }
 
 with scenarios
 
@@ -90,15 +84,6 @@ test "a file that isn't a snapshot is told why" {
   })
 }
 
-test "the same snapshot and policy get the same plan, even at once, but only within a team" {
-  with_team((ann, team) => {
-    plans = simulate(only: [], () => tasks.map_index(2, _ => upload(ann, team)))
-    expect plans[0] == plans[1] and upload(ann, team, max_age: 4) != plans[0]
-    elsewhere = post_snapshot(ann, create_team(ann, "other"))
-    expect not plans[0].ends_with(elsewhere.text_at("id"))
-  })
-}
-
 test "the least budget gets a plan with its floor, and matches only itself" {
   with_team((ann, team) => {
     plan = upload(ann, team, five_objects, least, 2)
@@ -146,182 +131,4 @@ test "if no budget is found, the least gets the report that the largest would" {
     expect shown.json_at("report")
       == finished(ann, upload(ann, team, snapshot, 1 << 48, 1)).json_at("report")
   })
-}
-
-fn report(is_certain: Bool, would_work: Advice?) -> Summary {
-  :infeasible(ReportSummary {
-    reason: :no_room,
-    epoch: 1,
-    is_certain,
-    object_count: 1,
-    total_bytes: 8,
-    largest: [],
-    would_work,
-  })
-}
-
-// Ann is alone in the team "red".
-fn red_team() -> (State, Viewer) {
-  var state = State {}
-  state.teams.put("red", Private("red", Team { name: "red", member_ids: ["ann"] }))
-  viewer = access.writer_for(state, saved_state.fake_tx("ann", Moment.epoch()), "red")
-  (state, viewer)
-}
-
-const goal = Goal { budget_bytes: 8, max_age: 1 }
-
-test "an uncertain report with no advice and a failed plan are passed over, and no other answer" {
-  advice = Advice { budget_bytes: 9, floor_bytes: 8 }
-  (summary, is_matched) = each(
-    (Summary.failed, false),
-    (report(is_certain: false, would_work: none), false),
-    (report(is_certain: false, would_work: advice), true),
-    (report(is_certain: true, would_work: none), true),
-    (report(is_certain: true, would_work: advice), true),
-  )
-
-  (empty, viewer) = red_team()
-  var state = empty
-  uploaded = Upload {
-    at: Moment.epoch(),
-    goal,
-    snapshot: fake_file(),
-    object_count: 1,
-    were_pins_read: true,
-  }
-
-  state.uploads.put(("red", "m"), Private("red", uploaded))
-  state.outcomes.put(("red", "m"), Private("red", Outcome { summary }))
-  expect matching.earlier_plan(state, viewer, uploaded) == if is_matched { some("m") } else { none }
-  if is_matched { return }
-
-  new_id = each("a", "z")
-  state.uploads.put(("red", new_id), Private("red", uploaded))
-  expect matching.earlier_plan(state, viewer, uploaded) == new_id
-}
-
-test "a plan whose pins may not have been read asks for an upload, and another gives its objects" {
-  (empty, _) = red_team()
-  var state = empty, tx = saved_state.fake_tx("ann", Moment.epoch())
-  objects = List.filled_by(2_001, i => Object { start: u64(i), end: u64(i + 1), tag: 1, age: 0 })
-  uploaded = Upload { at: tx.now, goal, snapshot: fake_file(), object_count: objects.size }
-  for (id, were_pins_read) in [("old", false), ("new", true)] {
-    workers.request_plan(
-      edit state,
-      edit tx,
-      ("red", id),
-      Upload { ..uploaded, were_pins_read },
-      objects,
-    )
-    state.outcomes.put(("red", id), Private("red", Outcome { summary: :failed }))
-  }
-
-  changes = ChangesQuery { budget_bytes: none, max_age: 2 }
-  id = resubmit(edit state, edit tx, "red", "new", changes).id
-  expect access.waiting_work(state, ("red", id)) == (copy objects, Goal { ..goal, max_age: 2 })
-
-  if each(false, true) { _ = state.objects.remove_range(:under(("red", "old"))) }
-  expect resubmit(edit state, edit tx, "red", "old", changes) fails error.Error {
-    status: 409,
-    code: "upload_needed",
-    ..,
-  }
-}
-
-test "an upload is matched to an earlier build's plan only if that's known to have its pins" {
-  (empty, viewer) = red_team()
-  var state = empty, tx = saved_state.fake_tx("ann", Moment.epoch())
-  (has_pins, were_pins_read) = each((true, true), (true, false), (false, false))
-  text = if has_pins { pinned_snapshot } else { pinned_snapshot.replace("50,1", "50,0") }
-  file = fake_file(text)
-  earlier = Upload { at: tx.now, goal, snapshot: file, object_count: 3, were_pins_read }
-  state.uploads.put(("red", "old"), Private("red", earlier))
-
-  objects = snapshot_csv.parse(text).into_objects()
-  id = submit(edit state, edit tx, viewer, file, objects, goal).id
-  expect (id == "old") == were_pins_read
-  expect submit(edit state, edit tx, viewer, file, objects, goal).id == id
-}
-
-// What an earlier build left of an upload. Only the last of these read the column "pinned".
-type Left = without_objects | without_pins | with_pins
-type Choice = Int where 0 <= it <= 2
-type FewEpochs = Int where 1 <= it <= 2
-type Asking = upload(Choice, FewEpochs) | replan(u8, FewEpochs)
-
-const some_files: List<Text> = [pinned_snapshot, three_objects, "start,end,tag,age,pinned\n"]
-
-// Returns whether the plan is known to have all of its file's pinned objects.
-fn put_earlier_plan(edit state: State, id: Str, left: Left, text: Str, max_age: Epoch) -> Bool {
-  var tx = saved_state.fake_tx("ann", Moment.epoch())
-  objects = if left is :with_pins {
-    snapshot_csv.parse(text).into_objects()
-  } else {
-    upgrades.without_pins(text)
-  }
-
-  uploaded = Upload {
-    at: tx.now,
-    goal: Goal { ..goal, max_age },
-    snapshot: fake_file(text),
-    object_count: objects.size,
-    were_pins_read: objects.any(object => object.is_pinned),
-  }
-
-  workers.request_plan(edit state, edit tx, ("red", id), uploaded, objects)
-  if left is :without_objects { _ = state.objects.remove_range(:under(("red", id))) }
-  objects.is_empty() or objects.any(object => object.is_pinned)
-}
-
-test "whatever earlier builds left, a request gets a plan of its file's objects, pins and all" (
-  earlier: List<(Left, Choice, FewEpochs)>,
-  askings: List<Asking>,
-) {
-  (empty, viewer) = red_team()
-  var state = empty, tx = saved_state.fake_tx("ann", Moment.epoch())
-
-  // Each plan's id, its file, and whether it has to allow a replan.
-  var known = List<(Text, Choice, Bool)>()
-  for i, (left, file, max_age) in earlier {
-    is_whole = put_earlier_plan(edit state, "old {i}", left, some_files[file], max_age)
-    known.push(("old {i}", file, is_whole))
-  }
-
-  for asking in askings {
-    (id, file) = match asking {
-      :upload(file, max_age) => {
-        (stored, objects) =
-          (fake_file(some_files[file]), snapshot_csv.parse(some_files[file]).into_objects())
-        (submit(edit state, edit tx, viewer, stored, objects, Goal { ..goal, max_age }).id, file)
-      }
-      :replan(at, max_age) => {
-        if known.is_empty() { continue }
-        (old_id, file, is_whole) = known[Int(at) % known.size]
-        changes = ChangesQuery { budget_bytes: none, max_age }
-        reply = resubmit(edit state, edit tx, "red", old_id, changes) catch error.Error(e) {
-          expect e.code == "upload_needed" and not is_whole
-          continue
-        }
-
-        (reply.id, file)
-      }
-    }
-
-    expect viewer.objects(state, id) == snapshot_csv.parse(some_files[file]).into_objects()
-    known.push((id, file, true))
-  }
-}
-
-test "pinned objects count toward the team's ten million" {
-  (empty, viewer) = red_team()
-  var state = empty, tx = saved_state.fake_tx("ann", Moment.epoch())
-  _ = submit(
-    edit state,
-    edit tx,
-    viewer,
-    fake_file(),
-    snapshot_csv.parse(pinned_snapshot).into_objects(),
-    goal,
-  )
-  expect state.uploads.sum_by(it => it.objects_by_team, "red") == 3
 }
