@@ -4,45 +4,23 @@ bursts, up to the team's quota.
 
 It takes a few minutes. Run it after `stet build`, as `slow/hard_advice.py tmp/main`.
 """
-import concurrent.futures, http.client, json, os, random, socket, subprocess, sys, tempfile, time
+import concurrent.futures, os, random, subprocess, sys, time
 
-OBJECTS = 1_000_000
+sys.path.insert(0, os.path.join(os.path.dirname(__file__), "..", "test"))
+from service import MAX_OBJECTS, MAX_SNAPSHOT_BYTES, Server
+
 MAX_AGE = 5_000
-MAX_SNAPSHOT_BYTES = 128 << 20
-
-with socket.create_server(("127.0.0.1", 0)) as unused:
-    PORT = unused.getsockname()[1]
-
-headers = {}
+ONE_OBJECT = b"start,end,tag,age\n0,8,1,0\n"
 
 
-def send(method, path, body=None):
-    connection = http.client.HTTPConnection("127.0.0.1", PORT, timeout=120)
-    kind = {"content-type": "application/json"} if isinstance(body, dict) else {}
-    connection.request(method, path, json.dumps(body) if kind else body, {**headers, **kind})
-    reply = connection.getresponse()
-    return reply.status, json.loads(reply.read() or "null")
-
-
-def call(method, path, body=None):
-    status, value = send(method, path, body)
-    assert status < 300, (method, path, status, value)
-    return value
-
-
-def create_plans():
-    return f"/teams/{call('POST', '/teams', {'name': 'runtime'})['id']}/plans"
-
-
-def answer(plans, path, snapshot=None, seconds=60):
-    """Returns the finished plan that's asked for at `path`."""
+def answer(client, ask, seconds=60):
+    """Returns the path of the plan that `ask` asks for, and that plan once it's finished."""
     start = time.monotonic()
-    plan = f"{plans}/{call('POST', plans + path, snapshot)['id']}"
-    while (shown := call("GET", plan))["status"] == "planning":
-        assert time.monotonic() - start < seconds, f"no answer for {path} in {seconds} s"
-        time.sleep(0.1)
-    print(f"{time.monotonic() - start:4.1f} s: {path.split('?')[1]} is {shown['status']}", flush=True)
-    return shown
+    plan = ask()
+    shown = client.finished(plan, seconds - (time.monotonic() - start))
+    goal = f"budget_bytes={shown.get('budget_bytes', 'least')}&max_age={shown['max_age']}"
+    print(f"{time.monotonic() - start:4.1f} s: {goal} is {shown['status']}", flush=True)
+    return plan, shown
 
 
 def as_csv(rows, gap):
@@ -54,74 +32,68 @@ def as_csv(rows, gap):
 
 
 def without_small_objects(rng):
-    return as_csv(((2**32 + rng.getrandbits(32), 1, rng.randrange(2_500)) for _ in range(OBJECTS)), gap=16)
+    return as_csv(((2**32 + rng.getrandbits(32), 1, rng.randrange(2_500)) for _ in range(MAX_OBJECTS)), gap=16)
 
 
 def full_of_clashes(rng):
     waiting = lambda: (2**24 + rng.getrandbits(28), rng.randrange(2_500))
     urgent = lambda: (2**28 + rng.getrandbits(28), MAX_AGE - 2)
-    rows = (urgent() if i % 3 == 1 else waiting() for i in range(OBJECTS))
+    rows = (urgent() if i % 3 == 1 else waiting() for i in range(MAX_OBJECTS))
     return as_csv(((size, 1 + i // 3 % 15, age) for i, (size, age) in enumerate(rows)), gap=0)
 
 
 def with_a_few_huge(rng):
     """Only a search rules out its low budgets, so the floor is asked for twice."""
     huge = [(2**38 + rng.getrandbits(38), 4 + i % 2, MAX_AGE - 5) for i in range(17)]
-    small = ((1 + rng.randrange(64), 1 + rng.randrange(3), rng.randrange(2_500)) for _ in range(OBJECTS - 17))
+    small = ((1 + rng.randrange(64), 1 + rng.randrange(3), rng.randrange(2_500)) for _ in range(MAX_OBJECTS - 17))
     return as_csv([*huge, *small], gap=0)
 
 
-def check_advice(snapshot):
-    plans = create_plans()
-    least = answer(plans, f"?budget_bytes=least&max_age={MAX_AGE}", snapshot)
-    floor, peak = least["plan"]["floor_bytes"], least["plan"]["peak_bytes"]
+def check_advice(client, snapshot):
+    team = client.create_team()
+    least, shown = answer(client, lambda: client.upload(team, snapshot, "least", MAX_AGE))
+    floor, peak = shown["plan"]["floor_bytes"], shown["plan"]["peak_bytes"]
     assert floor < peak, "the heap isn't hard"
 
     # The floor itself is the slowest budget, since nothing rules it out.
-    tight = answer(plans, f"/{least['id']}/replan?budget_bytes={floor}")
-    advice = tight["report"]["would_work"]
+    tight, shown = answer(client, lambda: client.replan(least, f"budget_bytes={floor}"))
+    advice = shown["report"]["would_work"]
     assert advice["budget_bytes"] == peak and advice["floor_bytes"] >= floor
     for name in ("budget_bytes", "max_age"):
-        assert answer(plans, f"/{tight['id']}/replan?{name}={advice[name]}")["status"] == "planned"
+        _, shown = answer(client, lambda: client.replan(tight, f"{name}={advice[name]}"))
+        assert shown["status"] == "planned"
 
 
-def check_hard_heaps(pool):
+def check_hard_heaps(client, pool):
     snapshots = [make(random.Random(1)) for make in (without_small_objects, full_of_clashes)]
-    checks, others = [pool.submit(check_advice, snapshot) for snapshot in snapshots], create_plans()
+    checks, others = [pool.submit(check_advice, client, snapshot) for snapshot in snapshots], client.create_team()
     for budget in range(8, 1_000):
-        answer(others, f"?budget_bytes={budget}&max_age=1", b"start,end,tag,age\n0,8,1,0\n", seconds=5)
+        answer(client, lambda: client.upload(others, ONE_OBJECT, budget, max_age=1), seconds=5)
         if not concurrent.futures.wait(checks, timeout=5).not_done:
             break
     for check in checks:
         check.result()
-    check_advice(with_a_few_huge(random.Random(3)))
+    check_advice(client, with_a_few_huge(random.Random(3)))
 
 
-def check_bursts(pool):
-    plans, snapshot = create_plans(), b"start,end,tag,age\n0,8,1,0\n".ljust(MAX_SNAPSHOT_BYTES, b"\n")
-    first = f"{plans}/{answer(plans, '?budget_bytes=8&max_age=1', snapshot)['id']}"
-    replan = lambda max_age: send("POST", f"{first}/replan?max_age={max_age}")[0]
+def check_bursts(client, pool):
+    team, snapshot = client.create_team(), ONE_OBJECT.ljust(MAX_SNAPSHOT_BYTES, b"\n")
+    first, _ = answer(client, lambda: client.upload(team, snapshot, 8, max_age=1))
+    replan = lambda max_age: client.send("POST", f"{first}/replan?max_age={max_age}")[0]
     assert list(pool.map(replan, [1] * 20)) == [202] * 20
 
     # Replans share the file, so only the ninth upload is over the team's 1 GiB.
     assert list(pool.map(replan, range(2, 22))) == [202] * 20
-    upload = lambda max_age: send("POST", f"{plans}?budget_bytes=9&max_age={max_age}", snapshot)[0]
+    upload = lambda max_age: client.send("POST", f"{team}/plans?budget_bytes=9&max_age={max_age}", snapshot)[0]
     assert [upload(max_age) for max_age in range(1, 9)] == [202] * 7 + [403]
     assert replan(22) == 202
 
-    call("DELETE", first)
+    client.call("DELETE", first)
     assert list(pool.map(replan, [1] * 8)) == [404] * 8
 
 
-with tempfile.TemporaryDirectory() as data:
-    settings = {**os.environ, "PORT": str(PORT), "DATA": data, "STET_MEMORY": "3G"}
-    server = subprocess.Popen([sys.argv[1]], env=settings, stdout=subprocess.PIPE, stderr=subprocess.DEVNULL)
-    try:
-        assert server.stdout.readline(), "the server didn't start"
-        headers["authorization"] = "Bearer " + call("POST", "/join", {"name": "ann", "password": "a long password"})["token"]
-        with concurrent.futures.ThreadPoolExecutor(20) as pool:
-            check_hard_heaps(pool)
-            check_bursts(pool)
-    finally:
-        server.kill()
-        server.wait()
+with Server(sys.argv[1], log=subprocess.DEVNULL, STET_MEMORY="3G") as server:
+    ann = server.sign_up("ann")
+    with concurrent.futures.ThreadPoolExecutor(20) as pool:
+        check_hard_heaps(ann, pool)
+        check_bursts(ann, pool)

@@ -1,54 +1,14 @@
 #!/usr/bin/env python3
 """Runs the largest snapshot through the built server, and checks the spreadsheet against the rules."""
-import collections, csv, io, json, os, random, subprocess, time, urllib.request
+import collections, csv, io, os, random
 
-OBJECTS = 1_000_000
+from service import MAX_OBJECTS, MAX_SNAPSHOT_BYTES, Server
+
 MAX_AGE = 10_000
-MAX_SNAPSHOT_BYTES = 128 << 20
-
-opener = urllib.request.build_opener(urllib.request.ProxyHandler({}))
-headers = {}
 
 
-def start_server():
-    server = subprocess.Popen([os.environ["PROGRAM"]], stdout=subprocess.PIPE)
-    assert server.stdout.readline(), "the server didn't start"
-    return server
-
-
-def call(path, body=None, content_type="application/json"):
-    sent = {**headers, "content-type": content_type}
-    with opener.open(urllib.request.Request(os.environ["URL"] + path, body, sent), timeout=120) as reply:
-        return reply.read()
-
-
-def post(path, value):
-    return json.loads(call(path, json.dumps(value).encode()))
-
-
-def create_team(name):
-    return "/teams/" + post("/teams", {"name": name})["id"]
-
-
-def upload(team, snapshot, budget):
-    reply = call(f"{team}/plans?budget_bytes={budget}&max_age={MAX_AGE}", snapshot, "text/csv")
-    return f"{team}/plans/{json.loads(reply)['id']}"
-
-
-def replan(plan, query):
-    return plan.rsplit("/", 1)[0] + "/" + json.loads(call(f"{plan}/replan?{query}", b""))["id"]
-
-
-def finished(plan):
-    deadline = time.monotonic() + 300
-    while (shown := json.loads(call(plan)))["status"] == "planning":
-        assert time.monotonic() < deadline, "planning never finished"
-        time.sleep(0.1)
-    return shown
-
-
-def sheet(path):
-    rows = csv.reader(io.StringIO(call(path).decode("utf-8-sig")))
+def sheet(client, path):
+    rows = csv.reader(io.StringIO(client.fetch("GET", path).decode("utf-8-sig")))
     next(rows)
     return [tuple(int(cell, 0) for cell in row) for row in rows]
 
@@ -56,7 +16,7 @@ def sheet(path):
 def make_heap():
     """Returns (start, end, tag, age) in order of address, with a few gaps, clashes and tags of 0."""
     rng, heap, end, tag = random.Random(1), [], 0xFFFF_8000_0000_0000, 1
-    for i in range(OBJECTS):
+    for i in range(MAX_OBJECTS):
         start = end + (64 if i % 10 == 0 else 0)
         end = start + 16 * (1 + rng.getrandbits(i % 9 + 1))
         if i % 50_000 != 1:
@@ -102,52 +62,49 @@ snapshot = as_largest_file(heap)
 total = sum(end - start for start, end, _, _ in heap)
 budget = total // MAX_AGE * 2
 
-server = start_server()
-try:
-    headers["authorization"] = "Bearer " + post("/join", {"name": "ann", "password": "a long password"})["token"]
-    red, blue = create_team("red"), create_team("blue")
-    tight, roomy = upload(red, snapshot, (total - 1) // MAX_AGE), upload(red, snapshot, budget)
+with Server(os.environ["PROGRAM"]) as server:
+    ann = server.sign_up("ann")
+    red, blue = ann.create_team(), ann.create_team()
+    tight = ann.upload(red, snapshot, (total - 1) // MAX_AGE, MAX_AGE)
+    roomy = ann.upload(red, snapshot, budget, MAX_AGE)
 
     # Planning is cut short here, and has to begin again by itself.
     server.kill()
-    server.wait()
-    server = start_server()
+    server.start()
 
     # Another team doesn't wait behind it.
-    assert finished(upload(blue, b"start,end,tag,age\n0,8,1,0\n", 8))["status"] == "planned"
-    assert json.loads(call(roomy))["status"] == "planning"
+    assert ann.finished(ann.upload(blue, b"start,end,tag,age\n0,8,1,0\n", 8, MAX_AGE))["status"] == "planned"
+    assert ann.call("GET", roomy)["status"] == "planning"
 
-    summary = finished(roomy)["plan"]
-    rows = sheet(roomy + "/retags.csv")
+    summary = ann.finished(roomy)["plan"]
+    rows = sheet(ann, roomy + "/retags.csv")
     assert summary["peak_bytes"] == check_plan(heap, budget, rows) <= total / MAX_AGE * 1.05
-    assert sheet(roomy + "/retags.csv?epoch=5000") == [row for row in rows if row[0] == 5000]
-    assert len(json.loads(call(roomy + "/retags?limit=10000"))["retags"]) == 10_000
-    assert call(roomy + "/snapshot.csv") == snapshot
+    assert sheet(ann, roomy + "/retags.csv?epoch=5000") == [row for row in rows if row[0] == 5000]
+    assert len(ann.call("GET", roomy + "/retags?limit=10000")["retags"]) == 10_000
+    assert ann.fetch("GET", roomy + "/snapshot.csv") == snapshot
 
-    report = finished(tight)["report"]
+    report = ann.finished(tight)["report"]
     assert (report["reason"], report["epoch"], report["total_bytes"]) == ("too_much_due", MAX_AGE, total)
-    assert call(tight + "/report.csv").count(b"\n") == OBJECTS + 1
+    assert ann.fetch("GET", tight + "/report.csv").count(b"\n") == MAX_OBJECTS + 1
 
     # The advice works without another upload, and the least budget is the advised one.
     advice = report["would_work"]
     assert total / MAX_AGE <= advice["floor_bytes"] <= advice["budget_bytes"] <= advice["floor_bytes"] * 1.01
-    advised, least = replan(tight, f"budget_bytes={advice['budget_bytes']}"), replan(tight, "budget_bytes=least")
-    assert finished(advised)["status"] == "planned"
-    assert finished(least)["plan"]["peak_bytes"] == advice["budget_bytes"]
-    assert check_plan(heap, advice["budget_bytes"], sheet(least + "/retags.csv")) == advice["budget_bytes"]
-    assert call(least + "/snapshot.csv") == snapshot
+    advised = ann.replan(tight, f"budget_bytes={advice['budget_bytes']}")
+    least = ann.replan(tight, "budget_bytes=least")
+    assert ann.finished(advised)["status"] == "planned"
+    assert ann.finished(least)["plan"]["peak_bytes"] == advice["budget_bytes"]
+    assert check_plan(heap, advice["budget_bytes"], sheet(ann, least + "/retags.csv")) == advice["budget_bytes"]
+    assert ann.fetch("GET", least + "/snapshot.csv") == snapshot
 
     # A third of the objects are pinned, and some of those clash with a neighbor.
     pinned = {start: end - start for start, end, tag, _ in heap[::3] if tag != 0}
-    tight = upload(blue, as_largest_file(heap, pinned), 1)
-    advised = finished(tight)["report"]["would_work"]["budget_bytes"]
+    tight = ann.upload(blue, as_largest_file(heap, pinned), 1, MAX_AGE)
+    advised = ann.finished(tight)["report"]["would_work"]["budget_bytes"]
     assert advised <= (total - sum(pinned.values())) / MAX_AGE * 1.01
-    plan = replan(tight, f"budget_bytes={advised}")
-    summary = finished(plan)["plan"]
+    plan = ann.replan(tight, f"budget_bytes={advised}")
+    summary = ann.finished(plan)["plan"]
     assert (summary["pinned_count"], summary["pinned_bytes"]) == (len(pinned), sum(pinned.values()))
-    assert summary["peak_bytes"] == check_plan(heap, advised, sheet(plan + "/retags.csv"), pinned)
+    assert summary["peak_bytes"] == check_plan(heap, advised, sheet(ann, plan + "/retags.csv"), pinned)
 
-    server.terminate()
-    assert server.wait(30) == 0, "the server didn't stop cleanly"
-finally:
-    server.kill()
+    server.stop()
