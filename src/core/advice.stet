@@ -52,7 +52,7 @@ pub fn answer(heap: Snapshot, goal: Goal) -> Answer {
 
   // The lemmas below compare two answers by these.
   claim if result is :infeasible(_, advice) {
-    advice.budget_bytes == least.find(heap, goal.max_age).plan?.policy.budget_bytes
+    advice.budget_bytes == least.find(heap, goal.max_age).budget_bytes()
       and (advice.floor_bytes == least.find(heap, goal.max_age).floor_bytes
         or advice.floor_bytes == goal.widest_policy().budget_bytes + 1)
       and if advice.max_age is some(max_age) {
@@ -69,16 +69,14 @@ pub fn answer(heap: Snapshot, goal: Goal) -> Answer {
 
   // The planner may give up on a budget even though a plan has been found with less.
   found = least.find(heap, policy.max_age)
-  if found.is_within(policy.budget_bytes) and found.plan is some(plan) {
-    return :planned(plan.with_budget(policy.budget_bytes), none)
-  }
+  if found.is_within(policy.budget_bytes) { return :planned(found.plan(policy.budget_bytes), none) }
 
   advised(heap, policy, report, found)
 }
 
 fn least_answer(heap: Snapshot, widest: Policy) -> Answer {
   found = least.find(heap, widest.max_age)
-  if found.plan is some(plan) { return :planned(plan, found.floor_bytes) }
+  if found.budget_bytes() is some(bytes) { return :planned(found.plan(bytes), found.floor_bytes) }
   :infeasible(report) = planner.decide(heap, widest) else panic("its plan would have been found")
   advised(heap, widest, report, found)
 }
@@ -94,11 +92,7 @@ fn advised(heap: Snapshot, policy: Policy, take report: Report, take found: Leas
   // The floor may settle what the planner gave up on.
   :infeasible(
     Report { ..report, is_certain: floor_bytes > policy.budget_bytes },
-    Advice {
-      budget_bytes: found.plan?.policy.budget_bytes,
-      floor_bytes,
-      max_age: working_age(heap, policy),
-    },
+    Advice { budget_bytes: found.budget_bytes(), floor_bytes, max_age: working_age(heap, policy) },
   )
 }
 

@@ -1,7 +1,7 @@
 // The least budget that can be found to have a plan. It depends on nothing but the snapshot and
 // `max_age`, so every report on those gives the same advice.
 //
-// The search keeps a floor and the best plan so far, and each step raises the one or lowers the
+// The search keeps a floor and the best epochs so far, and each step raises the one or lowers the
 // other. Which budgets it finds a plan for is partly luck, so changing a step, or their order,
 // could take a plan from a budget that has had one. To do better, add a step at the end.
 import ./balance
@@ -13,96 +13,117 @@ import ./floors { is_floor }
 import ./horizon
 import ./packing
 import ./places
-import ./plan { Plan, has_floor, no_plan_gives_floor }
+import ./plan { Plan, bytes_in, has_floor }
 import ./planner
 import ./policy { Budget, Epoch, Policy, max_budget_bytes }
 import ./rounding
-import ./schedule { fits, none_fits }
+import ./schedule { fits, load, none_fits }
 import ./search { Outcome }
 import ./snapshot { ObjectSize, Snapshot }
 import ./work { Task }
 
-// The least budget is from `floor_bytes` up to the plan's. There's no plan if the floor and the
-// largest budget get reports.
-pub data Least { floor_bytes: Int, plan: Plan? }
+// The least budget is from `floor_bytes` up to that of `best`. There's no `best` if the floor and
+// the largest budget get reports.
+pub type Least {
+  pub readonly heap: read Snapshot,
+  pub readonly max_age: Epoch,
+  tasks: List<Task>,  // They're the same for every budget.
+  pub readonly floor_bytes: Int,
+  best: Fit?,
+}
+  claim work.stand_for(@tasks, @heap, Policy { budget_bytes: max_budget_bytes, max_age: @max_age })
+  claim is_floor(@tasks, @max_age, @floor_bytes)
+  claim if @best is some(best) {
+    fits(@tasks, Policy { budget_bytes: best.budget_bytes, max_age: @max_age }, best.epochs)
+  }
+
+// An epoch for each task, within a budget. Picking tags takes time, so only `plan` does that.
+data Fit { budget_bytes: Budget, epochs: List<Epoch> }
+
+pub fn Least.budget_bytes(self) -> Budget? { @best?.budget_bytes }
 
 pub fn Least.is_within(self, budget_bytes: Budget) -> Bool {
-  @plan is some(plan) and plan.policy.budget_bytes <= budget_bytes
+  @best is some(best) and best.budget_bytes <= budget_bytes
 }
 
+// The best plan that was found, under any budget that it fits in.
+pub fn Least.plan(self, budget_bytes: Budget) -> Plan {
+  proved require @is_within(budget_bytes)
+  claim result.policy == @policy(budget_bytes) and result.is_for(@heap)
+  claim if @is_tight() { @budget_bytes() == max(result.peak_bytes(), 1) }
+
+  best = @best else panic("a plan was found")
+  plan = Plan(@heap, @policy(budget_bytes), best.epochs) else panic("the epochs fit")
+  prove every epoch in 1..=@max_age {
+    load(@tasks, best.epochs, epoch) == bytes_in(plan.retags, epoch)
+  } by {
+    schedule.loads_agree(@tasks, best.epochs, plan.retags, epoch)
+  }
+
+  plan
+}
+
+fn Least.policy(self, budget_bytes: Budget) -> Policy { Policy { budget_bytes, max_age: @max_age } }
+
 pub fn find(heap: Snapshot, max_age: Epoch) -> Least {
-  claim result.is_true_of(heap, max_age) and result.meets_floor_if_planned(heap, max_age)
-  claim result.is_as_low_as(first_range(Problem(heap, max_age)))
-  claim if result.plan is none {
+  claim result.heap == heap and result.max_age == max_age
+  claim has_floor(heap, max_age, result.floor_bytes)
+  claim result.is_usable() and result.meets_floor_if_planned()
+  claim result.is_as_low_as(first_range(heap, max_age))
+  claim if result.budget_bytes() is none {
     planner.decide(heap, Policy { budget_bytes: max_budget_bytes, max_age }) is :infeasible(_)
   }
 
-  problem = Problem(heap, max_age)
-  var found = first_range(problem)
-  if found.is_loose() {
-    found.raise_floor(problem, :rounding(work.usual_size(problem.tasks)))
-  }
-
-  if found.is_loose() { found.lower_budget_by_places(problem) }
-  if found.try_to_meet_floor(problem) is :ruled_out {
+  var found = first_range(heap, max_age)
+  if found.is_loose() { found.raise_floor(:rounding(work.usual_size(found.tasks))) }
+  if found.is_loose() { found.lower_budget_by_places() }
+  if found.try_to_meet_floor() is :ruled_out {
     // A report would then give a higher floor, and that one might get a plan.
     found.floor_bytes += 1
-    found.raise_floor(problem, :long_search)
-    _ = found.try_to_meet_floor(problem)
+    found.raise_floor(:long_search)
+    _ = found.try_to_meet_floor()
   }
 
+  proof bounds_plans(heap, found.tasks, max_age, found.floor_bytes)
   found
 }
 
-// What's being searched. The tasks are the same for every budget.
-type Problem { heap: read Snapshot, max_age: Epoch, tasks: List<Task> }
-  claim work.stand_for(@tasks, @heap, Policy { budget_bytes: max_budget_bytes, max_age: @max_age })
-
-fn Problem.new(heap: Snapshot, max_age: Epoch) -> Problem {
-  tasks = work.tasks_for(heap, Policy { budget_bytes: max_budget_bytes, max_age })
-  Problem { heap, max_age, tasks }
-}
-
-fn Problem.policy(self, budget_bytes: Budget) -> Policy {
-  Policy { budget_bytes, max_age: @max_age }
-}
-
 // Starts from the largest budget's plan, and narrows the range by short tries.
-fn first_range(problem: Problem) -> Least {
-  claim result.is_true_of(problem.heap, problem.max_age)
-  claim (result.plan is none)
-    == (planner.decide(problem.heap, problem.policy(max_budget_bytes)) is :infeasible(_))
+fn first_range(heap: Snapshot, max_age: Epoch) -> Least {
+  claim result.heap == heap and result.max_age == max_age and result.is_usable()
+  claim (result.best is none)
+    == (planner.decide(heap, Policy { budget_bytes: max_budget_bytes, max_age }) is :infeasible(_))
 
-  (tasks, widest) = (problem.tasks, problem.policy(max_budget_bytes))
-  floor_bytes = floors.find(tasks, problem.max_age)
-  proof bounds_plans(problem, floor_bytes)
-  var found = match take planner.decide(problem.heap, widest) {
-    :planned(plan) => Least { floor_bytes, plan: tightened(plan) }
+  widest = Policy { budget_bytes: max_budget_bytes, max_age }
+  tasks = work.tasks_for(heap, widest)
+  floor_bytes = floors.find(tasks, max_age)
+  var found = Least { heap, max_age, tasks, floor_bytes, best: none }
+  match take planner.decide(heap, widest) {
+    :planned(plan) => found.keep_plan(plan)
     :infeasible(report) => {
-      proof no_plan_gives_floor(problem.heap, widest)
       ruled_out = if report.is_certain { max_budget_bytes } else { 0 }
-      return Least { floor_bytes: max(floor_bytes, ruled_out + 1), plan: none }
+      found.floor_bytes = max(floor_bytes, ruled_out + 1)
+      return found
     }
   }
 
   // Packing is quick, so it goes first, and leaves a narrow range for the slower ways.
-  settled = evenest(tasks, widest, floor_bytes)
-  found.lower_budget(problem, settled, :packing, max_tries: no_limit)
-  if tasks.size <= effort.max_exact_objects {
-    found.lower_budget(problem, settled, :searching(no_limit), max_tries: no_limit)
+  settled = evenest(found.tasks, widest, floor_bytes)
+  found.lower_budget(settled, :packing, max_tries: no_limit)
+  if settled.size <= effort.max_exact_objects {
+    found.lower_budget(settled, :searching(no_limit), max_tries: no_limit)
   } else {
-    found.raise_floor(problem, :coarse_sizes)
-    max_tries = effort.budget_tries(tasks.size)
-    found.lower_budget(problem, settled, :searching(effort.steps_per_try), max_tries)
+    found.raise_floor(:coarse_sizes)
+    found.lower_budget(settled, :searching(effort.steps_per_try), effort.budget_tries(settled.size))
   }
 
-  found.spread(problem)
+  found.spread()
   found
 }
 
 // Whether there's a plan, and it's over 1% above the floor.
 fn Least.is_loose(self) -> Bool {
-  @plan is some(plan) and 0 < @floor_bytes + @floor_bytes / 100 < plan.policy.budget_bytes
+  @best is some(best) and 0 < @floor_bytes + @floor_bytes / 100 < best.budget_bytes
 }
 
 // A way to show that a budget has no plan.
@@ -123,18 +144,14 @@ fn Bound.rules_out(self, tasks: [Task], policy: Policy) -> Bool {
 }
 
 // Raises the floor past the budgets that `bound` is found to rule out.
-fn Least.raise_floor(edit self, problem: Problem, bound: Bound) {
-  proved require @is_sound(problem.heap, problem.max_age)
-  claim @is_sound(problem.heap, problem.max_age)
-  claim @floor_bytes >= old @floor_bytes and @plan == old @plan
+fn Least.raise_floor(edit self, bound: Bound) {
+  claim @floor_bytes >= old @floor_bytes and @best == old @best
 
-  (low, high) = (max(@floor_bytes, 1), @plan?.policy.budget_bytes else max_budget_bytes)
-  max_tries = if bound is :coarse_sizes { no_limit } else { effort.floor_tries(problem.tasks.size) }
+  (low, high) = (max(@floor_bytes, 1), @budget_bytes() else max_budget_bytes)
+  max_tries = if bound is :coarse_sizes { no_limit } else { effort.floor_tries(@tasks.size) }
   @floor_bytes = bisect.above_failing(low, high, max_tries, budget_bytes => {
-    not bound.rules_out(problem.tasks, problem.policy(budget_bytes))
+    not bound.rules_out(@tasks, @policy(budget_bytes))
   })
-
-  proof if @floor_bytes > low { none_fits_gives_floor(problem, @floor_bytes - 1) }
 }
 
 // A way to look for epochs within a budget.
@@ -156,113 +173,120 @@ fn Method.attempt(self, tasks: [Task], settled: [Task], policy: Policy) -> Outco
   horizon.run(tasks, policy, max_steps)
 }
 
-// Bisects between the floor and the plan's budget. A try that rules its budget out raises the floor
-// too.
-fn Least.lower_budget(
-  edit self,
-  problem: Problem,
-  settled: [Task],
-  method: Method,
-  max_tries: Int,
-) {
-  proved require @is_sound(problem.heap, problem.max_age) and @plan is not none
-  proved require clashes.are_settled(settled, problem.tasks)
-  claim @is_sound(problem.heap, problem.max_age) and @plan is not none
-  claim if max_tries == no_limit and method == :searching(no_limit) and problem.tasks.size <= 8 {
+// Bisects between the floor and the best budget so far. A try that rules its budget out raises the
+// floor too.
+fn Least.lower_budget(edit self, settled: [Task], method: Method, max_tries: Int) {
+  proved require @best is not none and clashes.are_settled(settled, @tasks)
+  claim @best is not none
+  claim if max_tries == no_limit and method == :searching(no_limit) and @tasks.size <= 8 {
     @is_exact()
   }
 
-  slack = effort.slack_bytes(problem.tasks.size, @floor_bytes)
-  var low = max(@floor_bytes, 1), high = @plan?.policy.budget_bytes else panic("there's a plan")
-  var best: List<Epoch>? = none
+  slack = effort.slack_bytes(@tasks.size, @floor_bytes)
+  var low = max(@floor_bytes, 1)
   for tries in 0..max_tries {
-    invariant low >= 1 and high - low <= max_budget_bytes - tries
-    invariant if best is none { @plan?.policy.budget_bytes == high }
+    invariant low >= 1
+      and @best is some(best)
+      and best.budget_bytes - low <= max_budget_bytes - tries
     invariant if method == :searching(no_limit) { low == max(@floor_bytes, 1) }
 
+    high = @budget_bytes() else panic("a plan was found")
     if low >= high or (tries > 0 and low + slack >= high) { break }
     budget_bytes = bisect.next_try(low, high, tries)
-    match take method.attempt(problem.tasks, settled, problem.policy(budget_bytes)) {
-      :found(epochs) => {
-        high = budget_bytes
-        best = epochs
-      }
+    match take method.attempt(@tasks, settled, @policy(budget_bytes)) {
+      :found(epochs) => @best = Fit { budget_bytes, epochs }
       :impossible => {
-        proof none_fits_gives_floor(problem, budget_bytes)
         low = budget_bytes + 1
         @floor_bytes = low
       }
       :gave_up => low = budget_bytes + 1
     }
   }
-
-  // Picking the tags takes time, so only the best try becomes a plan.
-  if best is some(epochs) {
-    @plan = Plan(problem.heap, problem.policy(high), epochs) else panic("the epochs fit")
-  }
 }
 
-// Evens out the plan's epochs, and makes its peak its budget.
-fn Least.spread(edit self, problem: Problem) {
-  proved require @is_sound(problem.heap, problem.max_age) and @plan is not none
-  claim @is_sound(problem.heap, problem.max_age) and @is_tight() and @is_as_low_as(old self)
-  claim @floor_bytes == old @floor_bytes
+// Evens out the best epochs, and lowers their budget to their peak.
+fn Least.spread(edit self) {
+  proved require @best is not none
+  claim @is_tight() and @is_as_low_as(old self) and @floor_bytes == old @floor_bytes
 
-  plan = @plan.take() else panic("there's a plan")
-  proof schedule.plan_fits(plan, problem.heap, problem.tasks)
-  (policy, epochs) = (plan.policy, plan.retags.map(retag => retag.epoch))
-  @plan = tightened(planner.settle_and_spread(problem.heap, policy, problem.tasks, epochs))
+  best = @best.take() else panic("a plan was found")
+  (policy, settled) = (@policy(best.budget_bytes), clashes.settle_as(@tasks, best.epochs))
+  var epochs = take best.epochs
+  proof clashes.settled_fit(@tasks, settled, policy, epochs)
+  packing.spread(settled, policy, edit epochs)
+  proof clashes.settled_fit(@tasks, settled, policy, epochs)
+  @keep(policy, epochs)
 }
 
 // Bisects by the packer for heaps that are nearly all one size.
-fn Least.lower_budget_by_places(edit self, problem: Problem) {
-  proved require @is_true_of(problem.heap, problem.max_age)
-  claim @is_true_of(problem.heap, problem.max_age) and @is_as_low_as(old self)
+fn Least.lower_budget_by_places(edit self) {
+  proved require @is_usable()
+  claim @is_usable() and @is_as_low_as(old self)
 
-  high = @plan?.policy.budget_bytes else return
-  settled = clashes.settle(problem.tasks, focus: 1)
+  high = @budget_bytes() else return
+  settled = clashes.settle(@tasks, focus: 1)
   usual_size = work.usual_size(settled)
   odd_count = settled.count(task => task.size != usual_size)
-  max_tries = effort.places_tries(settled.size, odd_count, problem.max_age)
+  max_tries = effort.places_tries(settled.size, odd_count, @max_age)
   budget_bytes = bisect.least_passing(@floor_bytes, high, max_tries, budget_bytes => {
-    places.pack(settled, problem.policy(budget_bytes), usual_size) is not none
+    places.pack(settled, @policy(budget_bytes), usual_size) is not none
   })
 
   if budget_bytes == high { return }
-  policy = problem.policy(budget_bytes)
+  policy = @policy(budget_bytes)
   var epochs = places.pack(settled, policy, usual_size) else panic("it was packed before")
   packing.spread(settled, policy, edit epochs)
-  if Plan(problem.heap, policy, epochs) is some(plan) { @plan = tightened(plan) }
+
+  // That packer isn't proved, so its epochs only count if they make a plan.
+  if Plan(@heap, policy, epochs) is some(plan) { @keep_plan(plan) }
 }
 
 // Whether the floor itself is known to have a plan, or known to have none.
 type FloorStatus = met | ruled_out | unknown
 
-// Takes the plan that a request for the floor would get, if there is one.
-fn Least.try_to_meet_floor(edit self, problem: Problem) -> FloorStatus {
-  proved require @is_true_of(problem.heap, problem.max_age)
-  claim @is_true_of(problem.heap, problem.max_age) and @is_as_low_as(old self)
-  claim @meets_floor_if_planned(problem.heap, problem.max_age)
+// Keeps the plan that a request for the floor would get, if there is one.
+fn Least.try_to_meet_floor(edit self) -> FloorStatus {
+  proved require @is_usable()
+  claim @is_usable() and @is_as_low_as(old self) and @meets_floor_if_planned()
   claim if result is :ruled_out {
-    1 <= @floor_bytes <= max_budget_bytes
-      and has_floor(problem.heap, problem.max_age, @floor_bytes + 1)
+    1 <= @floor_bytes <= max_budget_bytes and is_floor(@tasks, @max_age, @floor_bytes + 1)
   }
 
-  policy = problem.policy(Budget.of(@floor_bytes) else return :unknown)
+  policy = @policy(Budget.of(@floor_bytes) else return :unknown)
   if @is_within(policy.budget_bytes) { return :met }
-  match take planner.decide(problem.heap, policy) {
+  match take planner.decide(@heap, policy) {
     :planned(plan) => {
-      @plan = tightened(plan)
+      @keep_plan(plan)
       :met
     }
     :infeasible(report) => if report.is_certain { :ruled_out } else { :unknown }
   }
 }
 
-// Makes the plan's peak its budget. A budget can't be 0, as an empty plan's peak is.
-fn tightened(take plan: Plan) -> Plan {
-  budget_bytes = max(plan.peak_bytes(), 1)
-  plan.with_budget(budget_bytes)
+fn Least.keep_plan(edit self, plan: Plan) {
+  proved require plan.is_for(@heap) and plan.policy.max_age == @max_age
+  claim @is_tight() and @is_within(plan.policy.budget_bytes)
+
+  proof schedule.plan_fits(plan, @heap, @tasks)
+  @keep(plan.policy, plan.retags.map(retag => retag.epoch))
+}
+
+// Makes these the best epochs, with their peak as the budget. That can't be 0, as an empty heap's
+// peak is.
+fn Least.keep(edit self, policy: Policy, take epochs: List<Epoch>) {
+  proved require policy.max_age == @max_age and fits(@tasks, policy, epochs)
+  claim @is_tight() and @is_within(policy.budget_bytes)
+
+  var loads = List.filled(@max_age, 0)
+  for i, task in @tasks {
+    invariant loads.size == @max_age
+      and every epoch in 1..=@max_age { loads[epoch - 1] == load(@tasks[..i], epochs[..i], epoch) }
+
+    loads[epochs[i] - 1] += task.size
+  }
+
+  peak = loads.max() else panic("there's an epoch")
+  @best = Fit { budget_bytes: max(peak, 1), epochs }
 }
 
 // Settles the clashes so that the highest pace is low.
@@ -278,55 +302,44 @@ fn evenest(tasks: [Task], policy: Policy, floor_bytes: Int) -> List<Task> {
   if is_better { balanced } else { lightest }
 }
 
-// Every step keeps this true: no budget below the floor has a plan, and the plan is for this heap.
-spec fn Least.is_sound(self, heap: Snapshot, max_age: Epoch) -> Bool {
-  has_floor(heap, max_age, @floor_bytes)
-    and if @plan is some(plan) { plan.is_for(heap) and plan.policy.max_age == max_age }
-}
-
-spec fn Least.is_tight(self) -> Bool {
-  if @plan is some(plan) { plan.policy.budget_bytes == max(plan.peak_bytes(), 1) }
+// The budget is the best epochs' peak, or else 1.
+pub spec fn Least.is_tight(self) -> Bool {
+  if @best is some(best) and best.budget_bytes > 1 {
+    any epoch in 1..=@max_age { load(@tasks, best.epochs, epoch) == best.budget_bytes }
+  }
 }
 
 spec fn Least.is_exact(self) -> Bool {
-  if @plan is some(plan) { plan.policy.budget_bytes == max(@floor_bytes, 1) }
+  if @best is some(best) { best.budget_bytes == max(@floor_bytes, 1) }
 }
 
-spec fn Least.is_true_of(self, heap: Snapshot, max_age: Epoch) -> Bool {
-  @is_sound(heap, max_age) and @is_tight() and if heap.unpinned.size <= 8 { @is_exact() }
+// It could be the answer, though a later step may yet improve it.
+spec fn Least.is_usable(self) -> Bool {
+  @is_tight() and if @heap.unpinned.size <= 8 { @is_exact() }
 }
 
 // No budget that the other gives a plan is left without one.
 spec fn Least.is_as_low_as(self, other: Least) -> Bool {
-  if other.plan is some(plan) { @is_within(plan.policy.budget_bytes) }
+  if other.best is some(best) { @is_within(best.budget_bytes) }
 }
 
 // If the planner has a plan for the floor, the floor is the budget.
-spec fn Least.meets_floor_if_planned(self, heap: Snapshot, max_age: Epoch) -> Bool {
+spec fn Least.meets_floor_if_planned(self) -> Bool {
   if 1 <= @floor_bytes <= max_budget_bytes
-      and planner.decide(heap, Policy { budget_bytes: @floor_bytes, max_age }) is :planned(_) {
+      and planner.decide(@heap, @policy(@floor_bytes)) is :planned(_) {
     @is_within(@floor_bytes)
   }
 }
 
 // A floor for the tasks is one for the heap's plans.
-proof fn bounds_plans(problem: Problem, bytes: Int) {
-  require is_floor(problem.tasks, problem.max_age, bytes)
-  claim has_floor(problem.heap, problem.max_age, bytes)
+proof fn bounds_plans(heap: Snapshot, tasks: [Task], max_age: Epoch, bytes: Int) {
+  require work.stand_for(tasks, heap, Policy { budget_bytes: max_budget_bytes, max_age })
+  require is_floor(tasks, max_age, bytes)
+  claim has_floor(heap, max_age, bytes)
 
   prove every plan: Plan {
-    if plan.policy.max_age == problem.max_age and plan.is_for(problem.heap) {
-      not none_fits(problem.tasks, plan.policy)
-    }
+    if plan.policy.max_age == max_age and plan.is_for(heap) { not none_fits(tasks, plan.policy) }
   } by {
-    schedule.plan_fits(plan, problem.heap, problem.tasks)
+    schedule.plan_fits(plan, heap, tasks)
   }
-}
-
-proof fn none_fits_gives_floor(problem: Problem, budget_bytes: Budget) {
-  require none_fits(problem.tasks, problem.policy(budget_bytes))
-  claim has_floor(problem.heap, problem.max_age, budget_bytes + 1)
-
-  schedule.rules_out_plans(problem.heap, problem.policy(budget_bytes), problem.tasks)
-  no_plan_gives_floor(problem.heap, problem.policy(budget_bytes))
 }

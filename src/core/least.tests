@@ -2,10 +2,14 @@ import random
 import ./heaps { FewEpochs, SmallObject, has_plan, keeps_rules, packed_heap, small_heap }
 import ./snapshot { Object, Tag }
 
+fn plan_of(found: Least) -> Plan {
+  found.plan(found.budget_bytes() else panic("it has no plan"))
+}
+
 // Returns the floor and the least budget.
 fn range_for(heap: Snapshot, max_age: Epoch) -> (Int, Int) {
   found = find(heap, max_age)
-  (found.floor_bytes, (found.plan else panic("it has no plan")).peak_bytes())
+  (found.floor_bytes, plan_of(found).peak_bytes())
 }
 
 test "an empty heap needs no bytes" { expect range_for(packed_heap([]), 5) == (0, 0) }
@@ -17,7 +21,7 @@ test "a small heap's least budget has a plan, and one byte less has none" (
 ) {
   heap = small_heap([first] + rest.first_items(4))
   found = find(heap, max_age)
-  plan = found.plan else panic("it has no plan")
+  plan = plan_of(found)
   bytes = found.floor_bytes
   expect plan.peak_bytes() == bytes
   expect keeps_rules(heap, Policy { budget_bytes: bytes, max_age }, plan.retags)
@@ -42,7 +46,8 @@ test "a floor rules out the room that equal objects can't use" {
 
 test "there's no plan if the largest budget has none" {
   heap = packed_heap(List.filled_by(257, i => (1 << 40, Tag(1 + i % 2), 0)))
-  expect find(heap, 1) == Least { floor_bytes: 257 << 40, plan: none }
+  found = find(heap, 1)
+  expect found.floor_bytes == 257 << 40 and found.budget_bytes() is none
   expect range_for(heap, 2) == (129 << 40, 129 << 40)
 }
 

@@ -5,7 +5,7 @@ import ./packing { Packing }
 import ./plan { has_no_plan }
 import ./policy { Epoch, Policy }
 import ./reports
-import ./schedule { Schedule, fits, meets_deadlines }
+import ./schedule { Schedule, fits, has_no_schedule, meets_deadlines }
 import ./snapshot { Object, Snapshot }
 import ./work { Task }
 
@@ -29,7 +29,10 @@ pub spec fn Report.is_true_of(self, heap: Snapshot, policy: Policy) -> Bool {
 
 // It's certain, and rightly so.
 pub spec fn Report.rules_out(self, heap: Snapshot, policy: Policy) -> Bool {
-  @is_certain and @is_true_of(heap, policy) and has_no_plan(heap, policy)
+  @is_certain
+    and @is_true_of(heap, policy)
+    and has_no_plan(heap, policy)
+    and has_no_schedule(heap, policy)
 }
 
 pub fn too_large(heap: Snapshot, policy: Policy, by_age: [Task]) -> Report? {

@@ -1,6 +1,6 @@
 // A plan, and the rules that every plan keeps. Other modules only propose an epoch for each object.
 // This one picks the tags, and refuses a proposal that would break a rule.
-import ./policy { Budget, Epoch, Policy }
+import ./policy { Epoch, Policy }
 import ./schedule
 import ./snapshot { Object, Snapshot, Tag }
 import ./work { Task }
@@ -158,15 +158,6 @@ pub fn Plan.peak_bytes(self) -> Int {
   claim any epoch in 1..=@policy.max_age { bytes_in(@retags, epoch) == result }
 
   bytes_by_epoch(@retags, @policy.max_age).max() else panic("a plan has an epoch")
-}
-
-// The same retags, under any other budget that they fit in.
-pub fn Plan.with_budget(take self, budget_bytes: Budget) -> Plan {
-  proved require every epoch in 1..=@policy.max_age { bytes_in(@retags, epoch) <= budget_bytes }
-  claim result.retags == old @retags and result.pinned == old @pinned
-  claim result.policy == Policy { ..old @policy, budget_bytes }
-
-  Plan { policy: Policy { ..@policy, budget_bytes }, retags: @retags, pinned: @pinned }
 }
 
 // The first item is for epoch 1.

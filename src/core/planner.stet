@@ -7,7 +7,7 @@ import ./packing { Packing }
 import ./plan { Plan, has_no_plan }
 import ./policy { Epoch, Policy }
 import ./repair
-import ./schedule { are_in_budget, are_in_time, fits }
+import ./schedule { are_in_budget, are_in_time, fits, has_no_schedule }
 import ./search
 import ./snapshot { Snapshot }
 import ./work { Task }
@@ -19,7 +19,9 @@ pub fn decide(heap: Snapshot, policy: Policy, max_steps: Int = search.usual_max_
   claim if result is :planned(plan) { plan.policy == policy and plan.is_for(heap) }
 
   // Nobody is told for certain that a snapshot is infeasible when it has a plan.
-  claim if result is :infeasible(report) and report.is_certain { has_no_plan(heap, policy) }
+  claim if result is :infeasible(report) and report.is_certain {
+    has_no_plan(heap, policy) and has_no_schedule(heap, policy)
+  }
 
   // A report names the snapshot's own objects, and they would break the budget at its epoch.
   claim if result is :infeasible(report) { report.is_true_of(heap, policy) }
@@ -81,7 +83,7 @@ fn try_harder(
   proved require work.stand_for(tasks, heap, policy) and clashes.are_settled(settled, tasks)
   proved require are_in_time(settled, policy, packed.epochs)
   claim if result is :found(plan) { plan.policy == policy and plan.is_for(heap) }
-  claim if result is :impossible { has_no_plan(heap, policy) }
+  claim if result is :impossible { has_no_plan(heap, policy) and has_no_schedule(heap, policy) }
 
   proof schedule.rules_out_plans(heap, policy, tasks)
   if bounds.are_too_coarse(tasks, policy) { return :impossible }
@@ -123,7 +125,7 @@ fn repair_tries(tasks: [Task], max_steps: Int) -> Int {
 }
 
 // Evens out epochs that fit, and leaves each clash settled as they have it.
-pub fn settle_and_spread(
+fn settle_and_spread(
   heap: Snapshot,
   policy: Policy,
   tasks: [Task],

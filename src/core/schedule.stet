@@ -37,6 +37,12 @@ pub spec fn none_fits(tasks: [Task], policy: Policy) -> Bool {
   every schedule: Schedule { not fits(tasks, policy, schedule.epochs) }
 }
 
+pub spec fn has_no_schedule(heap: Snapshot, policy: Policy) -> Bool {
+  every tasks: List<Task> {
+    if work.stand_for(tasks, heap, policy) { none_fits(tasks, policy) }
+  }
+}
+
 // The bytes that are scheduled in `epoch`.
 pub spec fn load(tasks: [Task], epochs: [Int], epoch: Int) -> Int {
   require epochs.size == tasks.size
@@ -76,7 +82,20 @@ pub proof fn plan_fits(plan: Plan, heap: Snapshot, tasks: [Task]) {
 
 pub proof fn rules_out_plans(heap: Snapshot, policy: Policy, tasks: [Task]) {
   require work.stand_for(tasks, heap, policy) or work.stand_for_ages(tasks, heap, policy)
-  claim if none_fits(tasks, policy) { has_no_plan(heap, policy) }
+  claim if none_fits(tasks, policy) { has_no_plan(heap, policy) and has_no_schedule(heap, policy) }
+
+  // Clashes with pinned objects only make deadlines sooner.
+  prove every other: List<Task> {
+    every schedule: Schedule {
+      if work.stand_for(other, heap, policy) and fits(other, policy, schedule.epochs) {
+        fits(tasks, policy, schedule.epochs)
+      }
+    }
+  } by {
+    prove every epoch in 1..=policy.max_age {
+      load(tasks, schedule.epochs, epoch) == load(other, schedule.epochs, epoch)
+    }
+  }
 
   prove every plan: Plan {
     if plan.policy == policy and plan.is_for(heap) { not none_fits(tasks, policy) }
