@@ -188,6 +188,8 @@ fn Least.lower_budget(edit self, settled: [Task], method: Method, max_tries: Int
     invariant low >= 1
       and @best is some(best)
       and best.budget_bytes - low <= max_budget_bytes - tries
+
+    // A search with no limit never gives up, so every budget that it passes is ruled out.
     invariant if method == :searching(no_limit) { low == max(@floor_bytes, 1) }
 
     high = @budget_bytes() else panic("a plan was found")

@@ -68,8 +68,6 @@ pub proof fn plan_fits(plan: Plan, heap: Snapshot, tasks: [Task]) {
 
   prove every epoch in 1..=plan.policy.max_age {
     load(tasks, of_plan(plan), epoch) == bytes_in(plan.retags, epoch)
-  } by {
-    loads_agree(tasks, of_plan(plan), plan.retags, epoch)
   }
 
   // Neighbors have different tags after epoch 1, so if they began with the same, one goes then.
@@ -90,10 +88,6 @@ pub proof fn rules_out_plans(heap: Snapshot, policy: Policy, tasks: [Task]) {
       if work.stand_for(other, heap, policy) and fits(other, policy, schedule.epochs) {
         fits(tasks, policy, schedule.epochs)
       }
-    }
-  } by {
-    prove every epoch in 1..=policy.max_age {
-      load(tasks, schedule.epochs, epoch) == load(other, schedule.epochs, epoch)
     }
   }
 
